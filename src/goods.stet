@@ -1,0 +1,2 @@
+// What settlements produce and trade.
+pub type Good = ore | ice | grain | spice

@@ -1,0 +1,33 @@
+// Greetings at Light Speed: a trading galaxy where news travels no faster than light.
+import cli
+import net
+import system
+import tasks
+import server/listener
+import server/saved_state
+import ./galaxy { database }
+import ./talk
+
+data Options is cli.Cli {
+  listen: net.Address,  // where players connect
+  data: cli.File?,      // the folder that holds the galaxy (data by default)
+}
+
+fn main() {
+  system.private_file_modes()
+  options = cli.read<Options>("greetings")
+  folder: Path = options.data?.path() else "data"
+  with saved_state.Store = database.open_in(folder) { database.upkeep().run(() => serve(options)) }
+}
+
+fn serve(options: Options) {
+  has_listened = listener.serve(
+    options.listen.host,
+    options.listen.port,
+    talk.options,
+    port => Console.line("listening on {options.listen.line_with_port(port)}"),
+    connection => talk.handle_connection(edit connection),
+    talk.send_goodbye,
+  )
+  if not has_listened { tasks.quit(1) }
+}
