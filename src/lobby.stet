@@ -1,17 +1,61 @@
-// How a newcomer gets a settlement.
+// How a connection comes to speak for a settlement.
+import codec
+import net
+import sha256
+import server/auth_throttle
+import server/rate
 import server/rules
-import ./galaxy { database }
+import ./galaxy { KeyHash, database }
 import ./stars { Star }
 import ./words { Name }
 
-// Returns none if no star is free. The star is drawn at random, because a choice could be used to
-// probe a distant star, and a fixed order would tell how many have joined.
-pub fn join(name: Name) -> Star? {
-  database.change(rules.no_caller(), (state, _) => {
-    free = state.free_stars()
-    if free.is_empty() { return none }
-    star = free[Random.below(free.size)]
-    state.found(star, name)
-    some(star)
-  })
+// Stars are few and are never given back, so one address mustn't take them all at once.
+const joins = rate.Rate { name: "joins", n: 1, per: 24h, burst: 1 }
+
+// Only this module can make one, so nothing is shown or done for a star without its key.
+pub check Owner { pub star: Star }
+
+pub type Denial = too_many_joins | no_free_star | wrong_key | try_later
+
+pub Denial is Shown {
+  fn text(self) -> Text {
+    match self {
+      :too_many_joins => "your address has founded enough settlements for today"
+      :no_free_star => "every star is settled"
+      :wrong_key => "that key opens nothing"
+      :try_later => "too many wrong keys; try again later"
+    }
+  }
 }
+
+// Founds a settlement, and returns its key too. `source` stands for the client's address.
+pub fn join(name: Name, source: u64, joins_per_day: Int) -> (Owner, Text) {
+  allowance = rate.Rate { ..joins, multiplier: joins_per_day }
+  if not rate.spend(allowance, "{source}", 1) { fail Denial.too_many_joins }
+
+  key = codec.hex(Random.bytes(16))
+  founded = database.change(rules.no_caller(), (state, _) => {
+    free = state.free_stars()
+    if free.is_empty() { fail Denial.no_free_star }
+
+    // A choice of star could be used to probe a distant one, and a fixed order would tell how many
+    // players have joined.
+    star = free[Random.below(free.size)]
+    state.found(star, name, hash(key))
+    star
+  })
+
+  (Owner { star: founded }, key)
+}
+
+// No star is named here, so a refusal can't tell whether one is settled.
+pub fn resume(socket: net.Conn, key: Str) -> Owner {
+  source = auth_throttle.from_conn(socket).unless_long_token_text(key)
+  match auth_throttle.attempt(source, () => database.state().star_for_key(hash(key))) {
+    :valid(star) => Owner { star }
+    :invalid => fail Denial.wrong_key
+    :try_later => fail Denial.try_later
+  }
+}
+
+fn hash(key: Str) -> KeyHash { sha256.sha256(key) }

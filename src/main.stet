@@ -8,9 +8,12 @@ import server/saved_state
 import ./galaxy { database }
 import ./talk
 
+type JoinsPerDay = Int where 1 <= it <= 1_000_000
+
 data Options is cli.Cli {
-  listen: net.Address,  // where players connect
-  data: cli.File?,      // the folder that holds the galaxy (data by default)
+  listen: net.Address,             // where players connect
+  data: cli.File?,                 // the folder that holds the galaxy (data by default)
+  joins_per_day: JoinsPerDay = 8,  // how many settlements one address may found in a day
 }
 
 fn main() {
@@ -26,7 +29,7 @@ fn serve(options: Options) {
     options.listen.port,
     talk.options,
     port => Console.line("listening on {options.listen.line_with_port(port)}"),
-    connection => talk.handle_connection(edit connection),
+    connection => talk.handle_connection(edit connection, options.joins_per_day),
     talk.send_goodbye,
   )
   if not has_listened { tasks.quit(1) }

@@ -1,6 +1,6 @@
 // These tests run the real main on a simulated network, disk and clock.
 import tasks
-import server/scenarios { write_bytes }
+import server/scenarios { count_files_containing, power_loss, start, write_bytes }
 import ./stars { Star }
 
 with scenarios
@@ -20,13 +20,64 @@ fn between(text: Str, opening: Str, closing: Str) -> Text {
   rest.cut_text(closing).0
 }
 
-fn star_in(welcome: Str) -> Star {
-  Star.from_name(between(welcome, " at ", ".").lower_ascii()) else panic("no star in: {welcome}")
+data Player { connection: Text, star: Star, key: Text }
+
+fn join(name: Str) -> Player {
+  welcome = send(name, "join {name}")
+  title = between(welcome, "founded {name} at ", ".")
+  star = Star.from_name(title.lower_ascii()) else panic("no star in: {welcome}")
+  Player { connection: name, star, key: between(welcome, "back: resume ", "\n") }
 }
 
-test "newcomers who join at once get different stars, even with the same name" {
+// ## Joining and returning
+
+test "newcomers who join at once get different stars" {
   with_server(() => {
-    replies = simulate(only: [], () => tasks.map_index(3, i => send("client-{i}", "join Twin")))
-    expect Set.of(replies.map(reply => star_in(between(reply, "founded", "\n")))).size == 3
+    players = simulate(only: [], () => tasks.map_index(3, i => join("Player {i}")))
+    expect Set.of(players.map(player => player.star)).size == 3
+  })
+}
+
+test "a name that's in use isn't refused, since that would be news of another star" {
+  with_server(() => {
+    _ = join("Twin")
+    expect send("other", "join Twin").contains("You have founded Twin")
+  })
+}
+
+test "a key opens its own settlement after a power failure, and isn't on the disk" {
+  with_server(() => {
+    players = [join("Ann"), join("Bo")]
+    power_loss()
+    start([])
+    for player in players {
+      expect send(player.key, "resume {player.key}").contains("back to {player.star.title()}.")
+      expect count_files_containing(player.key) == 0
+    }
+  })
+}
+
+test "a wrong key or a stranger's line closes the connection, and the lines after it aren't run" {
+  with_server(() => {
+    _ = join("Ann")
+    line = each("resume {"0".repeat(32)}", "resume", "status", "HELO")
+    reply = write_bytes("stranger", "{line}\njoin Eve\n", 1s)
+    expect reply.is_closed()
+    expect reply.bytes().contains("\nno: ") and not reply.bytes().contains("Eve")
+  })
+}
+
+test "a player's typo doesn't close the connection" {
+  with_server(() => {
+    ann = join("Ann")
+    expect send(ann.connection, "hlep") == "no: there's no such command; try `help`\n"
+    expect send(ann.connection, "quit\r") == "bye\n"
+  })
+}
+
+test "one address can't take every star" {
+  with_server(() => {
+    for i in 0..8 { _ = join("Player {i}") }
+    expect send("ninth", "join Ninth").contains("no: your address has founded enough")
   })
 }

@@ -1,0 +1,62 @@
+// Turns a line into a request. A line is judged by its text alone, so a mistake's message can't
+// reveal anything about the galaxy.
+import ./words { Name, max_name_size }
+
+// What a client can ask before it has a settlement.
+pub type Entrance = join(Name) | resume(key: Text) | help | quit | blank
+
+pub type Request = help | quit | blank
+
+pub data Mistake { message: Text }
+
+fn mistake(message: Str) -> Mistake { Mistake { message } }
+
+pub const banner = """
+  GREETINGS AT LIGHT SPEED
+  A trading galaxy where all news is old news.
+    join NAME     found a settlement
+    resume KEY    return to yours
+
+  """
+
+pub const help = """
+  General
+    help, quit
+
+  """
+
+// Returns none for a line that isn't a command at all.
+pub fn parse_entrance(line: Str) -> Entrance? {
+  (verb, rest) = first_word(line)
+  match verb.lower_ascii() {
+    "join" => :join(name(rest))
+    "resume" => :resume(rest)
+    "help" => :help
+    "quit" => :quit
+    "" => :blank
+    else => none
+  }
+}
+
+pub fn parse(line: Str) -> Request {
+  (verb, _) = first_word(line)
+  match verb.lower_ascii() {
+    "help" => :help
+    "quit" => :quit
+    "" => :blank
+    else => fail mistake("there's no such command; try `help`")
+  }
+}
+
+fn first_word(line: Str) -> (Str, Str) {
+  (word, rest) = line.trim().cut(' ')
+  (word, (rest else "").trim())
+}
+
+fn name(text: Str) -> Name {
+  Name.of(text) else fail mistake("a name has 1 to {max_name_size} printable characters")
+}
+
+expect parse_entrance(" JOIN  New Hope ") == :join("New Hope")
+expect parse_entrance("join") fails Mistake { .. }
+expect parse_entrance("GET / HTTP/1.1") is none
