@@ -3,16 +3,19 @@ import cli
 import net
 import system
 import tasks
+import server/jobs
 import server/listener
 import server/saved_state
 import ./galaxy { database }
 import ./talk
 
+type YearLength = Duration where it >= 10ms
 type JoinsPerDay = Int where 1 <= it <= 1_000_000
 
 data Options is cli.Cli {
   listen: net.Address,             // where players connect
   data: cli.File?,                 // the folder that holds the galaxy (data by default)
+  year: YearLength = 5s,           // how long a year takes
   joins_per_day: JoinsPerDay = 8,  // how many settlements one address may found in a day
 }
 
@@ -31,6 +34,12 @@ fn serve(options: Options) {
     port => Console.line("listening on {options.listen.line_with_port(port)}"),
     connection => talk.handle_connection(edit connection, options.joins_per_day),
     talk.send_goodbye,
+    background: () => jobs.every(
+      database,
+      "new year",
+      options.year,
+      (galaxy, _) => galaxy.begin_next_year(),
+    ),
   )
   if not has_listened { tasks.quit(1) }
 }

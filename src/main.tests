@@ -1,6 +1,6 @@
 // These tests run the real main on a simulated network, disk and clock.
 import tasks
-import server/scenarios { count_files_containing, power_loss, start, write_bytes }
+import server/scenarios { count_files_containing, kill, power_loss, start, wait, write_bytes }
 import ./stars { Star }
 
 with scenarios
@@ -27,6 +27,18 @@ fn join(name: Str) -> Player {
   title = between(welcome, "founded {name} at ", ".")
   star = Star.from_name(title.lower_ascii()) else panic("no star in: {welcome}")
   Player { connection: name, star, key: between(welcome, "back: resume ", "\n") }
+}
+
+fn Player.send(self, line: Str) -> Text { send(@connection, line) }
+
+fn Player.year(self) -> Int {
+  between(@send(""), "ok, year ", "\n").to_int() else panic("the year isn't a number")
+}
+
+// Returns the same player on a new connection, and what they were told there.
+fn Player.resume(self) -> (Player, Text) {
+  connection = "{@connection} again"
+  (Player { ..self, connection }, send(connection, "resume {@key}"))
 }
 
 // ## Joining and returning
@@ -70,7 +82,7 @@ test "a wrong key or a stranger's line closes the connection, and the lines afte
 test "a player's typo doesn't close the connection" {
   with_server(() => {
     ann = join("Ann")
-    expect send(ann.connection, "hlep") == "no: there's no such command; try `help`\n"
+    expect send(ann.connection, "hlep") == "no: that isn't a command; try `help`\n"
     expect send(ann.connection, "quit\r") == "bye\n"
   })
 }
@@ -79,5 +91,29 @@ test "one address can't take every star" {
   with_server(() => {
     for i in 0..8 { _ = join("Player {i}") }
     expect send("ninth", "join Ninth").contains("no: your address has founded enough")
+  })
+}
+
+// ## Time
+
+test "a year passes every five seconds, and brings a harvest" {
+  with_server(() => {
+    ann = join("Ann")
+    founded = ann.year()
+    wait(50s)
+    expect ann.year() == founded + 10
+    expect ann.send("status").contains("50 {ann.star.good.name}")
+  })
+}
+
+test "time stands still while the server is down" {
+  with_server(() => {
+    ann = join("Ann")
+    wait(20s)
+    stopped = ann.year()
+    kill()
+    wait(5m)
+    start([])
+    expect ann.resume().0.year() == stopped + 1  // The year that was due begins at once.
   })
 }

@@ -1,11 +1,14 @@
 // Turns a line into a request. A line is judged by its text alone, so a mistake's message can't
 // reveal anything about the galaxy.
+import ./goods { Invention }
+import ./settlement { Command }
 import ./words { Name, max_name_size }
 
 // What a client can ask before it has a settlement.
 pub type Entrance = join(Name) | resume(key: Text) | help | quit | blank
 
-pub type Request = help | quit | blank
+pub type Query = help | year | status | inventions
+pub type Request = query(Query) | command(Command) | quit
 
 pub data Mistake { message: Text }
 
@@ -20,8 +23,12 @@ pub const banner = """
   """
 
 pub const help = """
-  General
-    help, quit
+  At home
+    status                  your settlement
+    inventions              what each invention does
+    invent NAME             pay for one of your own star's inventions
+    build                   add a city, which takes some of every good
+  Also: help, quit, and an empty line for the year.
 
   """
 
@@ -39,13 +46,21 @@ pub fn parse_entrance(line: Str) -> Entrance? {
 }
 
 pub fn parse(line: Str) -> Request {
-  (verb, _) = first_word(line)
-  match verb.lower_ascii() {
-    "help" => :help
-    "quit" => :quit
-    "" => :blank
-    else => fail mistake("there's no such command; try `help`")
+  lowered = line.lower_ascii()
+  match lowered.words().list() {
+    [] => :query(:year)
+    ["help", ..] => :query(:help)
+    ["quit"] => :quit
+    ["status"] => :query(:status)
+    ["inventions"] => :query(:inventions)
+    ["invent", word] => :command(:invent(invention(word)))
+    ["build"] => :command(:build)
+    else => fail mistake("that isn't a command; try `help`")
   }
+}
+
+fn invention(word: Str) -> Invention {
+  Invention.from_name(word) else fail mistake("there's no such invention; try `inventions`")
 }
 
 fn first_word(line: Str) -> (Str, Str) {

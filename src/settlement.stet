@@ -1,10 +1,72 @@
 // One settlement. Nothing here can see the rest of the galaxy.
 import server/store
+import ./goods { Effect, Good, Invention, Stock }
+import ./refusal { Refusal }
 import ./stars { Star }
 import ./words { Name }
 
-pub type Settlement { pub readonly star: Star, pub readonly name: Name }
+const founding_stock = 30
+
+pub type Settlement {
+  pub readonly star: Star,
+  pub readonly name: Name,
+  pub readonly cities: Size = 1,
+  pub readonly stock: Stock = Stock {},
+  pub readonly inventions: List<Invention> = [],
+}
 
 pub Settlement is store.Row
 
-pub fn Settlement.new(star: Star, name: Name) -> Settlement { Settlement { star, name } }
+pub fn Settlement.new(star: Star, name: Name) -> Settlement {
+  var stock = Stock {}
+  stock.adjust(star.good, founding_stock)
+  Settlement { star, name, stock }
+}
+
+// What an owner can have a settlement do.
+pub type Command = invent(Invention) | build
+
+pub fn Settlement.obey(edit self, command: Command) {
+  match command {
+    :invent(invention) => @invent(invention)
+    :build => @build()
+  }
+}
+
+// ## Growing
+
+fn Settlement.level(self, effect: Effect) -> Size {
+  @inventions.count(invention => invention.effect == effect)
+}
+
+pub fn Settlement.yearly_harvest(self) -> Size { @cities * (2 + @level(:harvest)) }
+
+// The harvest stops at this much. Goods that come by ship are never turned away.
+pub fn Settlement.storage(self) -> Size { 200 * (@cities + @level(:storage)) }
+
+// The next city takes this much of every good.
+pub fn Settlement.city_cost(self) -> Size { 10 * @cities }
+
+pub fn Settlement.harvest(edit self) {
+  room = @storage() - @stock.amount(@star.good)
+  if room > 0 { @stock.adjust(@star.good, min(@yearly_harvest(), room)) }
+}
+
+fn Settlement.check_stock(self, good: Good, needed: Size) {
+  if @stock.amount(good) < needed { fail Refusal.short_of(good, needed) }
+}
+
+fn Settlement.invent(edit self, invention: Invention) {
+  if @inventions.has(invention) { fail Refusal.already_known(invention) }
+  if invention.good != @star.good { fail Refusal.foreign_invention(invention) }
+  @check_stock(invention.good, invention.cost)
+  @stock.adjust(invention.good, -invention.cost)
+  @inventions.push(invention)
+}
+
+fn Settlement.build(edit self) {
+  cost = @city_cost()
+  for good in Good.all { @check_stock(good, cost) }
+  for good in Good.all { @stock.adjust(good, -cost) }
+  @cities += 1
+}

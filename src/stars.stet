@@ -3,6 +3,8 @@ import ./goods { Good }
 
 type Coordinate = Int where -20 <= it <= 20  // In light-years.
 
+pub type Year = Int
+
 pub const max_distance = 57  // From corner to corner of the coordinates' range.
 pub type Distance = Int where 0 <= it <= max_distance
 

@@ -2,8 +2,13 @@
 import error
 import net
 import server/listener
+import server/rules
+import server/store
+import ./galaxy { database }
 import ./lobby { Denial, Owner }
-import ./protocol { Mistake }
+import ./play
+import ./protocol { Query }
+import ./settlement { Command }
 
 const max_line_size = 2_048
 
@@ -15,15 +20,15 @@ pub const options: listener.Options = listener.Options {
 
 pub fn handle_connection(edit connection: listener.Connection, joins_per_day: Int) {
   connection.send(protocol.banner)
-  owner = admit(edit connection, joins_per_day) catch e {
+  {
+    if admit(edit connection, joins_per_day) is some(owner) { attend(edit connection, owner) }
+  } catch e {
     match e {
-      Denial(denial) => return connection.send("no: {denial}\n")
-      error.Error(failure) => return connection.send(describe_outage(failure))
+      Denial(denial) => connection.send("no: {denial}\n")
+      error.Error(failure) => connection.send(describe_outage(failure))
       listener.EndReason(reason) => fail reason
     }
   }
-
-  if owner is some(admitted) { play(edit connection, admitted) }
 }
 
 // Returns none if the connection should close.
@@ -42,6 +47,7 @@ fn admit(edit connection: listener.Connection, joins_per_day: Int) -> Owner? {
         connection.send(
           "You have founded {name} at {owner.star.title()}.\n"
             + "Keep this line, which is your only way back: resume {key}\n"
+            + "Type `help` to see what you can do.\n"
         )
         return owner
       }
@@ -65,10 +71,10 @@ fn admit(edit connection: listener.Connection, joins_per_day: Int) -> Owner? {
   }
 }
 
-fn play(edit connection: listener.Connection, _owner: Owner) {
+fn attend(edit connection: listener.Connection, owner: Owner) {
   connection.idle_timeout = forever  // A player may only listen.
   connection.read_timeout = 5m
-  connection.send("Type `help` to see what you can do.\nok\n")
+  connection.send(ask(owner, :status))
   loop {
     connection.mark_idle()
     line = connection.read_line(max_line_size).utf8_lossy()
@@ -78,10 +84,26 @@ fn play(edit connection: listener.Connection, _owner: Owner) {
     }
 
     match request {
-      :help => connection.send("{protocol.help}ok\n")
-      :blank => connection.send("ok\n")
+      :query(query) => connection.send(ask(owner, query))
+      :command(command) => connection.send(carry_out(owner, command))
       :quit => return connection.send("bye\n")
     }
+  }
+}
+
+fn ask(owner: Owner, query: Query) -> Text {
+  star = owner.star
+  store.read_state(database.state(), galaxy => play.answer(galaxy, star, query))
+}
+
+// Returns once the command's effects are on disk.
+fn carry_out(owner: Owner, command: Command) -> Text {
+  star = owner.star
+  database.change(
+    rules.no_caller(),
+    (galaxy, _) => play.carry_out(edit galaxy, star, command),
+  ) catch failure {
+    describe_outage(failure)
   }
 }
 

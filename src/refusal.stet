@@ -1,0 +1,18 @@
+// Why a settlement won't carry out a command. Each reason is a fact about that settlement alone.
+import ./goods { Good, Invention }
+
+pub type Refusal =
+  | short_of(good: Good, needed: Size)
+  | already_known(Invention)
+  | foreign_invention(Invention)
+
+pub Refusal is Shown {
+  fn text(self) -> Text {
+    match self {
+      :short_of(good, needed) => "that takes {needed} {good.name}, which you don't have"
+      :already_known(invention) => "you already know {invention.name}"
+      :foreign_invention(invention) =>
+        "{invention.name} is only invented at {invention.good.name} stars, so trade for it"
+    }
+  }
+}

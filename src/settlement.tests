@@ -1,0 +1,30 @@
+// Sol harvests grain.
+fn at_sol(stock: Stock) -> Settlement { Settlement { star: :sol, name: "Home", stock } }
+
+test "an invention is paid for once, and only at a star of its good" {
+  var home = at_sol(Stock { grain: 79, ore: 99 })
+  home.invent(:genetics)
+  expect home.invent(:genetics) fails :already_known(:genetics)
+  expect home.invent(:canning) fails :short_of(:grain, 60)
+  expect home.invent(:robotics) fails :foreign_invention(:robotics)
+  expect home.stock == Stock { grain: 59, ore: 99 } and home.inventions == [:genetics]
+}
+
+test "a city takes every good, and the next takes more" {
+  var home = at_sol(Stock { ore: 30, ice: 30, grain: 30, spice: 29 })
+  home.build()
+  expect home.build() fails :short_of(:spice, 20)
+  expect home.cities == 2 and home.stock == Stock { ore: 20, ice: 20, grain: 20, spice: 19 }
+}
+
+test "the harvest fills the stores, and never throws away what's over" {
+  (before, after) = each((0, 2), (199, 200), (200, 200), (500, 500))
+  var home = at_sol(Stock { grain: before })
+  home.harvest()
+  expect home.stock == Stock { grain: after }
+}
+
+test "cities and inventions raise the harvest and the stores" {
+  home = Settlement { ..at_sol(Stock {}), cities: 3, inventions: [:robotics, :genetics, :canning] }
+  expect home.yearly_harvest() == 12 and home.storage() == 800
+}
