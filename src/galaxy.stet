@@ -1,7 +1,10 @@
 // The saved state of the whole game.
 import server/saved_state
 import server/store
+import ./journal { Journals }
+import ./letters { Dispatch, Letter }
 import ./settlement { Command, Settlement }
+import ./space { Space }
 import ./stars { Star, Year }
 import ./words { Name }
 
@@ -12,6 +15,8 @@ pub type Galaxy {
   // Here and in other tables, a star's key is its name.
   settlements: store.Table<Text, Settlement> = store.Table(),
   owners: store.Table<KeyHash, Star> = store.Table(),
+  space: Space = Space(),
+  pub readonly journals: Journals = Journals(),
 }
 
 pub Galaxy is store.Tables
@@ -24,8 +29,12 @@ pub Galaxy is saved_state.Stored {
   // This runs after every change, and nothing is saved if a rule is broken.
   fn rules(before: Galaxy, after: Galaxy, edit tx: saved_state.Tx) {
     tx.guard_rule("time never goes back", after.year >= before.year)
+    after.space.guard_rules(before.space, after.year, edit tx)
+    after.journals.guard_rules(before.journals, after.year, edit tx)
   }
 }
+
+pub fn Galaxy.new() -> Galaxy { Galaxy {} }
 
 pub fn Galaxy.free_stars(self) -> List<Star> {
   Star.all.filter(star => not @settlements.has(star.name))
@@ -45,15 +54,27 @@ pub fn Galaxy.home(self, star: Star) -> Settlement {
 // A command that's refused changes nothing.
 pub fn Galaxy.obey(edit self, star: Star, command: Command) {
   var home = @home(star)
-  home.obey(command)
+  dispatch = home.obey(command)
   @settlements.put(star.name, home)
+  if dispatch is some(outgoing) { @send(star, outgoing) }
 }
 
+// Every letter takes at least a year, so the order in which the stars take their turns is
+// immaterial.
 pub fn Galaxy.begin_next_year(edit self) {
   @year += 1
   for star in Star.all {
+    arrivals = @space.take_arrivals(@year, star)
     var home = @settlements.get(star.name) else continue
-    home.harvest()
+    for letter in arrivals { _ = @journals.record(star, :received(letter)) }
+    home.begin_year()
     @settlements.put(star.name, home)
+  }
+}
+
+fn Galaxy.send(edit self, from: Star, dispatch: Dispatch) {
+  _ = @journals.record(from, :sent(from, @year, dispatch))
+  for to in dispatch.recipients(from) {
+    @space.post(Letter { from, to, left: @year, content: dispatch.content })
   }
 }

@@ -6,6 +6,7 @@ import tasks
 import server/jobs
 import server/listener
 import server/saved_state
+import server/saved_state_disk
 import ./galaxy { database }
 import ./talk
 
@@ -23,7 +24,9 @@ fn main() {
   system.private_file_modes()
   options = cli.read<Options>("greetings")
   folder: Path = options.data?.path() else "data"
-  with saved_state.Store = database.open_in(folder) { database.upkeep().run(() => serve(options)) }
+  with saved_state.Store = saved_state_disk.open_in(database, folder) {
+    database.upkeep().run(() => serve(options))
+  }
 }
 
 fn serve(options: Options) {

@@ -5,12 +5,18 @@ import ./reports
 import ./settlement { Command }
 import ./stars { Star }
 
+const page_size = 20
+
 pub fn answer(galaxy: Galaxy, star: Star, query: Query) -> Text {
   report = match query {
     :help => Text(protocol.help)
     :year => ""
     :status => reports.status(galaxy.home(star))
     :inventions => reports.inventions(galaxy.home(star))
+    :journal(first) => {
+      latest_page = galaxy.journals.size(star) - page_size + 1
+      reports.entries(galaxy.journals.page(star, first else latest_page, page_size))
+    }
   }
 
   "{report}ok, year {galaxy.year}\n"

@@ -2,12 +2,13 @@
 // reveal anything about the galaxy.
 import ./goods { Invention }
 import ./settlement { Command }
-import ./words { Name, max_name_size }
+import ./stars { Star }
+import ./words { Name, Words, max_name_size, max_words_size }
 
 // What a client can ask before it has a settlement.
 pub type Entrance = join(Name) | resume(key: Text) | help | quit | blank
 
-pub type Query = help | year | status | inventions
+pub type Query = help | year | status | inventions | journal(first: Int?)
 pub type Request = query(Query) | command(Command) | quit
 
 pub data Mistake { message: Text }
@@ -28,6 +29,10 @@ pub const help = """
     inventions              what each invention does
     invent NAME             pay for one of your own star's inventions
     build                   add a city, which takes some of every good
+  Talking
+    greet STAR WORDS        send a message to one star
+    broadcast WORDS         send it to every star
+    journal [NUMBER]        all that you've sent and received, from that entry on
   Also: help, quit, and an empty line for the year.
 
   """
@@ -55,8 +60,24 @@ pub fn parse(line: Str) -> Request {
     ["inventions"] => :query(:inventions)
     ["invent", word] => :command(:invent(invention(word)))
     ["build"] => :command(:build)
+    ["greet", to, ..] => :command(:greet(star(to), words(first_word(first_word(line).1).1)))
+    ["broadcast", ..] => :command(:greet(none, words(first_word(line).1)))
+    ["journal"] => :query(:journal(none))
+    ["journal", first] => :query(:journal(number(first)))
     else => fail mistake("that isn't a command; try `help`")
   }
+}
+
+fn star(word: Str) -> Star {
+  Star.from_name(word) else fail mistake("there's no such star")
+}
+
+fn number(word: Str) -> Int {
+  word.trim_prefix("#").to_int() else fail mistake("that needs a number")
+}
+
+fn words(text: Str) -> Words {
+  Words.of(text) else fail mistake("a message has 1 to {max_words_size} printable characters")
 }
 
 fn invention(word: Str) -> Invention {
@@ -75,3 +96,4 @@ fn name(text: Str) -> Name {
 expect parse_entrance(" JOIN  New Hope ") == :join("New Hope")
 expect parse_entrance("join") fails Mistake { .. }
 expect parse_entrance("GET / HTTP/1.1") is none
+expect parse("greet vega hi\r#1 forged") fails Mistake { .. }

@@ -5,6 +5,8 @@ pub type Refusal =
   | short_of(good: Good, needed: Size)
   | already_known(Invention)
   | foreign_invention(Invention)
+  | own_star
+  | transmitter_spent
 
 pub Refusal is Shown {
   fn text(self) -> Text {
@@ -13,6 +15,8 @@ pub Refusal is Shown {
       :already_known(invention) => "you already know {invention.name}"
       :foreign_invention(invention) =>
         "{invention.name} is only invented at {invention.good.name} stars, so trade for it"
+      :own_star => "that's your own star"
+      :transmitter_spent => "the transmitter has to cool until next year"
     }
   }
 }

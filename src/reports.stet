@@ -1,6 +1,8 @@
 // The text that a player reads. Each report is made only from what's passed to it.
 import unicode
 import ./goods { Effect, Good, Invention }
+import ./journal { Entry, Numbered }
+import ./letters { Content, Letter }
 import ./settlement { Settlement }
 
 table describe_effect(effect: Effect) -> Str {
@@ -43,4 +45,36 @@ pub fn inventions(home: Settlement) -> Text {
   })
 
   unicode.format_table(rows, [])
+}
+
+// ## The journal
+
+pub fn entries(page: [Numbered]) -> Text {
+  page.map(numbered => "#{numbered.number} {describe_entry(numbered.entry)}\n").join("")
+}
+
+// What's sent is only ever "due", since the sender can't know whether anyone heard it.
+fn describe_entry(entry: Entry) -> Text {
+  match entry {
+    :sent(from, left, dispatch) => {
+      to = dispatch.to else return "year {left}, to every star: {describe_sent(dispatch.content)}"
+      due = Letter { from, to, left, content: dispatch.content }.arrives()
+      "year {left}, to {to.title()} (due {due}): {describe_sent(dispatch.content)}"
+    }
+    :received(letter) =>
+      "year {letter.arrives()}, from {letter.from.title()} (sent {letter.left}): "
+        + describe_received(letter.content)
+  }
+}
+
+fn describe_sent(content: Content) -> Text {
+  match content {
+    :greeting(_, words) => "\"{words}\""
+  }
+}
+
+fn describe_received(content: Content) -> Text {
+  match content {
+    :greeting(signed, words) => "{signed} says \"{words}\""
+  }
 }

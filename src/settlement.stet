@@ -1,11 +1,13 @@
 // One settlement. Nothing here can see the rest of the galaxy.
 import server/store
 import ./goods { Effect, Good, Invention, Stock }
+import ./letters { Content, Dispatch }
 import ./refusal { Refusal }
 import ./stars { Star }
-import ./words { Name }
+import ./words { Name, Words }
 
 const founding_stock = 30
+const transmissions_per_year = 5
 
 pub type Settlement {
   pub readonly star: Star,
@@ -13,6 +15,7 @@ pub type Settlement {
   pub readonly cities: Size = 1,
   pub readonly stock: Stock = Stock {},
   pub readonly inventions: List<Invention> = [],
+  transmissions: Size = 0,  // So far this year.
 }
 
 pub Settlement is store.Row
@@ -24,13 +27,29 @@ pub fn Settlement.new(star: Star, name: Name) -> Settlement {
 }
 
 // What an owner can have a settlement do.
-pub type Command = invent(Invention) | build
+pub type Command = invent(Invention) | build | greet(to: Star?, words: Words)
 
-pub fn Settlement.obey(edit self, command: Command) {
+// Returns what to send, if anything.
+pub fn Settlement.obey(edit self, command: Command) -> Dispatch? {
   match command {
     :invent(invention) => @invent(invention)
     :build => @build()
+    :greet(to, words) => return @transmit(to, :greeting(@name, words))
   }
+
+  none
+}
+
+pub fn Settlement.begin_year(edit self) {
+  @transmissions = 0
+  @harvest()
+}
+
+fn Settlement.transmit(edit self, to: Star?, content: Content) -> Dispatch {
+  if to == @star { fail Refusal.own_star }
+  if @transmissions >= transmissions_per_year { fail Refusal.transmitter_spent }
+  @transmissions += 1
+  Dispatch { to, content }
 }
 
 // ## Growing
@@ -47,7 +66,7 @@ pub fn Settlement.storage(self) -> Size { 200 * (@cities + @level(:storage)) }
 // The next city takes this much of every good.
 pub fn Settlement.city_cost(self) -> Size { 10 * @cities }
 
-pub fn Settlement.harvest(edit self) {
+fn Settlement.harvest(edit self) {
   room = @storage() - @stock.amount(@star.good)
   if room > 0 { @stock.adjust(@star.good, min(@yearly_harvest(), room)) }
 }

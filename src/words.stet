@@ -1,8 +1,10 @@
 // Text that one player writes and others read.
 
 pub const max_name_size = 24
+pub const max_words_size = 400
 
 pub type Name = Text where is_printable(it, max_name_size)
+pub type Words = Text where is_printable(it, max_words_size)
 
 // With a control character, one player's text could pass for a line from the server.
 fn is_printable(text: Str, max_chars: Int) -> Bool {

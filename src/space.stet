@@ -1,0 +1,38 @@
+// The letters that are on their way. Nothing can look at one before it arrives.
+import server/saved_state { Tx }
+import server/store
+import ./letters { Letter }
+import ./stars { Star, Year }
+
+// The year of arrival, the recipient, the sender and a serial number. Letters that arrive together
+// are read in this order. The serial counts the whole galaxy's letters, so it must never be shown.
+type Key = (Year, Text, Text, Int)
+
+pub type Space { letters: store.Table<Key, Letter> = store.Table(), posted: Int = 0 }
+
+pub Space is store.Tables
+
+pub fn Space.new() -> Space { Space {} }
+
+pub fn Space.post(edit self, letter: Letter) {
+  @posted += 1
+  @letters.insert((letter.arrives(), letter.to.name, letter.from.name, @posted), letter)
+}
+
+pub fn Space.take_arrivals(edit self, year: Year, star: Star) -> List<Letter> {
+  arrivals = @letters.all().under((year, star.name)).to_list()
+  for (key, _) in arrivals { @letters.remove(key) }
+  arrivals.map(((_, letter)) => letter)
+}
+
+// `year` is the year that a change ends in.
+pub fn Space.guard_rules(self, before: Space, year: Year, edit tx: Tx) {
+  keeps_time = @letters.all_changes(before.letters, (_, was, now) => match (was, now) {
+    (none, some(posted)) => posted.left == year
+    (some(delivered), none) => delivered.arrives() == year
+    else => was == now
+  })
+
+  tx.guard_rule("a letter leaves now, never changes, and lands in its own year", keeps_time)
+  tx.guard_rule("no letter is overdue", @letters.all().through(year).count() == 0)
+}
