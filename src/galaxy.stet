@@ -51,6 +51,8 @@ pub fn Galaxy.home(self, star: Star) -> Settlement {
   @settlements.get(star.name) else panic("a settlement is never removed")
 }
 
+pub fn Galaxy.mark_shown(edit self, star: Star, number: Int) { @journals.mark_shown(star, number) }
+
 // A command that's refused changes nothing.
 pub fn Galaxy.obey(edit self, star: Star, command: Command) {
   var home = @home(star)

@@ -13,6 +13,7 @@ pub type Journals {
   // On disk, since nothing is dropped however long an owner is away.
   entries: store.Table<(Text, Int), Entry, store.OnDisk> = store.Table(),
   sizes: store.Table<Text, Int> = store.Table(),
+  last_shown: store.Table<Text, Int> = store.Table(),
 }
 
 pub Journals is store.Tables
@@ -33,6 +34,13 @@ pub fn Journals.record(edit self, star: Star, entry: Entry) -> Int {
 pub fn Journals.page(self, star: Star, first: Int, limit: Int) -> List<Numbered> {
   rows = @entries.all().under(star.name).from((star.name, first)).limit(limit).to_list()
   rows.map((((_, number), entry)) => Numbered { number, entry })
+}
+
+// The number of the latest entry that has been sent to one of the owner's connections.
+pub fn Journals.shown(self, star: Star) -> Int { @last_shown.get(star.name) else 0 }
+
+pub fn Journals.mark_shown(edit self, star: Star, number: Int) {
+  if number > @shown(star) { @last_shown.put(star.name, number) }
 }
 
 // `year` is the year that a change ends in.

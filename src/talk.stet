@@ -1,4 +1,5 @@
-// Handles one connection. A reply's last line begins with "ok" or "no".
+// Handles one connection. A reply's last line begins with "ok" or "no". Journal entries
+// are sent as they happen, and begin with "#".
 import error
 import net
 import server/listener
@@ -8,14 +9,17 @@ import ./galaxy { database }
 import ./lobby { Denial, Owner }
 import ./play
 import ./protocol { Query }
+import ./reports
 import ./settlement { Command }
 
 const max_line_size = 2_048
+const entries_per_write = 100
 
 pub const options: listener.Options = listener.Options {
   idle_timeout: 5m,
   shutdown_timeout: 4s,
   files_per_connection: 0,
+  memory_per_connection: 512 << 10,
 }
 
 pub fn handle_connection(edit connection: listener.Connection, joins_per_day: Int) {
@@ -75,20 +79,50 @@ fn attend(edit connection: listener.Connection, owner: Owner) {
   connection.idle_timeout = forever  // A player may only listen.
   connection.read_timeout = 5m
   connection.send(ask(owner, :status))
+  star = owner.star
+  var shown = database.state().journals.shown(star)
   loop {
+    shown = show_news(edit connection, owner, shown)
+    news = database.watch(galaxy => galaxy.journals.size(star) > shown)
     connection.mark_idle()
-    line = connection.read_line(max_line_size).utf8_lossy()
-    request = protocol.parse(line) catch mistake {
+    line = connection.read_line_or(max_line_size, news.key, () => news.is_due()) else continue
+    request = protocol.parse(line.utf8_lossy()) catch mistake {
       connection.send("no: {mistake.message}\n")
       continue
     }
 
     match request {
       :query(query) => connection.send(ask(owner, query))
-      :command(command) => connection.send(carry_out(owner, command))
+      :command(command) => {
+        reply = carry_out(owner, command)
+        shown = show_news(edit connection, owner, shown)  // This has what the command sent.
+        connection.send(reply)
+      }
       :quit => return connection.send("bye\n")
     }
   }
+}
+
+// Sends the journal's entries after the one numbered `shown`, and returns the last one's number.
+fn show_news(edit connection: listener.Connection, owner: Owner, shown: Int) -> Int {
+  star = owner.star
+  var last = shown
+  while last < database.state().journals.size(star) {
+    page = store.read_state(
+      database.state(),
+      galaxy => galaxy.journals.page(star, last + 1, entries_per_write),
+    )
+    connection.send(reports.entries(page))
+    last += page.size
+
+    // Sending comes first, so a failure here can repeat an entry's line but can't hide one.
+    connection.flush()
+    database.change(rules.no_caller(), (galaxy, _) => galaxy.mark_shown(star, last)) catch failure {
+      Log.line("can't save how much of a journal was shown: {failure}")
+    }
+  }
+
+  last
 }
 
 fn ask(owner: Owner, query: Query) -> Text {
