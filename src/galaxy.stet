@@ -4,6 +4,7 @@ import server/store
 import ./journal { Journals }
 import ./letters { Dispatch, Letter }
 import ./settlement { Command, Settlement }
+import ./sky { Sighting, Sky }
 import ./space { Space }
 import ./stars { Star, Year }
 import ./words { Name }
@@ -16,6 +17,7 @@ pub type Galaxy {
   settlements: store.Table<Text, Settlement> = store.Table(),
   owners: store.Table<KeyHash, Star> = store.Table(),
   space: Space = Space(),
+  sky: Sky = Sky(),
   pub readonly journals: Journals = Journals(),
 }
 
@@ -51,6 +53,19 @@ pub fn Galaxy.home(self, star: Star) -> Settlement {
   @settlements.get(star.name) else panic("a settlement is never removed")
 }
 
+pub fn Galaxy.observe(self, observer: Star, star: Star) -> Sighting {
+  if star == observer {
+    return Sighting { star, year: @year, portrait: @home(star).portrait() }
+  }
+
+  @sky.observe(observer, star, @year)
+}
+
+// Every star, with the nearest first.
+pub fn Galaxy.survey(self, observer: Star) -> List<Sighting> {
+  Star.all.map(star => @observe(observer, star)).sorted_by(sighting => -sighting.year)
+}
+
 pub fn Galaxy.mark_shown(edit self, star: Star, number: Int) { @journals.mark_shown(star, number) }
 
 // A command that's refused changes nothing.
@@ -64,7 +79,9 @@ pub fn Galaxy.obey(edit self, star: Star, command: Command) {
 // Every letter takes at least a year, so the order in which the stars take their turns is
 // immaterial.
 pub fn Galaxy.begin_next_year(edit self) {
+  for home in @settlements.all().values() { @sky.record(@year, home.star, home.portrait()) }
   @year += 1
+  @sky.fade(@year)
   for star in Star.all {
     arrivals = @space.take_arrivals(@year, star)
     var home = @settlements.get(star.name) else continue

@@ -1,5 +1,6 @@
 // The game as its players see it. Bellatrix is 4 light-years from Sol, and Naos is 5.
 import ./helpers { enter, enter_all, pass_years, report, settle, settled }
+import ./stars { distance }
 
 // ## Greetings
 
@@ -51,4 +52,47 @@ test "the journal shows its latest page, or the one that's asked for" {
   (line, first, size) = each(("journal", 11, 20), ("journal 2", 2, 20), ("journal #29", 29, 2))
   page = report(galaxy, :sol, line)
   expect page[0].starts_with("#{first} ") and page.size == size
+}
+
+// ## The telescope
+
+test "a new settlement can't be seen until its light arrives" {
+  var galaxy = settled([:sol, :bellatrix])
+  pass_years(edit galaxy, 3)
+  expect report(galaxy, :sol, "telescope bellatrix")
+    == ["Bellatrix, a star of ore 4 light-years away, as it was in year -1:", "nobody lived there"]
+  pass_years(edit galaxy, 1)
+  expect report(galaxy, :sol, "telescope bellatrix")[1] == "settlement  New Bellatrix"
+  expect report(galaxy, :sol, "telescope")[..3] == [
+    "star        light-years  good   as of  cities  inventions  settlement",
+    "Sol                   0  grain      4       1           0  New Sol",
+    "Bellatrix             4  ore        0       1           0  New Bellatrix",
+  ]
+}
+
+test "every star sees every other exactly as it was when the light left" {
+  var galaxy = settled(Star.all)
+  for year in 0..70 {
+    for star in Star.all { galaxy.obey(star, :rename("{star.name} {year}")) }
+    pass_years(edit galaxy, 1)
+  }
+
+  for observer in Star.all {
+    for star in Star.all.filter(other => other != observer) {
+      expect galaxy.observe(observer, star).portrait?.name
+        == "{star.name} {70 - distance(observer, star)}"
+    }
+  }
+}
+
+test "two rivals can each be ahead in their own scores" {
+  var galaxy = settled([:sol, :bellatrix])
+  pass_years(edit galaxy, 10)
+  enter_all(edit galaxy, :sol, ["invent genetics"])
+  enter_all(edit galaxy, :bellatrix, ["invent robotics"])
+  pass_years(edit galaxy, 3)
+  expect report(galaxy, :sol, "scores")[1..]
+    == ["   15  Sol           13  New Sol", "   10  Bellatrix      9  New Bellatrix"]
+  expect report(galaxy, :bellatrix, "scores")[1..]
+    == ["   15  Bellatrix     13  New Bellatrix", "   10  Sol            9  New Sol"]
 }

@@ -8,7 +8,16 @@ import ./words { Name, Words, max_name_size, max_words_size }
 // What a client can ask before it has a settlement.
 pub type Entrance = join(Name) | resume(key: Text) | help | quit | blank
 
-pub type Query = help | year | status | inventions | journal(first: Int?)
+pub type Query =
+  | help
+  | year
+  | status
+  | inventions
+  | survey
+  | observe(Star)
+  | scores
+  | journal(first: Int?)
+
 pub type Request = query(Query) | command(Command) | quit
 
 pub data Mistake { message: Text }
@@ -29,6 +38,10 @@ pub const help = """
     inventions              what each invention does
     invent NAME             pay for one of your own star's inventions
     build                   add a city, which takes some of every good
+    rename NAME             change your settlement's name
+  Looking
+    telescope [STAR]        every star, or one in detail, as it was when the light left
+    scores                  10 a city and 5 an invention, as far as you can see
   Talking
     greet STAR WORDS        send a message to one star
     broadcast WORDS         send it to every star
@@ -60,6 +73,10 @@ pub fn parse(line: Str) -> Request {
     ["inventions"] => :query(:inventions)
     ["invent", word] => :command(:invent(invention(word)))
     ["build"] => :command(:build)
+    ["rename", ..] => :command(:rename(name(first_word(line).1)))
+    ["telescope"] => :query(:survey)
+    ["telescope", word] => :query(:observe(star(word)))
+    ["scores"] => :query(:scores)
     ["greet", to, ..] => :command(:greet(star(to), words(first_word(first_word(line).1).1)))
     ["broadcast", ..] => :command(:greet(none, words(first_word(line).1)))
     ["journal"] => :query(:journal(none))
@@ -69,7 +86,7 @@ pub fn parse(line: Str) -> Request {
 }
 
 fn star(word: Str) -> Star {
-  Star.from_name(word) else fail mistake("there's no such star")
+  Star.from_name(word) else fail mistake("there's no such star; try `telescope`")
 }
 
 fn number(word: Str) -> Int {

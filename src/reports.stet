@@ -4,6 +4,10 @@ import ./goods { Effect, Good, Invention }
 import ./journal { Entry, Numbered }
 import ./letters { Content, Letter }
 import ./settlement { Settlement }
+import ./sky { Sighting }
+import ./stars { Year }
+
+type Row = List<Text>
 
 table describe_effect(effect: Effect) -> Str {
   :harvest => "each city harvests 1 more a year"
@@ -31,7 +35,7 @@ pub fn status(home: Settlement) -> Text {
 }
 
 pub fn inventions(home: Settlement) -> Text {
-  rows: List<List<Text>> = Invention.all.map(invention => {
+  rows = Invention.all.map(invention => {
     way: Text = if home.inventions.has(invention) {
       "known"
     } else if invention.good == home.star.good {
@@ -40,11 +44,53 @@ pub fn inventions(home: Settlement) -> Text {
       "trade for it; {invention.good.name} stars invent it for {invention.cost}"
     }
 
-    row: List<Text> = [invention.name, describe_effect(invention.effect), way]
+    row: Row = [invention.name, describe_effect(invention.effect), way]
     row
   })
 
   unicode.format_table(rows, [])
+}
+
+// ## The telescope
+
+pub fn survey(sightings: [Sighting], now: Year) -> Text {
+  var rows: List<Row> = [
+    ["star", "light-years", "good", "as of", "cities", "inventions", "settlement"],
+  ]
+  for seen in sightings {
+    var row: Row = [seen.star.title(), "{now - seen.year}", seen.star.good.name, "{seen.year}"]
+    if seen.portrait is some(portrait) {
+      row.append(["{portrait.cities}", "{portrait.inventions.size}", portrait.name])
+    }
+
+    rows.push(row)
+  }
+
+  unicode.format_table(rows, [:left, :right, :left, :right, :right, :right])
+}
+
+pub fn close_up(seen: Sighting, now: Year) -> Text {
+  heading =
+    "{seen.star.title()}, a star of {seen.star.good.name} {now - seen.year} light-years away, "
+      + "as it was in year {seen.year}:\n"
+  portrait = seen.portrait else return heading + "nobody lived there\n"
+  rows: List<Row> = [
+    ["settlement", portrait.name],
+    ["cities", "{portrait.cities}"],
+    ["inventions", list_inventions(portrait.inventions)],
+  ]
+  heading + unicode.format_table(rows, [])
+}
+
+// There's no one ranking, since each star sees the others at different ages.
+pub fn scores(sightings: [Sighting]) -> Text {
+  var rows: List<Row> = [["score", "star", "as of", "settlement"]]
+  for seen in sightings.sorted_by(seen => -(seen.portrait?.score() else 0)) {
+    portrait = seen.portrait else continue
+    rows.push(["{portrait.score()}", seen.star.title(), "{seen.year}", portrait.name])
+  }
+
+  unicode.format_table(rows, [:right, :left, :right])
 }
 
 // ## The journal

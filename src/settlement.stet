@@ -26,14 +26,24 @@ pub fn Settlement.new(star: Star, name: Name) -> Settlement {
   Settlement { star, name, stock }
 }
 
+// What a telescope shows of a settlement.
+pub data Portrait { name: Name, cities: Size, inventions: List<Invention> }
+
+pub fn Portrait.score(self) -> Int { 10 * @cities + 5 * @inventions.size }
+
+pub fn Settlement.portrait(self) -> Portrait {
+  Portrait { name: @name, cities: @cities, inventions: @inventions }
+}
+
 // What an owner can have a settlement do.
-pub type Command = invent(Invention) | build | greet(to: Star?, words: Words)
+pub type Command = invent(Invention) | build | rename(Name) | greet(to: Star?, words: Words)
 
 // Returns what to send, if anything.
 pub fn Settlement.obey(edit self, command: Command) -> Dispatch? {
   match command {
     :invent(invention) => @invent(invention)
     :build => @build()
+    :rename(name) => @name = name
     :greet(to, words) => return @transmit(to, :greeting(@name, words))
   }
 

@@ -1,0 +1,32 @@
+// The light that has left each settlement. It's the only way to see another star.
+import server/store
+import ./settlement { Portrait }
+import ./stars { Star, Year, distance, max_distance }
+
+// How a star looked as `year` ended. It has no portrait if nobody lived there then.
+pub data Sighting { star: Star, year: Year, portrait: Portrait? }
+
+pub type Sky { portraits: store.Table<(Year, Text), Portrait> = store.Table() }
+
+pub Sky is store.Tables
+
+pub fn Sky.new() -> Sky { Sky {} }
+
+// Call this for each settlement as a year ends.
+pub fn Sky.record(edit self, year: Year, star: Star, portrait: Portrait) {
+  @portraits.insert((year, star.name), portrait)
+}
+
+// Drops the light that has passed every star.
+pub fn Sky.fade(edit self, now: Year) {
+  for key in @portraits.all().before(now - max_distance).keys() { @portraits.remove(key) }
+}
+
+pub fn Sky.observe(self, observer: Star, star: Star, now: Year) -> Sighting {
+  // A star is seen by the light that left it as many years ago as it's distant.
+  claim result.star == star and result.year == now - distance(observer, star)
+  claim identical(result.portrait, @portraits.row((now - distance(observer, star), star.name)))
+
+  year = now - distance(observer, star)
+  Sighting { star, year, portrait: @portraits.get((year, star.name)) }
+}
