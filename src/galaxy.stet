@@ -71,9 +71,9 @@ pub fn Galaxy.mark_shown(edit self, star: Star, number: Int) { @journals.mark_sh
 // A command that's refused changes nothing.
 pub fn Galaxy.obey(edit self, star: Star, command: Command) {
   var home = @home(star)
-  dispatch = home.obey(command)
+  outgoing = home.obey(command)
   @settlements.put(star.name, home)
-  if dispatch is some(outgoing) { @send(star, outgoing) }
+  for dispatch in outgoing { @send(star, dispatch) }
 }
 
 // Every letter takes at least a year, so the order in which the stars take their turns is
@@ -85,8 +85,11 @@ pub fn Galaxy.begin_next_year(edit self) {
   for star in Star.all {
     arrivals = @space.take_arrivals(@year, star)
     var home = @settlements.get(star.name) else continue
-    for letter in arrivals { _ = @journals.record(star, :received(letter)) }
-    home.begin_year()
+    for letter in arrivals {
+      home.receive(@journals.record(star, :received(letter)), letter)
+    }
+
+    for dispatch in home.begin_year(@year) { @send(star, dispatch) }
     @settlements.put(star.name, home)
   }
 }

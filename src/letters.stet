@@ -1,8 +1,9 @@
 // What travels between stars, and how long it takes.
+import ./offers { Offer, Verdict }
 import ./stars { Star, Year, distance }
 import ./words { Name, Words }
 
-pub type Content = greeting(signed: Name, words: Words)
+pub type Content = greeting(signed: Name, words: Words) | offer(Offer) | answer(Offer, Verdict)
 
 // What a settlement asks to have sent. With no star, it's a broadcast to all the others. The galaxy
 // adds the sender and the year, so a settlement can't get those wrong.
@@ -23,4 +24,9 @@ pub fn Dispatch.recipients(self, from: Star) -> List<Star> {
   }
 
   if @to is some(to) { [to] } else { Star.all.filter(star => star != from) }
+}
+
+// What goes back to the star that made an offer.
+pub fn replies(to: Star, offer: Offer, verdict: Verdict) -> List<Dispatch> {
+  [Dispatch { to, content: :answer(offer, verdict) }]
 }

@@ -16,6 +16,7 @@ pub fn answer(galaxy: Galaxy, star: Star, query: Query) -> Text {
     :survey => reports.survey(galaxy.survey(star), galaxy.year)
     :observe(other) => reports.close_up(galaxy.observe(star, other), galaxy.year)
     :scores => reports.scores(galaxy.survey(star))
+    :offers => reports.offers(galaxy.home(star))
     :journal(first) => {
       latest_page = galaxy.journals.size(star) - page_size + 1
       reports.entries(galaxy.journals.page(star, first else latest_page, page_size))

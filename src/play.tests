@@ -96,3 +96,61 @@ test "two rivals can each be ahead in their own scores" {
   expect report(galaxy, :bellatrix, "scores")[1..]
     == ["   15  Bellatrix     13  New Bellatrix", "   10  Sol            9  New Sol"]
 }
+
+// ## Swapping inventions
+
+// In year 0, Sol knows genetics and has offered it for Bellatrix's robotics.
+fn with_offer_sent() -> Galaxy {
+  var galaxy = settled([:sol, :bellatrix])
+  enter_all(edit galaxy, :bellatrix, ["invent robotics"])
+  enter_all(edit galaxy, :sol, ["invent genetics", "offer bellatrix genetics for robotics"])
+  galaxy
+}
+
+fn latest_entry(galaxy: Galaxy, star: Star) -> Text {
+  report(galaxy, star, "journal").last() else panic("the journal is empty")
+}
+
+test "whoever accepts learns at once, and the sender when the answer arrives" {
+  var galaxy = with_offer_sent()
+  pass_years(edit galaxy, 4)
+  expect report(galaxy, :bellatrix, "offers")[1] == "    1  Sol   genetics  robotics  34"
+  enter_all(edit galaxy, :bellatrix, ["accept 1"])
+  expect galaxy.home(:bellatrix).inventions == [:robotics, :genetics]
+  expect enter(edit galaxy, :bellatrix, "accept 1").starts_with("no: no offer")
+
+  pass_years(edit galaxy, 3)
+  expect galaxy.home(:sol).inventions == [:genetics]
+  pass_years(edit galaxy, 1)
+  expect galaxy.home(:sol).inventions == [:genetics, :robotics]
+  expect latest_entry(galaxy, :sol)
+    == "#2 year 8, from Bellatrix (sent 4): your offer of genetics for robotics is accepted"
+}
+
+test "an offer that's on its way is refused just like one that was never made" {
+  var galaxy = with_offer_sent(), quiet = settled([:bellatrix])
+  pass_years(edit galaxy, 3)
+  expect enter(edit galaxy, :bellatrix, "accept 1") == enter(edit quiet, :bellatrix, "accept 1")
+}
+
+test "an offer that's declined or left to lapse teaches nobody" {
+  var galaxy = with_offer_sent()
+  pass_years(edit galaxy, 33)
+  (line, ending) = each(("decline 1", "is declined"), ("", "has lapsed"))
+  enter_all(edit galaxy, :bellatrix, [line])
+  pass_years(edit galaxy, 1)
+  expect enter(edit galaxy, :bellatrix, "accept 1").starts_with("no: no offer")
+
+  pass_years(edit galaxy, 4)
+  expect latest_entry(galaxy, :sol).ends_with(ending)
+  expect galaxy.home(:sol).inventions == [:genetics]
+  expect galaxy.home(:bellatrix).inventions == [:robotics]
+}
+
+test "nobody can offer or pay with an invention that they don't know" {
+  var galaxy = with_offer_sent()
+  expect enter(edit galaxy, :sol, "offer naos fusion for alchemy") == "no: you don't have fusion\n"
+  enter_all(edit galaxy, :sol, ["offer bellatrix genetics for fusion"])
+  pass_years(edit galaxy, 4)
+  expect enter(edit galaxy, :bellatrix, "accept 2") == "no: you don't have fusion\n"
+}

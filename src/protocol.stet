@@ -16,6 +16,7 @@ pub type Query =
   | survey
   | observe(Star)
   | scores
+  | offers
   | journal(first: Int?)
 
 pub type Request = query(Query) | command(Command) | quit
@@ -46,6 +47,10 @@ pub const help = """
     greet STAR WORDS        send a message to one star
     broadcast WORDS         send it to every star
     journal [NUMBER]        all that you've sent and received, from that entry on
+  Trading
+    offer STAR robotics for genetics    swap inventions, at the speed of light
+    offers                              the offers that are waiting for your answer
+    accept NUMBER, decline NUMBER       answer one
   Also: help, quit, and an empty line for the year.
 
   """
@@ -79,6 +84,11 @@ pub fn parse(line: Str) -> Request {
     ["scores"] => :query(:scores)
     ["greet", to, ..] => :command(:greet(star(to), words(first_word(first_word(line).1).1)))
     ["broadcast", ..] => :command(:greet(none, words(first_word(line).1)))
+    ["offer", to, gives, "for", wants] =>
+      :command(:offer(star(to), invention(gives), invention(wants)))
+    ["offers"] => :query(:offers)
+    ["accept", word] => :command(:accept(number(word)))
+    ["decline", word] => :command(:decline(number(word)))
     ["journal"] => :query(:journal(none))
     ["journal", first] => :query(:journal(number(first)))
     else => fail mistake("that isn't a command; try `help`")

@@ -1,10 +1,13 @@
 // Why a settlement won't carry out a command. Each reason is a fact about that settlement alone.
 import ./goods { Good, Invention }
+import ./offers { Lot }
 
 pub type Refusal =
   | short_of(good: Good, needed: Size)
   | already_known(Invention)
   | foreign_invention(Invention)
+  | cannot_pay(Lot)
+  | no_such_offer
   | own_star
   | transmitter_spent
 
@@ -15,6 +18,8 @@ pub Refusal is Shown {
       :already_known(invention) => "you already know {invention.name}"
       :foreign_invention(invention) =>
         "{invention.name} is only invented at {invention.good.name} stars, so trade for it"
+      :cannot_pay(lot) => "you don't have {lot}"
+      :no_such_offer => "no offer with that number is waiting; try `offers`"
       :own_star => "that's your own star"
       :transmitter_spent => "the transmitter has to cool until next year"
     }

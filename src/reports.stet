@@ -3,6 +3,7 @@ import unicode
 import ./goods { Effect, Good, Invention }
 import ./journal { Entry, Numbered }
 import ./letters { Content, Letter }
+import ./offers { Offer, Verdict }
 import ./settlement { Settlement }
 import ./sky { Sighting }
 import ./stars { Year }
@@ -49,6 +50,18 @@ pub fn inventions(home: Settlement) -> Text {
   })
 
   unicode.format_table(rows, [])
+}
+
+pub fn offers(home: Settlement) -> Text {
+  if home.pending.is_empty() { return "No offers are waiting.\n" }
+  var rows: List<Row> = [["offer", "from", "you get", "you pay", "lapses in year"]]
+  for waiting in home.pending {
+    Offer { gives, wants, .. } = waiting.offer
+    price = if home.can_pay(wants) { "{wants}" } else { "{wants} (which you lack)" }
+    rows.push(["{waiting.number}", waiting.from.title(), "{gives}", price, "{waiting.lapses}"])
+  }
+
+  unicode.format_table(rows, [:right])
 }
 
 // ## The telescope
@@ -116,11 +129,23 @@ fn describe_entry(entry: Entry) -> Text {
 fn describe_sent(content: Content) -> Text {
   match content {
     :greeting(_, words) => "\"{words}\""
+    :offer(offer) => "you offer {terms(offer)}"
+    :answer(offer, verdict) => "their offer of {terms(offer)} {outcome(verdict)}"
   }
 }
 
 fn describe_received(content: Content) -> Text {
   match content {
     :greeting(signed, words) => "{signed} says \"{words}\""
+    :offer(offer) => "they offer {terms(offer)}"
+    :answer(offer, verdict) => "your offer of {terms(offer)} {outcome(verdict)}"
   }
+}
+
+fn terms(offer: Offer) -> Text { "{offer.gives} for {offer.wants}" }
+
+table outcome(verdict: Verdict) -> Str {
+  :accepted => "is accepted"
+  :declined => "is declined"
+  :lapsed   => "has lapsed"
 }

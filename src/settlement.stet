@@ -1,9 +1,12 @@
 // One settlement. Nothing here can see the rest of the galaxy.
+part trading
+
 import server/store
 import ./goods { Effect, Good, Invention, Stock }
-import ./letters { Content, Dispatch }
+import ./letters { Content, Dispatch, Letter }
+import ./offers { Lot, Offer, Verdict, offer_years }
 import ./refusal { Refusal }
-import ./stars { Star }
+import ./stars { Star, Year }
 import ./words { Name, Words }
 
 const founding_stock = 30
@@ -15,6 +18,7 @@ pub type Settlement {
   pub readonly cities: Size = 1,
   pub readonly stock: Stock = Stock {},
   pub readonly inventions: List<Invention> = [],
+  pub readonly pending: List<Pending> = [],
   transmissions: Size = 0,  // So far this year.
 }
 
@@ -36,23 +40,35 @@ pub fn Settlement.portrait(self) -> Portrait {
 }
 
 // What an owner can have a settlement do.
-pub type Command = invent(Invention) | build | rename(Name) | greet(to: Star?, words: Words)
+pub type Command =
+  | invent(Invention)
+  | build
+  | rename(Name)
+  | greet(to: Star?, words: Words)
+  | offer(to: Star, gives: Invention, wants: Invention)
+  | accept(number: Int)
+  | decline(number: Int)
 
-// Returns what to send, if anything.
-pub fn Settlement.obey(edit self, command: Command) -> Dispatch? {
+// Returns what to send.
+pub fn Settlement.obey(edit self, command: Command) -> List<Dispatch> {
   match command {
     :invent(invention) => @invent(invention)
     :build => @build()
     :rename(name) => @name = name
-    :greet(to, words) => return @transmit(to, :greeting(@name, words))
+    :greet(to, words) => return [@transmit(to, :greeting(@name, words))]
+    :offer(to, gives, wants) => return [@beam_offer(to, gives, wants)]
+    :accept(number) => return @answer_by_hand(number, :accepted)
+    :decline(number) => return @answer_by_hand(number, :declined)
   }
 
-  none
+  []
 }
 
-pub fn Settlement.begin_year(edit self) {
+// Call this after the year's letters have been received. Returns what to send.
+pub fn Settlement.begin_year(edit self, year: Year) -> List<Dispatch> {
   @transmissions = 0
   @harvest()
+  @answer_waiting_offers(year)
 }
 
 fn Settlement.transmit(edit self, to: Star?, content: Content) -> Dispatch {
