@@ -84,7 +84,11 @@ pub fn Galaxy.begin_next_year(edit self) {
   @sky.fade(@year)
   for star in Star.all {
     arrivals = @space.take_arrivals(@year, star)
-    var home = @settlements.get(star.name) else continue
+    var home = @settlements.get(star.name) else {
+      for letter in arrivals { @turn_back(letter) }
+      continue
+    }
+
     for letter in arrivals {
       home.receive(@journals.record(star, :received(letter)), letter)
     }
@@ -94,8 +98,19 @@ pub fn Galaxy.begin_next_year(edit self) {
   }
 }
 
+// At an empty star, light goes by unheard and a ship turns for home.
+fn Galaxy.turn_back(edit self, letter: Letter) {
+  if letter.content is :offer(offer) and offer.ship is not none {
+    for reply in letters.replies(letter.from, offer, :nobody_there) { @post(letter.to, reply) }
+  }
+}
+
 fn Galaxy.send(edit self, from: Star, dispatch: Dispatch) {
   _ = @journals.record(from, :sent(from, @year, dispatch))
+  @post(from, dispatch)
+}
+
+fn Galaxy.post(edit self, from: Star, dispatch: Dispatch) {
   for to in dispatch.recipients(from) {
     @space.post(Letter { from, to, left: @year, content: dispatch.content })
   }

@@ -1,9 +1,32 @@
 // What travels between stars, and how long it takes.
-import ./offers { Offer, Verdict }
+import ./goods { Good }
+import ./offers { Lot, Offer, Pace, Verdict }
 import ./stars { Star, Year, distance }
 import ./words { Name, Words }
 
-pub type Content = greeting(signed: Name, words: Words) | offer(Offer) | answer(Offer, Verdict)
+pub type Content =
+  | greeting(signed: Name, words: Words)
+  | offer(Offer)
+  | answer(Offer, Verdict)  // This goes by light, even from a ship.
+  | homecoming(pace: Pace, load: Lot?)
+
+// Returns none for what goes by light.
+pub fn Content.pace(self) -> Pace? {
+  match self {
+    :greeting(_, _) | :answer(_, _) => none
+    :offer(offer) => offer.ship
+    :homecoming(pace, _) => pace
+  }
+}
+
+// How much of a good is aboard.
+pub spec fn Content.cargo(self, good: Good) -> Int {
+  match self {
+    :offer(offer) => offer.gives.amount(good)
+    :homecoming(_, some(load)) => load.amount(good)
+    else => 0
+  }
+}
 
 // What a settlement asks to have sent. With no star, it's a broadcast to all the others. The galaxy
 // adds the sender and the year, so a settlement can't get those wrong.
@@ -12,9 +35,21 @@ pub data Dispatch { to: Star?, content: Content }
 pub data Letter { from: Star, to: Star, left: Year, content: Content }
 
 pub fn Letter.arrives(self) -> Year {
-  claim result == @left + distance(@from, @to)
+  spec light_years = distance(@from, @to)
 
-  @left + distance(@from, @to)
+  // Light takes a year for each light-year, and a ship takes longer.
+  claim if @content is :greeting(_, _) | :answer(_, _) { result == @left + light_years }
+  claim if @content is :offer(offer) and offer.ship is none { result == @left + light_years }
+  claim if @content.pace() is some(pace) { 0 <= 2 * (result - @left) - pace * light_years <= 1 }
+
+  // Nothing outruns light, and goods never keep up with it.
+  claim result >= @left + light_years
+  claim every good: Good {
+    if @content.cargo(good) > 0 and light_years > 0 { result > @left + light_years }
+  }
+
+  half_years = distance(@from, @to) * (@content.pace() else 2)
+  @left + half_years.ceil_div(2)
 }
 
 // Empty stars are included. The sender can't know which are, and one may be settled meanwhile.
@@ -26,7 +61,22 @@ pub fn Dispatch.recipients(self, from: Star) -> List<Star> {
   if @to is some(to) { [to] } else { Star.all.filter(star => star != from) }
 }
 
-// What goes back to the star that made an offer.
+pub spec fn cargo_in(outgoing: [Dispatch], good: Good) -> Int {
+  outgoing.sum(dispatch => dispatch.content.cargo(good))
+}
+
+// What goes back to the star that made an offer: the answer, and then its ship if it has one.
 pub fn replies(to: Star, offer: Offer, verdict: Verdict) -> List<Dispatch> {
-  [Dispatch { to, content: :answer(offer, verdict) }]
+  // A ship comes home with the price if its offer was accepted, and otherwise with its cargo.
+  claim every reply in result { reply.to == to }
+  claim every good: Good {
+    cargo_in(result, good)
+      == if verdict is :accepted { offer.wants.amount(good) } else { offer.gives.amount(good) }
+  }
+
+  answer = Dispatch { to, content: :answer(offer, verdict) }
+  pace = offer.ship else return [answer]
+  lot = if verdict is :accepted { offer.wants } else { offer.gives }
+  load: Lot? = if lot is :goods(_, _) { lot } else { none }
+  [answer, Dispatch { to, content: :homecoming(pace, load) }]
 }

@@ -179,3 +179,15 @@ test "whatever fails, a confirmed greeting arrives exactly once and on time" {
     }
   })
 }
+
+test "when two connections load the same goods at once, only one ship leaves" {
+  with_server(() => {
+    ann = join("Ann")
+    players = [ann, ann.resume().0]
+    line =
+      "ship {if ann.star is :vega { "sol" } else { "vega" }} 25 {ann.star.good.name} for fusion"
+    replies = simulate(only: [], () => tasks.map(players, player => player.send(line)))
+    expect replies.count(reply => reply.contains("ok, ")) == 1
+    expect replies.count(reply => reply.contains("no: you don't have 25")) == 1
+  })
+}

@@ -1,10 +1,16 @@
 // The terms of a trade.
 import bytes { Bytes }
-import ./goods { Invention }
+import ./goods { Good, Invention }
 
 pub const offer_years = 30  // How long an offer waits for its answer, once it has arrived.
 
-pub type Lot = invention(Invention)
+pub const max_quantity = 1_000_000
+
+pub type Quantity = Int where 1 <= it <= max_quantity
+pub type Lot = invention(Invention) | goods(Quantity, Good)
+
+// How many half-years a ship takes over a light-year. Light takes 2.
+pub type Pace = Int where 3 <= it <= 6
 
 pub Lot is Bytes
 
@@ -12,12 +18,18 @@ pub Lot is Shown {
   fn text(self) -> Text {
     match self {
       :invention(invention) => invention.name
+      :goods(quantity, good) => "{quantity} {good.name}"
     }
   }
 }
 
-// `gives` travels with the offer, under seal. So whoever accepts is paid at once, and the sender
-// can't go back on it.
-pub data Offer { gives: Lot, wants: Lot }
+pub spec fn Lot.amount(self, good: Good) -> Int {
+  if self is :goods(quantity, kind) and kind == good { quantity } else { 0 }
+}
 
-pub type Verdict = accepted | declined | lapsed
+// `gives` travels with the offer, under seal. So whoever accepts is paid at once, and the sender
+// can't go back on it. An offer with no ship goes by light, which can't carry goods either way.
+pub data Offer { gives: Lot, wants: Lot, ship: Pace? = none }
+  where ship is not none or (gives is :invention(_) and wants is :invention(_))
+
+pub type Verdict = accepted | declined | lapsed | nobody_there

@@ -1,4 +1,5 @@
 // The game as its players see it. Bellatrix is 4 light-years from Sol, and Naos is 5.
+import ./goods
 import ./helpers { enter, enter_all, pass_years, report, settle, settled }
 import ./stars { distance }
 
@@ -153,4 +154,55 @@ test "nobody can offer or pay with an invention that they don't know" {
   enter_all(edit galaxy, :sol, ["offer bellatrix genetics for fusion"])
   pass_years(edit galaxy, 4)
   expect enter(edit galaxy, :bellatrix, "accept 2") == "no: you don't have fusion\n"
+}
+
+// ## Ships
+
+test "a ship is slower than light, and the news of its sale gets home before it does" {
+  var galaxy = settled([:sol, :bellatrix])
+  enter_all(edit galaxy, :sol, ["ship bellatrix 20 grain for 15 ore"])
+  expect galaxy.home(:sol).stock.grain == 10
+  pass_years(edit galaxy, 12)
+  enter_all(edit galaxy, :bellatrix, ["accept 1"])
+  expect galaxy.home(:bellatrix).stock == goods.Stock { grain: 20, ore: 30 + 24 - 15 }
+
+  pass_years(edit galaxy, 11)
+  expect galaxy.home(:sol).stock.ore == 0
+  pass_years(edit galaxy, 1)
+  expect galaxy.home(:sol).stock.ore == 15
+  expect report(galaxy, :sol, "journal") == [
+    "#1 year 0, to Bellatrix (due 12): your ship will offer 20 grain for 15 ore",
+    "#2 year 16, from Bellatrix (sent 12): your offer of 20 grain for 15 ore is accepted",
+    "#3 year 24, from Bellatrix (sent 12): your ship is home with 15 ore",
+  ]
+}
+
+test "a ship brings its cargo back from an empty star, or one that never answers" {
+  (other, years) = each((Star.vega, 24), (Star.bellatrix, 54))
+  var galaxy = settled([:sol, other])
+  enter_all(edit galaxy, :sol, ["ship bellatrix 20 grain for 15 ore"])
+  pass_years(edit galaxy, years)
+  expect latest_entry(galaxy, :sol).ends_with("your ship is home with 20 grain")
+  expect galaxy.home(:sol).stock.grain == 30 + 2 * years and galaxy.home(:sol).ships_away == 0
+}
+
+test "an invention that's bought with goods comes home by light" {
+  var galaxy = with_offer_sent()
+  enter_all(edit galaxy, :sol, ["ship bellatrix 10 grain for robotics"])
+  pass_years(edit galaxy, 12)
+  enter_all(edit galaxy, :bellatrix, ["accept 2"])
+  pass_years(edit galaxy, 4)
+  expect galaxy.home(:sol).inventions.has(:robotics) and galaxy.home(:sol).ships_away == 1
+}
+
+test "a ship needs its cargo, and a place in the fleet" {
+  var galaxy = settled([:sol])
+  expect enter(edit galaxy, :sol, "ship vega 31 grain for 1 ore") == "no: you don't have 31 grain\n"
+  for _ in 0..3 {
+    enter_all(edit galaxy, :sol, ["ship vega 1 grain for 1 ore"])
+  }
+
+  expect enter(edit galaxy, :sol, "ship vega 1 grain for 1 ore")
+    == "no: all of your ships are away\n"
+  expect galaxy.home(:sol).stock.grain == 27
 }

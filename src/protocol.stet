@@ -1,6 +1,7 @@
 // Turns a line into a request. A line is judged by its text alone, so a mistake's message can't
 // reveal anything about the galaxy.
-import ./goods { Invention }
+import ./goods { Good, Invention }
+import ./offers { Lot, Quantity, max_quantity }
 import ./settlement { Command }
 import ./stars { Star }
 import ./words { Name, Words, max_name_size, max_words_size }
@@ -49,6 +50,7 @@ pub const help = """
     journal [NUMBER]        all that you've sent and received, from that entry on
   Trading
     offer STAR robotics for genetics    swap inventions, at the speed of light
+    ship STAR 20 ore for 10 ice         send a slow ship; either side may be an invention
     offers                              the offers that are waiting for your answer
     accept NUMBER, decline NUMBER       answer one
   Also: help, quit, and an empty line for the year.
@@ -70,7 +72,8 @@ pub fn parse_entrance(line: Str) -> Entrance? {
 
 pub fn parse(line: Str) -> Request {
   lowered = line.lower_ascii()
-  match lowered.words().list() {
+  parts = lowered.words().list()
+  match parts {
     [] => :query(:year)
     ["help", ..] => :query(:help)
     ["quit"] => :quit
@@ -86,6 +89,12 @@ pub fn parse(line: Str) -> Request {
     ["broadcast", ..] => :command(:greet(none, words(first_word(line).1)))
     ["offer", to, gives, "for", wants] =>
       :command(:offer(star(to), invention(gives), invention(wants)))
+    ["offer", ..] => fail mistake("try `offer STAR INVENTION for INVENTION`, or `ship` for goods")
+    ["ship", to, ..] => {
+      (gives, wants) = split_at_word(parts[2..], "for")
+      price = wants else fail mistake("try `ship STAR 20 ore for 10 ice`")
+      :command(:ship(star(to), lot(gives), lot(price)))
+    }
     ["offers"] => :query(:offers)
     ["accept", word] => :command(:accept(number(word)))
     ["decline", word] => :command(:decline(number(word)))
@@ -93,6 +102,27 @@ pub fn parse(line: Str) -> Request {
     ["journal", first] => :query(:journal(number(first)))
     else => fail mistake("that isn't a command; try `help`")
   }
+}
+
+// Returns the words before `marker`, and those after it if it's there.
+fn split_at_word(parts: [Str], marker: Str) -> ([Str], [Str]?) {
+  at = parts.find(marker) else return (parts, none)
+  (parts[..at], parts[at + 1..])
+}
+
+fn lot(parts: [Str]) -> Lot {
+  match parts {
+    [word] if Good.from_name(word) is none => :invention(invention(word))
+    [count, word] => :goods(
+      quantity(count),
+      Good.from_name(word) else fail mistake("the goods are ore, ice, grain and spice"),
+    )
+    else => fail mistake("each side of a trade is an invention, or goods such as `20 ore`")
+  }
+}
+
+fn quantity(word: Str) -> Quantity {
+  Quantity.of(number(word)) else fail mistake("an amount is from 1 to {max_quantity}")
 }
 
 fn star(word: Str) -> Star {
@@ -124,3 +154,10 @@ expect parse_entrance(" JOIN  New Hope ") == :join("New Hope")
 expect parse_entrance("join") fails Mistake { .. }
 expect parse_entrance("GET / HTTP/1.1") is none
 expect parse("greet vega hi\r#1 forged") fails Mistake { .. }
+
+expect parse("Ship VEGA 20 ore for fusion")
+  == :command(:ship(:vega, :goods(20, :ore), :invention(:fusion)))
+
+expect parse(
+  "ship vega {each("0", "-5", "1000001", "9".repeat(30), "")} ore for 1 ice"
+) fails Mistake { .. }

@@ -3,7 +3,7 @@ import unicode
 import ./goods { Effect, Good, Invention }
 import ./journal { Entry, Numbered }
 import ./letters { Content, Letter }
-import ./offers { Offer, Verdict }
+import ./offers { Lot, Offer, Verdict }
 import ./settlement { Settlement }
 import ./sky { Sighting }
 import ./stars { Year }
@@ -30,6 +30,9 @@ pub fn status(home: Settlement) -> Text {
       ["harvest", "{home.yearly_harvest()} {home.star.good.name} a year, up to {home.storage()}"],
       ["stock", stock],
       ["inventions", list_inventions(home.inventions)],
+      ["ships", "{home.fleet() - home.ships_away} of {home.fleet()} at home"],
+      ["ships' pace", "{F64(home.pace()) / 2.0} years a light-year"],
+      ["offers", "{home.pending.size} waiting"],
     ],
     [],
   )
@@ -129,23 +132,32 @@ fn describe_entry(entry: Entry) -> Text {
 fn describe_sent(content: Content) -> Text {
   match content {
     :greeting(_, words) => "\"{words}\""
-    :offer(offer) => "you offer {terms(offer)}"
+    :offer(offer) if offer.ship is none => "you offer {terms(offer)}"
+    :offer(offer) => "your ship will offer {terms(offer)}"
     :answer(offer, verdict) => "their offer of {terms(offer)} {outcome(verdict)}"
+    :homecoming(_, load) => "their ship leaves {describe_load(load)}"
   }
 }
 
 fn describe_received(content: Content) -> Text {
   match content {
     :greeting(signed, words) => "{signed} says \"{words}\""
-    :offer(offer) => "they offer {terms(offer)}"
+    :offer(offer) if offer.ship is none => "they offer {terms(offer)}"
+    :offer(offer) => "their ship offers {terms(offer)}"
     :answer(offer, verdict) => "your offer of {terms(offer)} {outcome(verdict)}"
+    :homecoming(_, load) => "your ship is home {describe_load(load)}"
   }
+}
+
+fn describe_load(load: Lot?) -> Text {
+  if load is some(lot) { "with {lot}" } else { "with an empty hold" }
 }
 
 fn terms(offer: Offer) -> Text { "{offer.gives} for {offer.wants}" }
 
 table outcome(verdict: Verdict) -> Str {
-  :accepted => "is accepted"
-  :declined => "is declined"
-  :lapsed   => "has lapsed"
+  :accepted     => "is accepted"
+  :declined     => "is declined"
+  :lapsed       => "has lapsed"
+  :nobody_there => "found nobody there"
 }

@@ -3,8 +3,8 @@ part trading
 
 import server/store
 import ./goods { Effect, Good, Invention, Stock }
-import ./letters { Content, Dispatch, Letter }
-import ./offers { Lot, Offer, Verdict, offer_years }
+import ./letters { Content, Dispatch, Letter, cargo_in }
+import ./offers { Lot, Offer, Pace, Verdict, offer_years }
 import ./refusal { Refusal }
 import ./stars { Star, Year }
 import ./words { Name, Words }
@@ -19,6 +19,7 @@ pub type Settlement {
   pub readonly stock: Stock = Stock {},
   pub readonly inventions: List<Invention> = [],
   pub readonly pending: List<Pending> = [],
+  pub readonly ships_away: Size = 0,
   transmissions: Size = 0,  // So far this year.
 }
 
@@ -46,6 +47,7 @@ pub type Command =
   | rename(Name)
   | greet(to: Star?, words: Words)
   | offer(to: Star, gives: Invention, wants: Invention)
+  | ship(to: Star, gives: Lot, wants: Lot)
   | accept(number: Int)
   | decline(number: Int)
 
@@ -57,6 +59,7 @@ pub fn Settlement.obey(edit self, command: Command) -> List<Dispatch> {
     :rename(name) => @name = name
     :greet(to, words) => return [@transmit(to, :greeting(@name, words))]
     :offer(to, gives, wants) => return [@beam_offer(to, gives, wants)]
+    :ship(to, gives, wants) => return [@launch(to, gives, wants)]
     :accept(number) => return @answer_by_hand(number, :accepted)
     :decline(number) => return @answer_by_hand(number, :declined)
   }
@@ -88,6 +91,12 @@ pub fn Settlement.yearly_harvest(self) -> Size { @cities * (2 + @level(:harvest)
 
 // The harvest stops at this much. Goods that come by ship are never turned away.
 pub fn Settlement.storage(self) -> Size { 200 * (@cities + @level(:storage)) }
+
+pub fn Settlement.fleet(self) -> Size { 3 + 2 * @level(:fleet) }
+
+pub fn Settlement.pace(self) -> Pace {
+  Pace.of(6 - @level(:drive)) else panic("there are three drives, and none is learned twice")
+}
 
 // The next city takes this much of every good.
 pub fn Settlement.city_cost(self) -> Size { 10 * @cities }

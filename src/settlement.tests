@@ -28,3 +28,8 @@ test "cities and inventions raise the harvest and the stores" {
   home = Settlement { ..at_sol(Stock {}), cities: 3, inventions: [:robotics, :genetics, :canning] }
   expect home.yearly_harvest() == 12 and home.storage() == 800
 }
+
+test "with every invention, ships are as fast as they get" {
+  home = Settlement { ..at_sol(Stock {}), inventions: Invention.all }
+  expect home.pace() == 3 and home.fleet() == 9
+}

@@ -4,17 +4,29 @@ part of settlement
 // An offer that has arrived and has no answer yet. `number` is its entry in the journal.
 pub data Pending { number: Int, from: Star, lapses: Year, offer: Offer }
 
+// All of a good that's at this star, whether in store or aboard a visiting ship.
+spec fn Settlement.holds(self, good: Good) -> Int {
+  @stock.amount(good) + @pending.sum(waiting => waiting.offer.gives.amount(good))
+}
+
 pub fn Settlement.can_pay(self, lot: Lot) -> Bool {
   match lot {
     :invention(invention) => @inventions.has(invention)
+    :goods(quantity, good) => @stock.amount(good) >= quantity
   }
 }
 
-fn Settlement.pay(edit self, lot: Lot) { require @can_pay(lot) }
+fn Settlement.pay(edit self, lot: Lot) {
+  require @can_pay(lot)
+
+  // Teaching an invention costs nothing.
+  if lot is :goods(quantity, good) { @stock.adjust(good, -quantity) }
+}
 
 fn Settlement.gain(edit self, lot: Lot) {
   match lot {
     :invention(invention) => _ = @inventions.push_unique(invention)
+    :goods(quantity, good) => @stock.adjust(good, quantity)
   }
 }
 
@@ -23,8 +35,31 @@ fn Settlement.beam_offer(edit self, to: Star, gives: Invention, wants: Invention
   @transmit(to, :offer(Offer { gives: :invention(gives), wants: :invention(wants) }))
 }
 
+fn Settlement.launch(edit self, to: Star, gives: Lot, wants: Lot) -> Dispatch {
+  // A ship leaves with just what's taken from the stores.
+  claim if succeeds {
+    every good: Good {
+      @holds(good) + result.content.cargo(good) == (old self).holds(good)
+    }
+  }
+
+  claim if fails { identical(self, old self) }
+
+  if to == @star { fail Refusal.own_star }
+  if not @can_pay(gives) { fail Refusal.cannot_pay(gives) }
+  if @ships_away >= @fleet() { fail Refusal.no_ship }
+  @pay(gives)
+  @ships_away += 1
+  Dispatch { to, content: :offer(Offer { gives, wants, ship: @pace() }) }
+}
+
 // `number` is the letter's entry in the journal.
 pub fn Settlement.receive(edit self, number: Int, letter: Letter) {
+  // All that a ship brings is kept, and no other letter adds any goods.
+  claim every good: Good {
+    @holds(good) == (old self).holds(good) + letter.content.cargo(good)
+  }
+
   match letter.content {
     :greeting(_, _) => {}
     :offer(offer) => @pending.push(Pending {
@@ -33,7 +68,13 @@ pub fn Settlement.receive(edit self, number: Int, letter: Letter) {
       lapses: letter.arrives() + offer_years,
       offer,
     })
-    :answer(offer, verdict) => if verdict is :accepted { @gain(offer.wants) }
+    :answer(offer, verdict) => if verdict is :accepted and offer.wants is :invention(_) {
+      @gain(offer.wants)
+    }
+    :homecoming(_, load) => {
+      @ships_away -= 1
+      if load is some(lot) { @gain(lot) }
+    }
   }
 }
 
@@ -55,6 +96,13 @@ fn Settlement.answer_waiting_offers(edit self, year: Year) -> List<Dispatch> {
 
 // Every answer goes through here, so each offer gets just one.
 fn Settlement.answer(edit self, at: Size, verdict: Verdict) -> List<Dispatch> {
+  require at < @pending.size
+
+  // Whatever the answer, goods are neither made nor lost.
+  claim every good: Good {
+    @holds(good) + cargo_in(result, good) == (old self).holds(good)
+  }
+
   waiting = @pending.remove(at)
   if verdict is :accepted {
     @pay(waiting.offer.wants)
