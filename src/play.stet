@@ -17,6 +17,7 @@ pub fn answer(galaxy: Galaxy, star: Star, query: Query) -> Text {
     :observe(other) => reports.close_up(galaxy.observe(star, other), galaxy.year)
     :scores => reports.scores(galaxy.survey(star))
     :offers => reports.offers(galaxy.home(star))
+    :instructions => reports.instructions(galaxy.home(star))
     :journal(first) => {
       latest_page = galaxy.journals.size(star) - page_size + 1
       reports.entries(galaxy.journals.page(star, first else latest_page, page_size))

@@ -206,3 +206,59 @@ test "a ship needs its cargo, and a place in the fleet" {
     == "no: all of your ships are away\n"
   expect galaxy.home(:sol).stock.grain == 27
 }
+
+// ## Standing instructions
+
+test "an instruction answers in the year that an offer arrives" {
+  var galaxy = with_offer_sent()
+  enter_all(edit galaxy, :bellatrix, ["standing accept any for any"])
+  pass_years(edit galaxy, 8)
+  expect latest_entry(galaxy, :sol)
+    == "#2 year 8, from Bellatrix (sent 4): your offer of genetics for robotics is accepted"
+}
+
+test "a ship is judged by the instructions that it finds, and not those that its owner saw" {
+  var galaxy = settled([:sol, :bellatrix])
+  enter_all(edit galaxy, :bellatrix, ["standing accept 1 grain for 1 ore"])
+  pass_years(edit galaxy, 10)
+  enter_all(edit galaxy, :bellatrix, ["standing cancel 1", "standing decline"])
+  expect report(galaxy, :sol, "telescope bellatrix").last()
+    == "would       accept 1 grain for 1 ore"
+
+  enter_all(edit galaxy, :sol, ["ship bellatrix 20 grain for 20 ore"])
+  pass_years(edit galaxy, 16)
+  expect latest_entry(galaxy, :sol).ends_with("is declined")
+}
+
+test "two ships that arrive together can't both be paid from the same goods" {
+  var galaxy = settled([:sol, :bellatrix])
+  enter_all(edit galaxy, :bellatrix, ["standing accept 1 grain for 4 ore keep 10"])
+  for _ in 0..2 {
+    enter_all(edit galaxy, :sol, ["ship bellatrix 10 grain for 40 ore"])
+  }
+
+  pass_years(edit galaxy, 12)
+  expect galaxy.home(:bellatrix).stock == goods.Stock { ore: 14, grain: 10 }
+  pass_years(edit galaxy, 18)  // The second waits for the harvest.
+  expect galaxy.home(:bellatrix).stock == goods.Stock { ore: 10, grain: 20 }
+}
+
+test "instructions are listed as they were typed, and a muddled one isn't guessed at" {
+  var galaxy = settled([:sol])
+  rule =
+    each("accept 2 ice for 3 grain keep 50 from Vega", "accept fusion for any", "decline from Naos")
+  enter_all(edit galaxy, :sol, ["standing {rule}"])
+  for muddle in [
+    "accept",
+    "accept for",
+    "accept any for any keep 5",
+    "decline vega",
+    "decline from",
+    "cancel 0",
+    "cancel 2",
+  ] {
+    expect enter(edit galaxy, :sol, "standing {muddle}").starts_with("no: ")
+  }
+
+  expect report(galaxy, :sol, "standing") == ["1. {rule}"]
+}

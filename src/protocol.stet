@@ -1,6 +1,7 @@
 // Turns a line into a request. A line is judged by its text alone, so a mistake's message can't
 // reveal anything about the galaxy.
 import ./goods { Good, Invention }
+import ./instructions { Instruction, Term }
 import ./offers { Lot, Quantity, max_quantity }
 import ./settlement { Command }
 import ./stars { Star }
@@ -18,6 +19,7 @@ pub type Query =
   | observe(Star)
   | scores
   | offers
+  | instructions
   | journal(first: Int?)
 
 pub type Request = query(Query) | command(Command) | quit
@@ -53,7 +55,13 @@ pub const help = """
     ship STAR 20 ore for 10 ice         send a slow ship; either side may be an invention
     offers                              the offers that are waiting for your answer
     accept NUMBER, decline NUMBER       answer one
-  Also: help, quit, and an empty line for the year.
+  Standing instructions, which answer offers for you (what you get comes first)
+      standing                            list them; the first that applies decides
+      standing accept 2 ice for 3 ore     at that rate or better; `keep 50` leaves you 50 ore
+      standing accept any for any         swap any invention for one that's new to you
+      standing decline                    either kind may end with `from STAR`
+      standing cancel NUMBER              remove one
+    Also: help, quit, and an empty line for the year.
 
   """
 
@@ -98,10 +106,40 @@ pub fn parse(line: Str) -> Request {
     ["offers"] => :query(:offers)
     ["accept", word] => :command(:accept(number(word)))
     ["decline", word] => :command(:decline(number(word)))
+    ["standing"] => :query(:instructions)
+    ["standing", "cancel", word] => :command(:cancel_instruction(number(word)))
+    ["standing", ..] => :command(:instruct(instruction(parts[1..])))
     ["journal"] => :query(:journal(none))
     ["journal", first] => :query(:journal(number(first)))
     else => fail mistake("that isn't a command; try `help`")
   }
+}
+
+fn instruction(parts: [Str]) -> Instruction {
+  (action, origin) = split_at_word(parts, "from")
+  from: Star? = match origin {
+    none => none
+    some([word]) => star(word)
+    else => fail mistake("`from STAR` comes last")
+  }
+
+  if action is ["decline"] { return Instruction { from, action: :decline } }
+  (terms, reserve) = split_at_word(action, "keep")
+  (opening, closing) = split_at_word(terms, "for")
+  (["accept", ..], some(price)) =
+    (opening, closing) else fail mistake("try `standing accept 2 ice for 3 ore`, or `help`")
+  pay = term(price)
+  keep: Size = match reserve {
+    none => 0
+    some([word]) if pay is :lot(:goods(_, _)) => quantity(word)
+    else => fail mistake("`keep` takes an amount, and follows the goods that you pay")
+  }
+
+  Instruction { from, action: :accept(term(opening[1..]), pay, keep) }
+}
+
+fn term(parts: [Str]) -> Term {
+  if parts is ["any"] { :any_invention } else { :lot(lot(parts)) }
 }
 
 // Returns the words before `marker`, and those after it if it's there.

@@ -8,6 +8,8 @@ pub type Refusal =
   | foreign_invention(Invention)
   | cannot_pay(Lot)
   | no_such_offer
+  | no_such_instruction
+  | too_many_instructions
   | no_ship
   | own_star
   | transmitter_spent
@@ -21,6 +23,8 @@ pub Refusal is Shown {
         "{invention.name} is only invented at {invention.good.name} stars, so trade for it"
       :cannot_pay(lot) => "you don't have {lot}"
       :no_such_offer => "no offer with that number is waiting; try `offers`"
+      :no_such_instruction => "no instruction has that number; try `standing`"
+      :too_many_instructions => "you have too many instructions; cancel one first"
       :no_ship => "all of your ships are away"
       :own_star => "that's your own star"
       :transmitter_spent => "the transmitter has to cool until next year"

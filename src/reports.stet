@@ -1,6 +1,7 @@
 // The text that a player reads. Each report is made only from what's passed to it.
 import unicode
 import ./goods { Effect, Good, Invention }
+import ./instructions { Instruction, Term }
 import ./journal { Entry, Numbered }
 import ./letters { Content, Letter }
 import ./offers { Lot, Offer, Verdict }
@@ -67,6 +68,25 @@ pub fn offers(home: Settlement) -> Text {
   unicode.format_table(rows, [:right])
 }
 
+pub fn instructions(home: Settlement) -> Text {
+  if home.instructions.is_empty() { return "You have no standing instructions.\n" }
+  var text = ""
+  for at, rule in home.instructions { text.add("{at + 1}. {describe_instruction(rule)}\n") }
+  text
+}
+
+// This is how it would be typed.
+fn describe_instruction(rule: Instruction) -> Text {
+  origin = if rule.from is some(star) { " from {star.title()}" } else { "" }
+  :accept(get, pay, keep) = rule.action else return "decline{origin}"
+  reserve = if keep > 0 { " keep {keep}" } else { "" }
+  "accept {describe_term(get)} for {describe_term(pay)}{reserve}{origin}"
+}
+
+fn describe_term(term: Term) -> Text {
+  if term is :lot(lot) { "{lot}" } else { "any" }
+}
+
 // ## The telescope
 
 pub fn survey(sightings: [Sighting], now: Year) -> Text {
@@ -90,11 +110,12 @@ pub fn close_up(seen: Sighting, now: Year) -> Text {
     "{seen.star.title()}, a star of {seen.star.good.name} {now - seen.year} light-years away, "
       + "as it was in year {seen.year}:\n"
   portrait = seen.portrait else return heading + "nobody lived there\n"
-  rows: List<Row> = [
+  var rows: List<Row> = [
     ["settlement", portrait.name],
     ["cities", "{portrait.cities}"],
     ["inventions", list_inventions(portrait.inventions)],
   ]
+  for rule in portrait.instructions { rows.push(["would", describe_instruction(rule)]) }
   heading + unicode.format_table(rows, [])
 }
 

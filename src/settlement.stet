@@ -3,6 +3,7 @@ part trading
 
 import server/store
 import ./goods { Effect, Good, Invention, Stock }
+import ./instructions { Instruction, decide }
 import ./letters { Content, Dispatch, Letter, cargo_in }
 import ./offers { Lot, Offer, Pace, Verdict, offer_years }
 import ./refusal { Refusal }
@@ -11,6 +12,7 @@ import ./words { Name, Words }
 
 const founding_stock = 30
 const transmissions_per_year = 5
+const max_instructions = 20
 
 pub type Settlement {
   pub readonly star: Star,
@@ -18,6 +20,7 @@ pub type Settlement {
   pub readonly cities: Size = 1,
   pub readonly stock: Stock = Stock {},
   pub readonly inventions: List<Invention> = [],
+  pub readonly instructions: List<Instruction> = [],
   pub readonly pending: List<Pending> = [],
   pub readonly ships_away: Size = 0,
   transmissions: Size = 0,  // So far this year.
@@ -31,13 +34,19 @@ pub fn Settlement.new(star: Star, name: Name) -> Settlement {
   Settlement { star, name, stock }
 }
 
-// What a telescope shows of a settlement.
-pub data Portrait { name: Name, cities: Size, inventions: List<Invention> }
+// What a telescope shows of a settlement. Its instructions are on show, so that traders can aim
+// their ships by them.
+pub data Portrait {
+  name: Name,
+  cities: Size,
+  inventions: List<Invention>,
+  instructions: List<Instruction>,
+}
 
 pub fn Portrait.score(self) -> Int { 10 * @cities + 5 * @inventions.size }
 
 pub fn Settlement.portrait(self) -> Portrait {
-  Portrait { name: @name, cities: @cities, inventions: @inventions }
+  Portrait { name: @name, cities: @cities, inventions: @inventions, instructions: @instructions }
 }
 
 // What an owner can have a settlement do.
@@ -50,6 +59,8 @@ pub type Command =
   | ship(to: Star, gives: Lot, wants: Lot)
   | accept(number: Int)
   | decline(number: Int)
+  | instruct(Instruction)
+  | cancel_instruction(number: Int)
 
 // Returns what to send.
 pub fn Settlement.obey(edit self, command: Command) -> List<Dispatch> {
@@ -62,6 +73,14 @@ pub fn Settlement.obey(edit self, command: Command) -> List<Dispatch> {
     :ship(to, gives, wants) => return [@launch(to, gives, wants)]
     :accept(number) => return @answer_by_hand(number, :accepted)
     :decline(number) => return @answer_by_hand(number, :declined)
+    :instruct(instruction) => {
+      if @instructions.size >= max_instructions { fail Refusal.too_many_instructions }
+      @instructions.push(instruction)
+    }
+    :cancel_instruction(number) => {
+      if not (1 <= number <= @instructions.size) { fail Refusal.no_such_instruction }
+      _ = @instructions.remove(number - 1)
+    }
   }
 
   []

@@ -85,13 +85,23 @@ fn Settlement.answer_by_hand(edit self, number: Int, verdict: Verdict) -> List<D
   @answer(at, verdict)
 }
 
+// Goes through the offers, oldest first, so that each is judged by what the earlier ones have left.
 fn Settlement.answer_waiting_offers(edit self, year: Year) -> List<Dispatch> {
   var outgoing = List<Dispatch>(), at = 0
   while at < @pending.size {
-    if year >= @pending[at].lapses { outgoing.append(@answer(at, :lapsed)) } else { at += 1 }
+    if @standing_verdict(@pending[at], year) is some(verdict) {
+      outgoing.append(@answer(at, verdict))
+    } else {
+      at += 1
+    }
   }
 
   outgoing
+}
+
+fn Settlement.standing_verdict(self, waiting: Pending, year: Year) -> Verdict? {
+  if year >= waiting.lapses { return :lapsed }
+  decide(@instructions, waiting.from, waiting.offer, @stock, @inventions)
 }
 
 // Every answer goes through here, so each offer gets just one.

@@ -1,0 +1,110 @@
+// Standing instructions, which answer offers for an owner. They're given one offer, and what's in
+// their own settlement, and can see nothing else.
+import bytes { Bytes }
+import ./goods { Invention, Stock }
+import ./offers { Lot, Offer, Verdict }
+import ./stars { Star }
+
+pub type Term = any_invention | lot(Lot)
+
+// `keep` is how much of the good that's paid has to be left afterward.
+pub type Action = accept(get: Term, pay: Term, keep: Size) | decline
+
+// With no star, it applies to offers from anywhere.
+pub data Instruction { from: Star?, action: Action }
+
+pub Instruction is Bytes
+
+// The first instruction that applies decides. If none does, the offer goes on waiting.
+pub fn decide(
+  instructions: [Instruction],
+  sender: Star,
+  offer: Offer,
+  stock: Stock,
+  known: [Invention],
+) -> Verdict? {
+  // An offer is accepted only on terms that the owner set for its sender.
+  claim if result == :accepted {
+    any rule in instructions { covers(rule, sender) and allows(rule, offer, stock) }
+  }
+
+  // Whatever the instructions, it never promises what it lacks, or pays for what it knows already.
+  claim if result == :accepted {
+    match offer.wants {
+      :goods(quantity, good) => stock.amount(good) >= quantity
+      :invention(invention) => known.has(invention)
+    }
+  }
+
+  claim if result == :accepted and offer.gives is :invention(invention) { not known.has(invention) }
+
+  // An offer is declined only if the owner said so, and there's no other answer.
+  claim if result is some(verdict) and verdict is not :accepted {
+    verdict is :declined
+      and any rule in instructions { covers(rule, sender) and rule.action is :decline }
+  }
+
+  for rule in instructions {
+    if rule.from is some(star) and star != sender { continue }
+    :accept(get, pay, keep) = rule.action else return :declined
+    is_news = not (offer.gives is :invention(invention) and known.has(invention))
+    if is_news and meets_terms(offer, get, pay) and can_spare(offer.wants, keep, stock, known) {
+      return :accepted
+    }
+  }
+
+  none
+}
+
+// Goods for goods is a rate, for any amount. Against an invention, an amount is a limit.
+fn meets_terms(offer: Offer, get: Term, pay: Term) -> Bool {
+  (got, get_at_least) = amounts(offer.gives, get) else return false
+  (paid, pay_at_most) = amounts(offer.wants, pay) else return false
+  got * pay_at_most >= get_at_least * paid
+}
+
+// Returns the amounts in a lot and in a term, if they're of the same thing. An invention counts
+// as 1.
+fn amounts(lot: Lot, term: Term) -> (Int, Int)? {
+  match (lot, term) {
+    (:invention(_), :any_invention) => (1, 1)
+    (:invention(offered), :lot(:invention(named))) if offered == named => (1, 1)
+    (:goods(offered, good), :lot(:goods(named, kind))) if good == kind => (Int(offered), Int(named))
+    else => none
+  }
+}
+
+fn can_spare(price: Lot, keep: Size, stock: Stock, known: [Invention]) -> Bool {
+  match price {
+    :invention(invention) => known.has(invention)
+    :goods(quantity, good) => stock.amount(good) - quantity >= keep
+  }
+}
+
+// ## What an instruction means, for the claims
+
+spec fn covers(rule: Instruction, sender: Star) -> Bool { rule.from is none or rule.from == sender }
+
+spec fn allows(rule: Instruction, offer: Offer, stock: Stock) -> Bool {
+  :accept(get, pay, keep) = rule.action else return false
+  match (offer.gives, offer.wants) {
+    (:invention(got), :invention(paid)) => names(get, got) and names(pay, paid)
+    (:goods(got, good), :invention(paid)) =>
+      names(pay, paid) and get is :lot(:goods(least, kind)) and kind == good and got >= least
+    (:invention(got), :goods(paid, good)) => names(get, got)
+      and pay is :lot(:goods(most, kind))
+      and kind == good
+      and paid <= most
+      and stock.amount(good) - paid >= keep
+    (:goods(got, bought), :goods(paid, sold)) => get is :lot(:goods(least, wanted))
+      and wanted == bought
+      and pay is :lot(:goods(most, spared))
+      and spared == sold
+      and got * most >= least * paid
+      and stock.amount(sold) - paid >= keep
+  }
+}
+
+spec fn names(term: Term, invention: Invention) -> Bool {
+  term is :any_invention or (term is :lot(:invention(named)) and named == invention)
+}
