@@ -111,7 +111,5 @@ fn Galaxy.send(edit self, from: Star, dispatch: Dispatch) {
 }
 
 fn Galaxy.post(edit self, from: Star, dispatch: Dispatch) {
-  for to in dispatch.recipients(from) {
-    @space.post(Letter { from, to, left: @year, content: dispatch.content })
-  }
+  for to in dispatch.recipients(from) { @space.post(dispatch.letter(from, to, @year)) }
 }

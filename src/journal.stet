@@ -9,9 +9,26 @@ pub type Entry = sent(from: Star, year: Year, dispatch: Dispatch) | received(Let
 // Each journal counts from 1 by itself. A count for the whole galaxy would reveal distant events.
 pub data Numbered { number: Int, entry: Entry }
 
+// An entry, seen as a letter to or from one other star.
+pub data Passage { number: Int, letter: Letter }
+
+// Finds an entry by the journal's star, the star at the other end, and the year it was recorded.
+data EntryIndexes { correspondence: store.Index<(Text, Text, Year)> }
+
+EntryIndexes is store.Indexes<(Text, Int), Entry> {
+  fn add_keys(edit self, key: (Text, Int), entry: Entry) {
+    match entry {
+      :sent(from, year, dispatch) => {
+        for to in dispatch.recipients(from) { @correspondence.add((key.0, to.name, year)) }
+      }
+      :received(letter) => @correspondence.add((key.0, letter.from.name, letter.arrives()))
+    }
+  }
+}
+
 pub type Journals {
   // On disk, since nothing is dropped however long an owner is away.
-  entries: store.Table<(Text, Int), Entry, store.OnDisk> = store.Table(),
+  entries: store.Table<(Text, Int), Entry, store.OnDisk, EntryIndexes> = store.Table(),
   sizes: store.Table<Text, Int> = store.Table(),
   last_shown: store.Table<Text, Int> = store.Table(),
 }
@@ -34,6 +51,37 @@ pub fn Journals.record(edit self, star: Star, entry: Entry) -> Int {
 pub fn Journals.page(self, star: Star, first: Int, limit: Int) -> List<Numbered> {
   rows = @entries.all().under(star.name).from((star.name, first)).limit(limit).to_list()
   rows.map((((_, number), entry)) => Numbered { number, entry })
+}
+
+// Returns the last `limit` letters with another star that were recorded by `year`, oldest first.
+pub fn Journals.latest_with(
+  self,
+  star: Star,
+  other: Star,
+  year: Year,
+  limit: Int,
+) -> List<Passage> {
+  rows = @entries
+    .all_by(it => it.correspondence)
+    .under((star.name, other.name))
+    .through((star.name, other.name, year))
+  passages(rows.reversed().limit(limit).to_list(), other).reversed()
+}
+
+// Returns the letters with another star that were recorded from year `first` through `last`.
+pub fn Journals.all_with(self, star: Star, other: Star, first: Year, last: Year) -> List<Passage> {
+  rows = @entries
+    .all_by(it => it.correspondence)
+    .from((star.name, other.name, first))
+    .through((star.name, other.name, last))
+  passages(rows.to_list(), other)
+}
+
+fn passages(rows: [((Text, Int), Entry)], other: Star) -> List<Passage> {
+  rows.map((((_, number), entry)) => match entry {
+    :sent(from, left, dispatch) => Passage { number, letter: dispatch.letter(from, other, left) }
+    :received(letter) => Passage { number, letter }
+  })
 }
 
 // The number of the latest entry that has been sent to one of the owner's connections.

@@ -52,6 +52,17 @@ pub fn Letter.arrives(self) -> Year {
   @left + half_years.ceil_div(2)
 }
 
+// No letter between two stars takes more years than this.
+pub fn longest_voyage(from: Star, to: Star) -> Int {
+  claim every pace: Pace { pace * distance(from, to) <= 2 * result }
+
+  3 * distance(from, to)
+}
+
+pub fn Dispatch.letter(self, from: Star, to: Star, left: Year) -> Letter {
+  Letter { from, to, left, content: @content }
+}
+
 // Empty stars are included. The sender can't know which are, and one may be settled meanwhile.
 pub fn Dispatch.recipients(self, from: Star) -> List<Star> {
   claim every star: Star {

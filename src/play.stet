@@ -1,4 +1,5 @@
 // Answers a player's requests. Nothing here waits.
+import ./chart
 import ./galaxy { Galaxy }
 import ./protocol { Query }
 import ./reports
@@ -18,6 +19,11 @@ pub fn answer(galaxy: Galaxy, star: Star, query: Query) -> Text {
     :scores => reports.scores(galaxy.survey(star))
     :offers => reports.offers(galaxy.home(star))
     :instructions => reports.instructions(galaxy.home(star))
+    :chart(other, asked) => {
+      year = asked else galaxy.year
+      if year > galaxy.year { return "no: year {year} hasn't come yet\n" }
+      chart.draw(galaxy.journals, star, other, year)
+    }
     :journal(first) => {
       latest_page = galaxy.journals.size(star) - page_size + 1
       reports.entries(galaxy.journals.page(star, first else latest_page, page_size))

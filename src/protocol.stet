@@ -4,7 +4,7 @@ import ./goods { Good, Invention }
 import ./instructions { Instruction, Term }
 import ./offers { Lot, Quantity, max_quantity }
 import ./settlement { Command }
-import ./stars { Star }
+import ./stars { Star, Year }
 import ./words { Name, Words, max_name_size, max_words_size }
 
 // What a client can ask before it has a settlement.
@@ -18,6 +18,7 @@ pub type Query =
   | survey
   | observe(Star)
   | scores
+  | chart(other: Star, year: Year?)
   | offers
   | instructions
   | journal(first: Int?)
@@ -50,7 +51,8 @@ pub const help = """
     greet STAR WORDS        send a message to one star
     broadcast WORDS         send it to every star
     journal [NUMBER]        all that you've sent and received, from that entry on
-  Trading
+  chart STAR [YEAR]       your letters with one star, and which crossed on the way
+    Trading
     offer STAR robotics for genetics    swap inventions, at the speed of light
     ship STAR 20 ore for 10 ice         send a slow ship; either side may be an invention
     offers                              the offers that are waiting for your answer
@@ -109,6 +111,8 @@ pub fn parse(line: Str) -> Request {
     ["standing"] => :query(:instructions)
     ["standing", "cancel", word] => :command(:cancel_instruction(number(word)))
     ["standing", ..] => :command(:instruct(instruction(parts[1..])))
+    ["chart", other] => :query(:chart(star(other), none))
+    ["chart", other, year] => :query(:chart(star(other), number(year)))
     ["journal"] => :query(:journal(none))
     ["journal", first] => :query(:journal(number(first)))
     else => fail mistake("that isn't a command; try `help`")

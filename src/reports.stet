@@ -3,7 +3,7 @@ import unicode
 import ./goods { Effect, Good, Invention }
 import ./instructions { Instruction, Term }
 import ./journal { Entry, Numbered }
-import ./letters { Content, Letter }
+import ./letters { Content }
 import ./offers { Lot, Offer, Verdict }
 import ./settlement { Settlement }
 import ./sky { Sighting }
@@ -141,7 +141,7 @@ fn describe_entry(entry: Entry) -> Text {
   match entry {
     :sent(from, left, dispatch) => {
       to = dispatch.to else return "year {left}, to every star: {describe_sent(dispatch.content)}"
-      due = Letter { from, to, left, content: dispatch.content }.arrives()
+      due = dispatch.letter(from, to, left).arrives()
       "year {left}, to {to.title()} (due {due}): {describe_sent(dispatch.content)}"
     }
     :received(letter) =>
