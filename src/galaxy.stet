@@ -1,6 +1,8 @@
 // The saved state of the whole game.
+import random
 import server/saved_state
 import server/store
+import ./government { Government, old_colonies }
 import ./journal { Journals }
 import ./letters { Dispatch, Letter }
 import ./settlement { Command, Settlement }
@@ -9,6 +11,8 @@ import ./space { Space }
 import ./stars { Star, Year }
 import ./words { Name }
 
+const years_of_history = 400  // Before the first player can join.
+
 pub type KeyHash = [u8; 32]
 
 pub type Galaxy {
@@ -16,6 +20,7 @@ pub type Galaxy {
   // Here and in other tables, a star's key is its name.
   settlements: store.Table<Text, Settlement> = store.Table(),
   owners: store.Table<KeyHash, Star> = store.Table(),
+  governments: store.Table<Text, Government> = store.Table(),
   space: Space = Space(),
   sky: Sky = Sky(),
   pub readonly journals: Journals = Journals(),
@@ -37,6 +42,19 @@ pub Galaxy is saved_state.Stored {
 }
 
 pub fn Galaxy.new() -> Galaxy { Galaxy {} }
+
+pub fn Galaxy.has_begun(self) -> Bool { @year > 0 }
+
+// Founds the old colonies, and gives their light time to fill the sky.
+pub fn Galaxy.begin(edit self, seed: u64) {
+  var dice = random.new(seed)
+  for star in old_colonies {
+    @settlements.insert(star.name, Settlement(star, star.title()))
+    @governments.insert(star.name, Government(dice.next()))
+  }
+
+  for _ in 0..years_of_history { @begin_next_year() }
+}
 
 pub fn Galaxy.free_stars(self) -> List<Star> {
   Star.all.filter(star => not @settlements.has(star.name))
@@ -82,20 +100,28 @@ pub fn Galaxy.begin_next_year(edit self) {
   for home in @settlements.all().values() { @sky.record(@year, home.star, home.portrait()) }
   @year += 1
   @sky.fade(@year)
-  for star in Star.all {
-    arrivals = @space.take_arrivals(@year, star)
-    var home = @settlements.get(star.name) else {
-      for letter in arrivals { @turn_back(letter) }
-      continue
-    }
+  for star in Star.all { @take_turn(star) }
+}
 
-    for letter in arrivals {
-      home.receive(@journals.record(star, :received(letter)), letter)
-    }
-
-    for dispatch in home.begin_year(@year) { @send(star, dispatch) }
-    @settlements.put(star.name, home)
+// This reads nothing of the galaxy but what's at `star` and what has just arrived there.
+fn Galaxy.take_turn(edit self, star: Star) {
+  arrivals = @space.take_arrivals(@year, star)
+  var home = @settlements.get(star.name) else {
+    for letter in arrivals { @turn_back(letter) }
+    return
   }
+
+  for letter in arrivals {
+    home.receive(@journals.record(star, :received(letter)), letter)
+  }
+
+  var outgoing = home.begin_year(@year)
+  if edit @governments.get_to_edit(star.name) is some(government) {
+    outgoing.append(government.rule(edit home, @year, arrivals))
+  }
+
+  @settlements.put(star.name, home)
+  for dispatch in outgoing { @send(star, dispatch) }
 }
 
 // At an empty star, light goes by unheard and a ship turns for home.

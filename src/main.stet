@@ -5,6 +5,7 @@ import system
 import tasks
 import server/jobs
 import server/listener
+import server/rules
 import server/saved_state
 import server/saved_state_disk
 import ./galaxy { database }
@@ -30,6 +31,11 @@ fn main() {
 }
 
 fn serve(options: Options) {
+  if not database.state().has_begun() {
+    seed = u64(Random.below(Int.max_value()))
+    database.change(rules.no_caller(), (galaxy, _) => galaxy.begin(seed))
+  }
+
   has_listened = listener.serve(
     options.listen.host,
     options.listen.port,

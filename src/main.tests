@@ -3,6 +3,7 @@ import tasks
 import server/scenarios {
   close, count_files_containing, kill, power_loss, start, wait, write_bytes,
 }
+import ./government
 import ./stars { Star, distance, max_distance }
 
 with scenarios
@@ -189,5 +190,13 @@ test "when two connections load the same goods at once, only one ship leaves" {
     replies = simulate(only: [], () => tasks.map(players, player => player.send(line)))
     expect replies.count(reply => reply.contains("ok, ")) == 1
     expect replies.count(reply => reply.contains("no: you don't have 25")) == 1
+  })
+}
+
+test "when only old colonies and players are left, a newcomer is turned away" {
+  scenarios.run(main, settings: ["--listen", "127.0.0.1:8090", "--joins-per-day", "99"], () => {
+    stars = Set.of(List.filled_by(48, i => join("Player {i}").star))
+    expect stars.size == 48 and not stars.has_any(Set.of(government.old_colonies))
+    expect send("late", "join Late").ends_with("no: every star is settled\n")
   })
 }

@@ -143,3 +143,12 @@ fn Settlement.build(edit self) {
   for good in Good.all { @stock.adjust(good, -cost) }
   @cities += 1
 }
+
+// ## The fortunes of an old colony
+
+pub fn Settlement.flourish(edit self) { @cities += 1 }
+
+pub fn Settlement.collapse(edit self) {
+  @cities = 1
+  @inventions.clear()
+}

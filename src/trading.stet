@@ -25,7 +25,7 @@ fn Settlement.pay(edit self, lot: Lot) {
 
 fn Settlement.gain(edit self, lot: Lot) {
   match lot {
-    :invention(invention) => _ = @inventions.push_unique(invention)
+    :invention(invention) => @inventions.push_unique(invention)
     :goods(quantity, good) => @stock.adjust(good, quantity)
   }
 }

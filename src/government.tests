@@ -1,0 +1,57 @@
+import ./galaxy { Galaxy }
+import ./helpers { enter_all, pass_years, report, settle }
+import ./words
+
+// Sol is an old colony here, and Bellatrix is 4 light-years from it.
+fn with_newcomer(seed: u64) -> Galaxy {
+  var galaxy = Galaxy.new()
+  galaxy.begin(seed)
+  settle(edit galaxy, :bellatrix)
+  galaxy
+}
+
+test "the first player can already see every old colony, and each has terms" {
+  galaxy = with_newcomer(each(u64(1), u64(2), u64(3)))
+  for star in old_colonies {
+    expect galaxy.observe(:bellatrix, star).portrait is some(seen)
+      and not seen.instructions.is_empty()
+    expect not galaxy.free_stars().has(star)
+  }
+}
+
+test "a colony answers a greeting, and after its fall it writes once more and then leaves off" {
+  var galaxy = with_newcomer(each(u64(1), u64(2), u64(3)))
+  enter_all(edit galaxy, :bellatrix, ["greet sol Hello"])
+  pass_years(edit galaxy, 9)
+  expect report(galaxy, :bellatrix, "journal")[1].contains(" of Sol says ")
+
+  pass_years(edit galaxy, longest_reign + 60)
+  journal = report(galaxy, :bellatrix, "journal")
+  expect journal.count(line => line.contains("has fallen")) == 1
+  pass_years(edit galaxy, 2 * longest_reign)
+  expect report(galaxy, :bellatrix, "journal") == journal
+}
+
+test "a colony goes through every regime, and loses its inventions in its ruin" {
+  var government = Government(7), home = Settlement(:sol, "Sol"), seen = Set<Regime>()
+  for year in 0..5_000 {
+    is_upheaval = year >= government.falls
+    _ = government.rule(edit home, year, [])
+    if is_upheaval and government.regime is :ruins {
+      expect home.cities == 1 and home.name == "Ruins of Sol"
+      expect home.inventions == []
+    }
+
+    expect home.instructions == government.policy(:sol)
+    _ = home.begin_year(year)
+    seen.add(government.regime)
+  }
+
+  expect seen.size == Regime.all.size
+}
+
+test "every colony's name fits" {
+  for star in old_colonies {
+    expect Regime.all.all(regime => words.Name.of("{regime.title} of {star.title()}") is not none)
+  }
+}
