@@ -115,6 +115,7 @@ fn latest_entry(galaxy: Galaxy, star: Star) -> Text {
 test "whoever accepts learns at once, and the sender when the answer arrives" {
   var galaxy = with_offer_sent()
   pass_years(edit galaxy, 4)
+  expect latest_entry(galaxy, :bellatrix).ends_with("they offer genetics for robotics (`accept 1`)")
   expect report(galaxy, :bellatrix, "offers")[1] == "    1  Sol   genetics  robotics  34"
   enter_all(edit galaxy, :bellatrix, ["accept 1"])
   expect galaxy.home(:bellatrix).inventions == [:robotics, :genetics]

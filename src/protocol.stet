@@ -39,31 +39,34 @@ pub const banner = """
 
 pub const help = """
   At home
-    status                  your settlement
-    inventions              what each invention does
-    invent NAME             pay for one of your own star's inventions
-    build                   add a city, which takes some of every good
-    rename NAME             change your settlement's name
+    status                            your settlement
+    inventions                        what each invention does
+    invent NAME                       pay for one of your own star's inventions
+    build                             add a city, which takes some of every good
+    rename NAME                       change your settlement's name
   Looking
-    telescope [STAR]        every star, or one in detail, as it was when the light left
-    scores                  10 a city and 5 an invention, as far as you can see
+    telescope [STAR]                  the stars as they were when the light left
+    scores                            10 a city and 5 an invention, as seen here
   Talking
-    greet STAR WORDS        send a message to one star
-    broadcast WORDS         send it to every star
-    journal [NUMBER]        all that you've sent and received, from that entry on
-  chart STAR [YEAR]       your letters with one star, and which crossed on the way
-    Trading
-    offer STAR robotics for genetics    swap inventions, at the speed of light
-    ship STAR 20 ore for 10 ice         send a slow ship; either side may be an invention
-    offers                              the offers that are waiting for your answer
-    accept NUMBER, decline NUMBER       answer one
-  Standing instructions, which answer offers for you (what you get comes first)
-      standing                            list them; the first that applies decides
-      standing accept 2 ice for 3 ore     at that rate or better; `keep 50` leaves you 50 ore
-      standing accept any for any         swap any invention for one that's new to you
-      standing decline                    either kind may end with `from STAR`
-      standing cancel NUMBER              remove one
-    Also: help, quit, and an empty line for the year.
+    greet STAR WORDS                  send a message to one star
+    broadcast WORDS                   send it to every star
+    journal [NUMBER]                  what you've sent and received
+    chart STAR [YEAR]                 your letters with a star, and which crossed
+  Trading (what you give comes first)
+    offer STAR robotics for genetics  swap inventions at the speed of light
+    ship STAR 20 ore for 10 ice       send a ship; either side may be an invention
+    offers                            the offers that wait for your answer
+    accept NUMBER, decline NUMBER     answer one
+  Standing instructions, which answer for you (what you get comes first)
+    standing                          list them; the first that applies decides
+    standing accept 2 ice for 3 ore   at that rate or better
+      ... keep 50                     unless it would leave you under 50 ore
+    standing accept any for any       swap an invention for any that's new to you
+    standing decline                  turn offers away
+      ... from STAR                   limits any instruction to one star
+    standing cancel NUMBER            remove one
+  Also: help, quit, and an empty line for the year.
+  To begin, try `broadcast Is anyone out there?` and then `telescope`.
 
   """
 

@@ -2,7 +2,7 @@
 import unicode
 import ./goods { Effect, Good, Invention }
 import ./instructions { Instruction, Term }
-import ./journal { Entry, Numbered }
+import ./journal { Numbered }
 import ./letters { Content }
 import ./offers { Lot, Offer, Verdict }
 import ./settlement { Settlement }
@@ -133,12 +133,12 @@ pub fn scores(sightings: [Sighting]) -> Text {
 // ## The journal
 
 pub fn entries(page: [Numbered]) -> Text {
-  page.map(numbered => "#{numbered.number} {describe_entry(numbered.entry)}\n").join("")
+  page.map(numbered => "#{numbered.number} {describe_entry(numbered)}\n").join("")
 }
 
 // What's sent is only ever "due", since the sender can't know whether anyone heard it.
-fn describe_entry(entry: Entry) -> Text {
-  match entry {
+fn describe_entry(numbered: Numbered) -> Text {
+  match numbered.entry {
     :sent(from, left, dispatch) => {
       to = dispatch.to else return "year {left}, to every star: {describe_sent(dispatch.content)}"
       due = dispatch.letter(from, to, left).arrives()
@@ -146,7 +146,7 @@ fn describe_entry(entry: Entry) -> Text {
     }
     :received(letter) =>
       "year {letter.arrives()}, from {letter.from.title()} (sent {letter.left}): "
-        + describe_received(letter.content)
+        + describe_received(letter.content, numbered.number)
   }
 }
 
@@ -160,11 +160,11 @@ fn describe_sent(content: Content) -> Text {
   }
 }
 
-fn describe_received(content: Content) -> Text {
+fn describe_received(content: Content, number: Int) -> Text {
   match content {
     :greeting(signed, words) => "{signed} says \"{words}\""
-    :offer(offer) if offer.ship is none => "they offer {terms(offer)}"
-    :offer(offer) => "their ship offers {terms(offer)}"
+    :offer(offer) if offer.ship is none => "they offer {terms(offer)} (`accept {number}`)"
+    :offer(offer) => "their ship offers {terms(offer)} (`accept {number}`)"
     :answer(offer, verdict) => "your offer of {terms(offer)} {outcome(verdict)}"
     :homecoming(_, load) => "your ship is home {describe_load(load)}"
   }
