@@ -1,0 +1,207 @@
+// Long games of random commands, checked against the rules in NOTES.md.
+import ./goods { Good, Invention }
+import ./helpers { enter, enter_all, pass_years, settle, settled }
+import ./offers { Lot }
+
+// These are 4 to 15 light-years apart. Sol is an old colony in a galaxy that has begun, and Izar is
+// left empty.
+const players: List<Star> = [:bellatrix, :electra, :naos, :dubhe, :rasalhague]
+const destinations: List<Star> = players + [Star.sol, Star.izar]
+
+fn pick<T: Copy>(edit dice: random.Rng, choices: [T]) -> T {
+  dice.choice(choices) else panic("there's nothing to choose from")
+}
+
+// Returns a line that often succeeds. It depends on nothing but the dice and the star.
+fn random_line(edit dice: random.Rng, star: Star) -> Text {
+  other = pick(edit dice, destinations)
+  (own, theirs) = (star.good.name, other.good.name)
+  mine = Invention.all.filter(invention => invention.good == star.good)[0].name
+  wanted = Invention.all.filter(invention => invention.good == other.good)[0].name
+  (small, number) = (dice.between(1, 6), dice.between(1, 80))
+  lines: List<Text> = [
+    "greet {other.name} hello {number}",
+    "broadcast hello {number}",
+    "rename Town {number}",
+    "invent {mine}",
+    "offer {other.name} {mine} for {wanted}",
+    "ship {other.name} {small} {own} for 3 {theirs}",
+    "ship {other.name} {small} {own} for {wanted}",
+    "ship {other.name} {mine} for {small} {theirs}",
+    "accept {number}",
+    "decline {number}",
+    "standing accept 1 {theirs} for 1 {own}",
+    "standing accept any for any",
+    "standing decline from {other.name}",
+    "standing cancel {small}",
+  ]
+  pick(edit dice, lines)
+}
+
+fn everything_shown(edit galaxy: Galaxy, star: Star) -> List<Text> {
+  var lines: List<Text> = [
+    "status", "inventions", "offers", "standing", "journal", "telescope", "scores",
+  ]
+  for other in destinations {
+    lines.append(["telescope {other.name}", "chart {other.name}"])
+  }
+
+  lines.map(line => enter(edit galaxy, star, line))
+}
+
+// ## Nothing outruns light
+
+test "two galaxies that differ at one star look alike from the others until its light arrives" {
+  set_time_limit(120s)
+  var dice = random.new(u64(each(0..10))), plain = Galaxy.new()
+  plain.begin(dice.next())
+  origin = pick(edit dice, players)
+  others = players.filter(star => star != origin)
+  for star in others { settle(edit plain, star) }
+
+  // The difference is either what the origin's owner does, or that it's settled at all.
+  was_settled = dice.chance(0.7)
+  if was_settled { settle(edit plain, origin) }
+  for _ in 0..40 {
+    for star in if was_settled { copy players } else { copy others } {
+      _ = enter(edit plain, star, random_line(edit dice, star))
+    }
+
+    pass_years(edit plain, 1)
+  }
+
+  var altered = copy plain
+  if not was_settled { settle(edit altered, origin) }
+  enter_all(edit altered, origin, ["rename Secret"])
+  for years_since in 0..20 {
+    for _ in 0..10 {
+      _ = enter(edit altered, origin, random_line(edit dice, origin))
+    }
+
+    for star in others {
+      line = random_line(edit dice, star)
+      replies = (enter(edit plain, star, line), enter(edit altered, star, line))
+      if years_since < light_years(origin, star) {
+        expect replies.0 == replies.1
+        expect everything_shown(edit plain, star) == everything_shown(edit altered, star)
+      } else if years_since == light_years(origin, star) {
+        expect everything_shown(edit plain, star) != everything_shown(edit altered, star)
+      }
+    }
+
+    pass_years(edit plain, 1)
+    pass_years(edit altered, 1)
+  }
+}
+
+// This is worked out apart from the game's own arithmetic.
+fn light_years(a: Star, b: Star) -> Int {
+  var years = 0
+  while years * years < (a.x - b.x).pow(2) + (a.y - b.y).pow(2) { years += 1 }
+  years
+}
+
+// ## Every letter and every cargo is accounted for
+
+fn keeps_rules(before: Galaxy, after: Galaxy) -> Bool {
+  var tx = saved_state.fake_tx("", Moment.epoch())
+  saved_state.run_rules(before, after, edit tx)
+  tx.broken_rule is none
+}
+
+// Plays for 80 years, and then waits until nothing is on its way.
+fn finished_game(seed: Int) -> Galaxy {
+  var dice = random.new(u64(seed)), galaxy = settled(players)
+  for year in 0..250 {
+    if year < 80 {
+      for star in players { _ = enter(edit galaxy, star, random_line(edit dice, star)) }
+    }
+
+    before = copy galaxy
+    pass_years(edit galaxy, 1)
+    if not keeps_rules(before, galaxy) { panic("a rule was broken in year {galaxy.year}") }
+  }
+
+  galaxy
+}
+
+fn Galaxy.entries(self, star: Star) -> List<journal.Entry> {
+  @journals.page(star, 1, @journals.size(star)).map(numbered => numbered.entry)
+}
+
+test "each star receives just what was sent to it, once and on time" {
+  galaxy = finished_game(each(0..4))
+  for to in players {
+    for from in players.filter(star => star != to) {
+      var expected = List<Text>(), received = List<Text>()
+      for entry in galaxy.entries(from) {
+        :sent(_, left, Dispatch { to: address, content }) = entry else continue
+        if address is some(star) and star != to { continue }
+        half_years = light_years(from, to) * match content {
+          :offer(offer) => offer.ship else 2
+          :homecoming(pace, _) => pace
+          else => 2
+        }
+
+        expected.push("{left + (half_years + 1) / 2} {left} {content}")
+      }
+
+      for entry in galaxy.entries(to) {
+        if entry is :received(letter) and letter.from == from {
+          received.push("{letter.arrives()} {letter.left} {letter.content}")
+        }
+      }
+
+      expect not expected.is_empty() and received.sorted() == expected.sorted()
+    }
+  }
+}
+
+fn amount_in(lot: Lot, good: Good) -> Int {
+  if lot is :goods(quantity, kind) and kind == good { quantity } else { 0 }
+}
+
+test "every ship comes home, and each store holds just what its accepted trades brought" {
+  galaxy = finished_game(each(0..4))
+  expect players.any(
+    star => Good.all.any(good => good != star.good and galaxy.home(star).stock.amount(good) > 0)
+  )
+  for star in players {
+    home = galaxy.home(star)
+    expect home.ships_away == 0 and home.pending.is_empty()
+    for good in Good.all.filter(foreign => foreign != star.good) {
+      balance = galaxy.entries(star).sum(entry => match entry {
+        :sent(_, _, Dispatch { content: :answer(offer, :accepted), .. }) =>
+          amount_in(offer.gives, good) - amount_in(offer.wants, good)
+        :received(Letter { content: :answer(offer, :accepted), .. }) =>
+          amount_in(offer.wants, good) - amount_in(offer.gives, good)
+        else => 0
+      })
+
+      expect home.stock.amount(good) == balance
+    }
+  }
+}
+
+// ## The store's rules refuse what the game never does
+
+type Slip = backdate | deliver_early | skip_a_delivery | record_early | record_elsewhere | rewind
+
+test "a change that tampers with a letter or the year isn't saved" {
+  var before = settled([:sol, :bellatrix])
+  enter_all(edit before, :sol, ["greet bellatrix hi"])
+  pass_years(edit before, 3)
+  letter = Letter { from: :sol, to: :bellatrix, left: 0, content: :greeting("Sol", "hi") }
+
+  var after = copy before
+  match each(Slip.all) {
+    :backdate => after.space.post(letter)
+    :deliver_early => _ = after.space.take_arrivals(4, :bellatrix)
+    :skip_a_delivery => after.year += 1
+    :record_early => _ = after.journals.record(:bellatrix, :received(letter))
+    :record_elsewhere => _ = after.journals.record(:sol, :received(Letter { ..letter, left: -1 }))
+    :rewind => after.year -= 1
+  }
+
+  expect not keeps_rules(before, after)
+}
