@@ -72,6 +72,8 @@ pub fn Galaxy.home(self, star: Star) -> Settlement {
 }
 
 pub fn Galaxy.observe(self, observer: Star, star: Star) -> Sighting {
+  claim result.year == @year - stars.distance(observer, star)
+
   if star == observer {
     return Sighting { star, year: @year, portrait: @home(star).portrait() }
   }
@@ -88,6 +90,9 @@ pub fn Galaxy.mark_shown(edit self, star: Star, number: Int) { @journals.mark_sh
 
 // A command that's refused changes nothing.
 pub fn Galaxy.obey(edit self, star: Star, command: Command) {
+  // A command has no effect on any other settlement, except through the letters that it sends.
+  claim @settlements.differs_only_at(old @settlements, star.name)
+
   var home = @home(star)
   outgoing = home.obey(command)
   @settlements.put(star.name, home)

@@ -44,6 +44,14 @@ pub fn decide(
       and any rule in instructions { covers(rule, sender) and rule.action is :decline }
   }
 
+  // A trade that an instruction allows, and that can be made, is never left waiting.
+  spec is_possible = (if offer.wants is :invention(price) { known.has(price) })
+    and (if offer.gives is :invention(offered) { not known.has(offered) })
+
+  claim if result is none and is_possible {
+    every rule in instructions { not (covers(rule, sender) and allows(rule, offer, stock)) }
+  }
+
   for rule in instructions {
     if rule.from is some(star) and star != sender { continue }
     :accept(get, pay, keep) = rule.action else return :declined
