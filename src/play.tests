@@ -43,6 +43,15 @@ test "the transmitter sends five messages a year, and none to its own star" {
   enter_all(edit galaxy, :sol, ["broadcast hi"])
 }
 
+test "broadcasts are five years apart" {
+  var galaxy = settled([:sol])
+  enter_all(edit galaxy, :sol, ["broadcast hi", "greet vega hi"])
+  pass_years(edit galaxy, 4)
+  expect enter(edit galaxy, :sol, "broadcast hi") == "no: you can broadcast again in 1 year\n"
+  pass_years(edit galaxy, 1)
+  enter_all(edit galaxy, :sol, ["broadcast hi"])
+}
+
 test "the journal shows its latest page, or the one that's asked for" {
   var galaxy = settled([:sol])
   for _ in 0..30 {

@@ -13,6 +13,7 @@ pub type Refusal =
   | no_ship
   | own_star
   | transmitter_spent
+  | broadcast_too_soon(years: Size)
 
 pub Refusal is Shown {
   fn text(self) -> Text {
@@ -28,6 +29,7 @@ pub Refusal is Shown {
       :no_ship => "all of your ships are away"
       :own_star => "that's your own star"
       :transmitter_spent => "the transmitter has to cool until next year"
+      :broadcast_too_soon(years) => "you can broadcast again in {years.with_noun("year", "years")}"
     }
   }
 }

@@ -12,6 +12,7 @@ import ./words { Name, Words }
 
 const founding_stock = 30
 const transmissions_per_year = 5
+const years_between_broadcasts = 5  // Each one is copied into every journal, for good.
 const max_instructions = 20
 
 pub type Settlement {
@@ -23,7 +24,8 @@ pub type Settlement {
   pub readonly instructions: List<Instruction> = [],
   pub readonly pending: List<Pending> = [],
   pub readonly ships_away: Size = 0,
-  transmissions: Size = 0,  // So far this year.
+  transmissions: Size = 0,   // So far this year.
+  broadcast_wait: Size = 0,  // In years.
 }
 
 pub Settlement is store.Row
@@ -89,6 +91,7 @@ pub fn Settlement.obey(edit self, command: Command) -> List<Dispatch> {
 // Call this after the year's letters have been received. Returns what to send.
 pub fn Settlement.begin_year(edit self, year: Year) -> List<Dispatch> {
   @transmissions = 0
+  if @broadcast_wait > 0 { @broadcast_wait -= 1 }
   @harvest()
   @answer_waiting_offers(year)
 }
@@ -96,6 +99,11 @@ pub fn Settlement.begin_year(edit self, year: Year) -> List<Dispatch> {
 fn Settlement.transmit(edit self, to: Star?, content: Content) -> Dispatch {
   if to == @star { fail Refusal.own_star }
   if @transmissions >= transmissions_per_year { fail Refusal.transmitter_spent }
+  if to is none {
+    if @broadcast_wait > 0 { fail Refusal.broadcast_too_soon(@broadcast_wait) }
+    @broadcast_wait = years_between_broadcasts
+  }
+
   @transmissions += 1
   Dispatch { to, content }
 }

@@ -1,9 +1,9 @@
 #!/usr/bin/env python3
-# Fills the built server with players who broadcast the longest messages as fast as they may, kills
-# it while those are in flight, and checks that everyone hears each of them once and on time.
+# Fills the built server with players who each send a year's worth of the longest messages, kills
+# it while those are in flight, and checks that each one is heard once and on time.
 import os, re, socket, subprocess
 
-PLAYERS, ROUNDS, WORDS = 48, 5, "\U0001f52d" * 390
+PLAYERS, WORDS = 48, "\U0001f52d" * 399
 port = int(os.environ["PORT"])
 
 
@@ -43,9 +43,15 @@ try:
     assert Client("join Late").welcome.endswith("no: every star is settled\n")
     stars = [re.search(r"founded .* at (\w+)\.", client.welcome)[1] for client in clients]
     keys = [re.search(r"back: resume (\w+)", client.welcome)[1] for client in clients]
-    for client in clients:
-        for round in range(ROUNDS):
-            assert client.ask(f"broadcast {round}{WORDS}")[-1].startswith("ok")
+    sent = {star: [] for star in stars}
+    for at, client in enumerate(clients):
+        assert client.ask(f"broadcast 0{WORDS}")[-1].startswith("ok")
+        for other in stars:
+            if other != stars[at]:
+                sent[other].append((stars[at], "0"))
+        for number in "1234":
+            assert client.ask(f"greet {stars[at - 1]} {number}{WORDS}")[-1].startswith("ok")
+            sent[stars[at - 1]].append((stars[at], number))
 
     server.kill()
     server.wait()
@@ -53,15 +59,14 @@ try:
 
     for star, key in zip(stars, keys):
         client = Client(f"resume {key}")
-        while sum("says \"4\"" in line for line in client.pushed) < PLAYERS - 1:
+        while sum(": Player " in line for line in client.pushed) < len(sent[star]):
             client.read()
 
         distances = {row.split()[0]: int(row.split()[1])
                      for row in client.ask("telescope") if re.match(r"[A-Z]\w+ +\d", row)}
         heard = re.findall(r'year (\d+), from (\w+) \(sent (\d+)\): Player \d+ says "(\d)"',
                            "".join(client.pushed))
-        assert sorted((sender, int(round)) for _, sender, _, round in heard) == sorted(
-            (other, round) for other in stars if other != star for round in range(ROUNDS))
+        assert sorted((sender, number) for _, sender, _, number in heard) == sorted(sent[star])
         assert all(int(year) - int(left) == distances[sender] for year, sender, left, _ in heard)
 
     assert "crossed" in "".join(client.ask(f"chart {stars[0]}"))
