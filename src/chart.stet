@@ -46,7 +46,7 @@ pub fn draw(journals: Journals, home: Star, other: Star, year: Year) -> Text {
     })
 
     rows.push([
-      "#{number}",
+      "{number}",
       "{letter.left}",
       "{letter.arrives()}",
       bar(letter, axis, if letter.from == home { ">>" } else { "<<" }),

@@ -16,9 +16,9 @@ test "a crossing shows once the other letter has arrived, and a reply crosses no
   expect report(galaxy, :sol, "chart bellatrix") == [
     "Sol >> Bellatrix is outbound, and << is inbound.",
     "entry  left  due  time runs this way",
-    "   #1     0    4  >>>>....            greeting  crossed #3",
-    "   #3     3    7  ..<<<<..            greeting  crossed #1",
-    "   #4     4    8  ....<<<<            greeting",
+    "    1     0    4  >>>>....            greeting  crossed #3",
+    "    3     3    7  ..<<<<..            greeting  crossed #1",
+    "    4     4    8  ....<<<<            greeting",
     "Whatever left Bellatrix after year 4 hadn't reached you.",
   ]
   expect report(galaxy, :sol, "chart bellatrix 6") == before_arrival
@@ -36,7 +36,7 @@ test "a crossing is found even if the other letter is too old to be drawn" {
   pass_years(edit galaxy, 3)
   drawn = report(galaxy, :sol, "chart bellatrix").filter(line => line.contains("greeting"))
   expect drawn.size == 12 and drawn.all(line => line.ends_with("crossed #1"))
-  expect drawn[0].trim().starts_with("#14 ") and drawn[11].trim().starts_with("#25 ")
+  expect drawn[0].trim().starts_with("14 ") and drawn[11].trim().starts_with("25 ")
 }
 
 test "a chart with a silent star is the same as with an empty one" {
