@@ -2,7 +2,8 @@
 
 ## Open questions
 - **What may a newcomer be told?** Someone who hasn't joined is at no star, so no distance applies to them. They can't pick a star or probe one, and names needn't be unique, so neither gives anything away. But they are told when no star is free, which says that every star has been settled by now.
-- **May one person hold two settlements?** Nothing can stop it, or stop two players from phoning each other. The rules below are about what the server tells each settlement.
+- **May one person hold two settlements?** Nothing can stop it, or stop two players from phoning each other. The rules below are about what the server tells each settlement, and not how quickly a busy server replies.
+- **Should an abandoned star be freed?** The brief doesn't say, so a settlement lasts for good, even if its key is lost, and a galaxy takes 48 players in all.
 
 ## Rules that must always hold
 1. Nothing that I'm shown, whether a report, a refusal or a score, depends on an event whose light hasn't reached my star.
@@ -12,3 +13,17 @@
 5. My telescope shows each star exactly as it was when the light left.
 6. My chart says that two messages crossed exactly when each left before the other arrived.
 7. Nobody can look through my telescope or act for my settlement without my key.
+
+## Other rules
+- A year's letters arrive as it begins. Then comes the harvest, then lapses and standing instructions, oldest offer first, and then what owners do. A star's light for a year shows it as that year ended.
+- Time stands still while the server is down or can't save. A new galaxy opens in year 400.
+- A message goes to a star, not to a player. Whoever has settled there by then hears it. At an empty star it goes unheard, and a ship turns round and reports that by light.
+- An entry's line is pushed to each of its owner's connections, or on their return. After a crash the last lines may be shown again, under the same numbers. If a connection had silently died, they're in `journal`. Journals are kept for good.
+- A settlement sends five greetings, offers or broadcasts a year, and broadcasts are five years apart. Answers are free. It has three ships at first, and up to 20 standing instructions. A name has up to 24 characters, a message 400, and a lot a million goods.
+- Teaching an invention doesn't lose it. An offer can't be withdrawn, and an invention that's paid goes by light, even for a ship's cargo.
+- A standing instruction that can't be afforded yet is tried again each year, until the offer lapses. A later `standing decline` that applies ends the wait.
+- A full store stops the harvest, but never turns away a ship's goods.
+- A telescope shows a settlement's name, cities, inventions and instructions, but not its stock or any ship.
+- A chart draws the latest 12 letters. One that leaves in the year that another arrives hasn't crossed it.
+- An old colony's government lasts 60 to 140 years, and writes only to stars that have greeted it. Its successor writes to the last three of those once, and may send them a ship.
+- Before signing in, a wrong key, a refused join, a line that isn't a command or five minutes' silence closes the connection. A line of over 2,048 bytes always does.
