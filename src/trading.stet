@@ -17,7 +17,7 @@ pub fn Settlement.can_pay(self, lot: Lot) -> Bool {
 }
 
 fn Settlement.pay(edit self, lot: Lot) {
-  require @can_pay(lot)
+  proved require @can_pay(lot)
 
   // Teaching an invention costs nothing.
   if lot is :goods(quantity, good) { @stock.adjust(good, -quantity) }
@@ -107,6 +107,7 @@ fn Settlement.standing_verdict(self, waiting: Pending, year: Year) -> Verdict? {
 // Every answer goes through here, so each offer gets just one.
 fn Settlement.answer(edit self, at: Size, verdict: Verdict) -> List<Dispatch> {
   require at < @pending.size
+  proved require if verdict is :accepted { @can_pay(@pending[at].offer.wants) }
 
   // Whatever the answer, goods are neither made nor lost.
   claim every good: Good {
