@@ -156,6 +156,8 @@ fn Government.pitch(self, star: Star) -> Text {
 fn Government.answer_a_caller(edit self, home: Settlement) -> List<Command> {
   if @unanswered.is_empty() { return [] }
   caller = @unanswered.remove(0)
+
+  // allow(slow-guard): It checks one short greeting a year.
   var plans: List<Command> = [:greet(caller, "{@regime.motto} {@pitch(home.star)}")]
   if not @callers.has(caller) and @regime is not :hermitage {
     gives = home.inventions.first_where(known => known.good != caller.good)
