@@ -1,7 +1,8 @@
 // Long games of random commands, checked against the rules in NOTES.md.
 import ./goods { Good, Invention }
-import ./helpers { enter, enter_all, pass_years, settle, settled }
-import ./offers { Lot }
+import ./helpers { enter, enter_all, pass_years, reply_to, settle, settled }
+import ./offers { Lot, Offer }
+import ./protocol
 
 // These are 4 to 15 light-years apart. Sol is an old colony in a galaxy that has begun, and Izar is
 // left empty.
@@ -13,8 +14,8 @@ fn pick<T: Copy>(edit dice: random.Rng, choices: [T]) -> T {
 }
 
 // Returns a line that often succeeds. It depends on nothing but the dice and the star.
-fn random_line(edit dice: random.Rng, star: Star) -> Text {
-  other = pick(edit dice, destinations)
+fn random_line(edit dice: random.Rng, star: Star, others: [Star] = destinations) -> Text {
+  other = pick(edit dice, others)
   (own, theirs) = (star.good.name, other.good.name)
   mine = Invention.all.filter(invention => invention.good == star.good)[0].name
   wanted = Invention.all.filter(invention => invention.good == other.good)[0].name
@@ -24,6 +25,7 @@ fn random_line(edit dice: random.Rng, star: Star) -> Text {
     "broadcast hello {number}",
     "rename Town {number}",
     "invent {mine}",
+    "build",
     "offer {other.name} {mine} for {wanted}",
     "ship {other.name} {small} {own} for 3 {theirs}",
     "ship {other.name} {small} {own} for {wanted}",
@@ -31,6 +33,7 @@ fn random_line(edit dice: random.Rng, star: Star) -> Text {
     "accept {number}",
     "decline {number}",
     "standing accept 1 {theirs} for 1 {own}",
+    "standing accept 1 {theirs} for 1 {own} keep {number}",
     "standing accept any for any",
     "standing decline from {other.name}",
     "standing cancel {small}",
@@ -38,12 +41,17 @@ fn random_line(edit dice: random.Rng, star: Star) -> Text {
   pick(edit dice, lines)
 }
 
-fn everything_shown(edit galaxy: Galaxy, star: Star) -> List<Text> {
+fn everything_shown(edit galaxy: Galaxy, star: Star, others: [Star] = destinations) -> List<Text> {
   var lines: List<Text> = [
-    "status", "inventions", "offers", "standing", "journal", "telescope", "scores",
+    "", "help", "status", "inventions", "offers", "standing", "journal", "telescope", "scores",
   ]
-  for other in destinations {
+  for first in [-1, 1, galaxy.journals.size(star), galaxy.journals.size(star) + 1] {
+    lines.push("journal {first}")
+  }
+
+  for other in others {
     lines.append(["telescope {other.name}", "chart {other.name}"])
+    for offset in [-5, 1, 100] { lines.push("chart {other.name} {galaxy.year + offset}") }
   }
 
   lines.map(line => enter(edit galaxy, star, line))
@@ -91,6 +99,87 @@ test "two galaxies that differ at one star look alike from the others until its 
 
     pass_years(edit plain, 1)
     pass_years(edit altered, 1)
+  }
+}
+
+// Gives a settlement 60 of every good, so that it can build without trading first.
+fn Galaxy.endow(edit self, star: Star) {
+  var home = @home(star)
+  for good in Good.all {
+    gift = Offer { gives: :goods(60, good), wants: :goods(1, star.good), ship: 6 }
+    home.receive(0, Letter { from: :sol, to: star, left: @year, content: :offer(gift) })
+    _ = home.obey(:accept(0))
+  }
+
+  @settlements.put(star.name, home)
+}
+
+// No players can be farther apart than the first two, and the rest are strung out between them.
+const far_players: List<Star> = [:avior, :shaula, :spica, :elnath, :electra, :maia]
+
+const player_stars = Star.all.filter(star => not old_colonies.has(star))
+
+expect player_stars.all(a => player_stars.all(b => light_years(a, b) <= 39))
+expect light_years(:avior, :shaula) == 39
+
+test "whatever happens too far away for its light to arrive, no star's replies change" {
+  set_time_limit(120s)
+  seed = each(0..6)
+  var dice = random.new(u64(seed)), plain = Galaxy.new()
+  plain.begin(dice.next())
+  for star in far_players {
+    settle(edit plain, star)
+    plain.endow(star)
+  }
+
+  // The galaxies stay alike wherever light can still reach the observer by the last year.
+  (observer, last_year) = (far_players[seed], plain.year + 70)
+  others = far_players + [Star.sol, Star.izar, Star.markab]
+  var altered = copy plain
+  while plain.year <= last_year {
+    for star in player_stars {
+      if plain.year + light_years(star, observer) > last_year {
+        act_in_secret(edit altered, star, edit dice)
+      } else if far_players.has(star) {
+        line = random_line(edit dice, star, others)
+        expect enter(edit plain, star, line) == enter(edit altered, star, line)
+      }
+    }
+
+    if plain.year % 10 == 0 or plain.year == last_year {
+      expect everything_shown(edit plain, observer, Star.all)
+        == everything_shown(edit altered, observer, Star.all)
+    }
+
+    pass_years(edit plain, 1)
+    pass_years(edit altered, 1)
+  }
+
+  // A year later, the first secret has arrived from every star at once.
+  for star in player_stars.filter(it => it != observer) {
+    expect altered.observe(observer, star).portrait?.name == "Secret"
+  }
+
+  expect far_players.any(star => plain.home(star).cities > 1)
+}
+
+fn act_in_secret(edit galaxy: Galaxy, star: Star, edit dice: random.Rng) {
+  if not galaxy.settlements.has(star.name) { settle(edit galaxy, star) }
+  _ = enter(edit galaxy, star, random_line(edit dice, star, far_players))
+  enter_all(edit galaxy, star, ["rename Secret"])
+}
+
+// These requests are generated from their type, so a new kind is tried without being listed.
+test "no request of any kind tells a lonely star from one whose neighbors' light is on its way" (
+  requests: List<protocol.Request>,
+) {
+  var lonely = settled([:sol]), crowded = settled(Star.all)
+  for star in [Star.bellatrix, :vega, :achernar] {
+    enter_all(edit crowded, star, ["broadcast hi", "ship sol 5 {star.good.name} for 1 grain"])
+  }
+
+  for request in requests {
+    expect reply_to(edit lonely, :sol, request) == reply_to(edit crowded, :sol, request)
   }
 }
 
@@ -178,7 +267,8 @@ test "every ship comes home, and each store holds just what its accepted trades 
         else => 0
       })
 
-      expect home.stock.amount(good) == balance
+      spent_on_cities = 5 * home.cities * (home.cities - 1)
+      expect home.stock.amount(good) == balance - spent_on_cities
     }
   }
 }

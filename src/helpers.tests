@@ -23,6 +23,10 @@ pub fn pass_years(edit galaxy: Galaxy, years: Int) {
 // Returns the reply to a line from a star's owner.
 pub fn enter(edit galaxy: Galaxy, star: Star, line: Str) -> Text {
   request = protocol.parse(line) catch mistake { return "no: {mistake.message}\n" }
+  reply_to(edit galaxy, star, request)
+}
+
+pub fn reply_to(edit galaxy: Galaxy, star: Star, request: protocol.Request) -> Text {
   match request {
     :query(query) => play.answer(galaxy, star, query)
     :command(command) => play.carry_out(edit galaxy, star, command)
