@@ -1,7 +1,7 @@
 // These tests run the real main on a simulated network, disk and clock.
 import tasks
 import server/scenarios {
-  close, count_files_containing, kill, power_loss, start, wait, write_bytes,
+  close, count_files_containing, kill, power_loss, send_sigterm, start, wait, write_bytes,
 }
 import ./government
 import ./stars { Star, distance, max_distance }
@@ -199,4 +199,97 @@ test "when only old colonies and players are left, a newcomer is turned away" {
     expect stars.size == 48 and not stars.has_any(Set.of(government.old_colonies))
     expect send("late", "join Late").ends_with("no: every star is settled\n")
   })
+}
+
+// ## Nothing outruns light
+
+// Lets a test say where newcomers settle: at the first free star in the table, or at the last.
+shared type LoadedDice { picks_last: Bool = false }
+
+LoadedDice is Random {
+  fn below(self, n: Int) -> Int {
+    if @picks_last { max(n - 1, 0) } else { 0 }
+  }
+
+  forward bytes
+}
+
+fn LoadedDice.pick_last(edit self, picks_last: Bool) { @picks_last = picks_last }
+
+// Strangers are only there in one of the two runs, but their turn takes as long in both.
+fn strangers_turn(has_strangers: Bool, act: fn()) {
+  ends = Clock.now() + 10s
+  if has_strangers { act() }
+  wait(ends - Clock.now())
+}
+
+// Returns all that Ann is sent in years 400 to 408, and then what she's pushed in 409. She settles
+// at Achernar, and Bo at Adhara, 8 light-years away. Vega and Tarazed are 9 from her.
+fn what_ann_hears(has_strangers: Bool) -> (List<Text>, Text) {
+  var heard = List<Text>(), afterward = ""
+  settings = ["--listen", "127.0.0.1:8090", "--joins-per-day", "99", "--year", "1m"]
+  with Random = LoadedDice {} {
+    scenarios.run(main, settings: settings, () => {
+      Random.pick_last(true)
+      strangers_turn(has_strangers, () => {
+        for stranger in [join("Cy"), join("Di")] {
+          _ = stranger.send("broadcast Secret")
+          _ = stranger.send("ship achernar 5 {stranger.star.good.name} for 1 ice")
+        }
+      })
+
+      Random.pick_last(false)
+      welcome = send("Ann", "help\njoin Ann")
+      ann = Player {
+        connection: "Ann",
+        star: :achernar,
+        key: between(welcome, "back: resume ", "\n"),
+      }
+
+      heard.push(welcome.replace(ann.key, "KEY"))
+      _ = join("Bo").send("greet achernar Hello")
+      for line in ["greet vega Hi", "ship tarazed 5 ice for 1 spice", "accept 3", "hlep"] {
+        heard.push(ann.send(line))
+      }
+
+      for _ in 401..=408 {
+        wait(1m)
+        heard.push(ann.listen())
+      }
+
+      // In her last year of quiet, strangers take every star that's left.
+      strangers_turn(has_strangers, () => {
+        for i in 0..44 { _ = join("Stranger {i}") }
+        expect send("late", "join Late").ends_with("no: every star is settled\n")
+      })
+
+      heard.push(send("guess", "resume {"0".repeat(32)}"))
+      (again, welcome_back) = ann.resume()
+      heard.append([welcome_back, ann.listen()])
+      for line in ["telescope", "scores", "journal", "chart vega", "chart vega 409"] {
+        heard.push(again.send(line))
+      }
+
+      send_sigterm()
+      heard.push(again.listen())
+      start([])
+      (restarted, welcome_again) = again.resume()
+      heard.append([welcome_again, restarted.send("")])
+      wait(1m)
+      afterward = restarted.listen()
+    })
+  }
+
+  (heard, afterward)
+}
+
+test "on joining, on returning and in pushed lines, I'm told nothing of distant strangers" {
+  set_time_limit(120s)
+  (alone, watched) = (what_ann_hears(false), what_ann_hears(true))
+  expect alone.0 == watched.0
+
+  // A push, and `journal`.
+  expect alone.0.count(text => text.contains("from Adhara (sent 400)")) == 2
+  expect alone.0.last() == "ok, year 408\n"
+  expect alone.1 == "" and watched.1.count("says \"Secret\"") == 2
 }
