@@ -93,10 +93,14 @@ pub fn Galaxy.obey(edit self, star: Star, command: Command) {
   // A command has no effect on any other settlement, except through the letters that it sends.
   claim @settlements.differs_only_at(old @settlements, star.name)
 
+  // It adds only to its own star's journal, and sends only letters from that star.
+  claim @only_sent_from(Galaxy { ..old self, settlements: @settlements }, star)
+  claim if fails { identical(self, old self) }
+
   var home = @home(star)
   outgoing = home.obey(command)
   @settlements.put(star.name, home)
-  for dispatch in outgoing { @send(star, dispatch) }
+  @send_all(star, outgoing)
 }
 
 // Every letter takes at least a year, so the order in which the stars take their turns is
@@ -126,7 +130,7 @@ fn Galaxy.take_turn(edit self, star: Star) {
   }
 
   @settlements.put(star.name, home)
-  for dispatch in outgoing { @send(star, dispatch) }
+  @send_all(star, outgoing)
 }
 
 // At an empty star, light goes by unheard and a ship turns for home.
@@ -136,11 +140,31 @@ fn Galaxy.turn_back(edit self, letter: Letter) {
   }
 }
 
-fn Galaxy.send(edit self, from: Star, dispatch: Dispatch) {
-  _ = @journals.record(from, :sent(from, @year, dispatch))
-  @post(from, dispatch)
+// Nothing has changed but that `star` has added to its journal, and sent letters this year.
+spec fn Galaxy.only_sent_from(self, was: Galaxy, star: Star) -> Bool {
+  identical(self, Galaxy { ..was, journals: @journals, space: @space })
+    and @journals.only_grew_at(was.journals, star)
+    and @space.only_gained_from(was.space, star, @year)
+}
+
+fn Galaxy.send_all(edit self, from: Star, outgoing: [Dispatch]) {
+  claim @only_sent_from(old self, from)
+
+  for dispatch in outgoing {
+    invariant @only_sent_from(old self, from)
+
+    _ = @journals.record(from, :sent(from, @year, dispatch))
+    @post(from, dispatch)
+  }
 }
 
 fn Galaxy.post(edit self, from: Star, dispatch: Dispatch) {
-  for to in dispatch.recipients(from) { @space.post(dispatch.letter(from, to, @year)) }
+  claim identical(self, Galaxy { ..old self, space: @space })
+  claim @space.only_gained_from(old @space, from, @year)
+
+  for to in dispatch.recipients(from) {
+    invariant @space.only_gained_from(old @space, from, @year)
+
+    @space.post(dispatch.letter(from, to, @year))
+  }
 }

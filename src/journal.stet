@@ -39,8 +39,33 @@ pub fn Journals.new() -> Journals { Journals {} }
 
 pub fn Journals.size(self, star: Star) -> Int { @sizes.get(star.name) else 0 }
 
+pub spec fn Journals.entry(self, star: Star, number: Int) -> Entry? {
+  if Int.min_value() <= number <= Int.max_value() {
+    @entries.row((star.name, number))
+  } else {
+    none
+  }
+}
+
+// No entry was changed or lost, and no journal but `star`'s gained any.
+pub spec fn Journals.only_grew_at(self, was: Journals, star: Star) -> Bool {
+  identical(@last_shown, was.last_shown)
+    and @size(star) >= was.size(star)
+    and (every other: Star { other == star or @size(other) == was.size(other) })
+    and every key: (Text, Int) {
+      identical(@entries.row(key), was.entries.row(key))
+        or (key.0 == star.name
+          and was.size(star) < key.1 <= @size(star)
+          and was.entries.row(key) is none)
+    }
+}
+
 // Returns the entry's number.
 pub fn Journals.record(edit self, star: Star, entry: Entry) -> Int {
+  claim @only_grew_at(old self, star)
+  claim result == (old self).size(star) + 1 and @size(star) == result
+  claim identical(@entry(star, result), some(entry))
+
   number = @size(star) + 1
   @entries.insert((star.name, number), entry)
   @sizes.put(star.name, number)

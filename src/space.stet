@@ -2,7 +2,7 @@
 import server/saved_state { Tx }
 import server/store
 import ./letters { Letter }
-import ./stars { Star, Year }
+import ./stars { Star, Year, distance }
 
 // The year of arrival, the recipient, the sender and a serial number. Letters that arrive together
 // are read in this order. The serial counts the whole galaxy's letters, so it must never be shown.
@@ -14,7 +14,23 @@ pub Space is store.Tables
 
 pub fn Space.new() -> Space { Space {} }
 
+// Every letter is still on its way, and any new one left `star` in `year`, and is filed under its
+// recipient and the year that it's due.
+pub spec fn Space.only_gained_from(self, was: Space, star: Star, year: Year) -> Bool {
+  every key: Key {
+    identical(@letters.row(key), was.letters.row(key))
+      or (was.letters.row(key) is none
+        and @letters.row(key) is some(letter)
+        and letter.from == star
+        and letter.left == year
+        and key.1 == letter.to.name
+        and key.0 >= year + distance(star, letter.to))
+  }
+}
+
 pub fn Space.post(edit self, letter: Letter) {
+  claim @only_gained_from(old self, letter.from, letter.left)
+
   @posted += 1
   @letters.insert((letter.arrives(), letter.to.name, letter.from.name, @posted), letter)
 }
