@@ -147,11 +147,26 @@ spec fn Galaxy.only_sent_from(self, was: Galaxy, star: Star) -> Bool {
     and @space.only_gained_from(was.space, star, @year)
 }
 
+// Each dispatch is in its sender's journal once, and on its way once to each star that it's for.
+spec fn Galaxy.has_sent(self, was: Galaxy, from: Star, outgoing: [Dispatch]) -> Bool {
+  earlier = was.journals.size(from)
+  @journals.size(from) == earlier + outgoing.size
+    and (every at, dispatch in outgoing {
+      identical(@journals.entry(from, earlier + at + 1), some(:sent(from, @year, dispatch)))
+    })
+    and every letter: Letter {
+      @space.copies(letter)
+        == was.space.copies(letter) + outgoing.count(it => it.calls_for(from, @year, letter))
+    }
+}
+
 fn Galaxy.send_all(edit self, from: Star, outgoing: [Dispatch]) {
   claim @only_sent_from(old self, from)
+  claim @has_sent(old self, from, outgoing)
 
-  for dispatch in outgoing {
+  for at, dispatch in outgoing {
     invariant @only_sent_from(old self, from)
+    invariant @has_sent(old self, from, outgoing[..at])
 
     _ = @journals.record(from, :sent(from, @year, dispatch))
     @post(from, dispatch)
@@ -161,9 +176,23 @@ fn Galaxy.send_all(edit self, from: Star, outgoing: [Dispatch]) {
 fn Galaxy.post(edit self, from: Star, dispatch: Dispatch) {
   claim identical(self, Galaxy { ..old self, space: @space })
   claim @space.only_gained_from(old @space, from, @year)
+  claim every letter: Letter {
+    @space.copies(letter)
+      == (old @space).copies(letter) + if dispatch.calls_for(from, @year, letter) { 1 } else { 0 }
+  }
 
-  for to in dispatch.recipients(from) {
+  recipients = dispatch.recipients(from)
+  for at, to in recipients {
     invariant @space.only_gained_from(old @space, from, @year)
+    invariant every letter: Letter {
+      @space.copies(letter)
+        == (old @space).copies(letter)
+          + if dispatch.calls_for(from, @year, letter) and recipients[..at].has(letter.to) {
+            1
+          } else {
+            0
+          }
+    }
 
     @space.post(dispatch.letter(from, to, @year))
   }

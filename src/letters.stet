@@ -34,8 +34,15 @@ pub data Dispatch { to: Star?, content: Content }
 
 pub data Letter { from: Star, to: Star, left: Year, content: Content }
 
+// `arrives`, for claims.
+pub spec fn Letter.due(self) -> Int {
+  @left + (distance(@from, @to) * (@content.pace() else 2) + 1) / 2
+}
+
 pub fn Letter.arrives(self) -> Year {
   spec light_years = distance(@from, @to)
+
+  claim result == @due()
 
   // Light takes a year for each light-year, and a ship takes longer.
   claim if @content is :greeting(_, _) | :answer(_, _) { result == @left + light_years }
@@ -69,7 +76,28 @@ pub fn Dispatch.recipients(self, from: Star) -> List<Star> {
     result.has(star) == if @to is some(to) { star == to } else { star != from }
   }
 
+  claim result.all_distinct(star => star)
+
+  proof others_differ(Star.all, from)
   if @to is some(to) { [to] } else { Star.all.filter(star => star != from) }
+}
+
+proof fn others_differ(all: [Star], from: Star) {
+  require all.all_distinct(star => star)
+  claim all.filter(star => star != from).all_distinct(star => star)
+
+  if all.last() is some(last) {
+    others_differ(all[..all.size - 1], from)
+    filter_join(all[..all.size - 1], [last], star => star != from)
+  }
+}
+
+// Whether sending this from a star in some year should put `letter` in space.
+pub spec fn Dispatch.calls_for(self, from: Star, year: Year, letter: Letter) -> Bool {
+  letter.from == from
+    and letter.left == year
+    and identical(letter.content, @content)
+    and if @to is some(to) { letter.to == to } else { letter.to != from }
 }
 
 pub spec fn cargo_in(outgoing: [Dispatch], good: Good) -> Int {

@@ -2,7 +2,7 @@
 import server/saved_state { Tx }
 import server/store
 import ./letters { Letter }
-import ./stars { Star, Year, distance }
+import ./stars { Star, Year }
 
 // The year of arrival, the recipient, the sender and a serial number. Letters that arrive together
 // are read in this order. The serial counts the whole galaxy's letters, so it must never be shown.
@@ -24,21 +24,82 @@ pub spec fn Space.only_gained_from(self, was: Space, star: Star, year: Year) -> 
         and letter.from == star
         and letter.left == year
         and key.1 == letter.to.name
-        and key.0 >= year + distance(star, letter.to))
+        and key.0 == letter.due())
+  }
+}
+
+// How many times a letter is on its way.
+pub spec fn Space.copies(self, letter: Letter) -> Int {
+  @letters.sum(it => if identical(it, letter) { 1 } else { 0 })
+}
+
+// Every letter is filed under the year that it's due and its recipient.
+pub spec fn Space.is_in_order(self) -> Bool {
+  every key: Key {
+    if @letters.row(key) is some(letter) { key.0 == letter.due() and key.1 == letter.to.name }
   }
 }
 
 pub fn Space.post(edit self, letter: Letter) {
   claim @only_gained_from(old self, letter.from, letter.left)
+  claim every other: Letter {
+    @copies(other) == (old self).copies(other) + if identical(other, letter) { 1 } else { 0 }
+  }
 
   @posted += 1
   @letters.insert((letter.arrives(), letter.to.name, letter.from.name, @posted), letter)
 }
 
 pub fn Space.take_arrivals(edit self, year: Year, star: Star) -> List<Letter> {
-  arrivals = @letters.all().under((year, star.name)).to_list()
-  for (key, _) in arrivals { @letters.remove(key) }
-  arrivals.map(((_, letter)) => letter)
+  // It takes out all the letters that are filed under this year and star, and no others.
+  claim every key: Key {
+    identical(
+      @letters.row(key),
+      if key.0 == year and key.1 == star.name { none } else { (old @letters).row(key) },
+    )
+  }
+
+  // Each is returned once.
+  claim every letter: Letter {
+    result.count(it => identical(it, letter)) == (old self).copies(letter) - @copies(letter)
+  }
+
+  claim if (old self).is_in_order() {
+    every letter in result { letter.to == star and letter.due() == year }
+  }
+
+  keys = @letters.keys_in(:under((year, star.name)))
+  prove every key in keys { key.0 == year and key.1 == star.name }
+  prove every key: Key {
+    if @letters.row(key) is not none and key.0 == year and key.1 == star.name { keys.has(key) }
+  }
+
+  var arrivals = List<Letter>()
+  for at, key in keys {
+    invariant every other: Key {
+      identical(
+        @letters.row(other),
+        if keys[..at].has(other) { none } else { (old @letters).row(other) },
+      )
+    }
+
+    invariant every letter: Letter {
+      arrivals.count(it => identical(it, letter)) == (old self).copies(letter) - @copies(letter)
+    }
+
+    invariant if (old self).is_in_order() {
+      every letter in arrivals { letter.to == star and letter.due() == year }
+    }
+
+    arrived = @letters.get(key) else panic("the key was just listed")
+    prove identical((old @letters).row(key), some(arrived))
+    prove if (old self).is_in_order() { arrived.to.name == star.name and arrived.due() == year }
+    proof stars.names_differ()
+    arrivals.push(arrived)
+    @letters.remove(key)
+  }
+
+  arrivals
 }
 
 // `year` is the year that a change ends in.

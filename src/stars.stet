@@ -74,6 +74,15 @@ pub table Star | x: Coordinate | y: Coordinate | good: Good {
 
 pub fn Star.title(self) -> Text { @name[..1].upper_ascii() + @name[1..] }
 
+// Tables are keyed by stars' names, so proofs need to know that no two stars share one.
+pub proof fn names_differ() {
+  claim every a: Star {
+    every b: Star { a == b or a.name != b.name }
+  }
+
+  prove every star: Star { Star.from_name(star.name) == star } by { cases star }
+}
+
 // The years that light takes between two stars. Rounding up means that news is never early, and
 // that passing it along through a third star is never quicker.
 pub fn distance(from: Star, to: Star) -> Distance {
