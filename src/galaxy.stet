@@ -1,14 +1,18 @@
 // The saved state of the whole game.
+part locality
+
 import random
 import server/saved_state
 import server/store
 import ./government { Government, old_colonies }
 import ./journal { Journals }
 import ./letters { Dispatch, Letter }
+import ./play
 import ./settlement { Command, Settlement }
 import ./sky { Sighting, Sky }
 import ./space { Space }
 import ./stars { Star, Year }
+import ./turn
 import ./words { Name }
 
 const years_of_history = 400  // Before the first player can join.
@@ -97,10 +101,24 @@ pub fn Galaxy.obey(edit self, star: Star, command: Command) {
   claim @only_sent_from(Galaxy { ..old self, settlements: @settlements }, star)
   claim if fails { identical(self, old self) }
 
+  // What it does and what it sends depend only on that settlement.
+  claim if succeeds {
+    (home, outgoing) = obeyed((old self).home(star), command)
+    identical(@settlements.row(star.name), some(home))
+      and @journals.has_sent(star, (old @journals).size(star), @year, outgoing)
+      and @space.has_gained(old @space, star, @year, outgoing)
+  }
+
   var home = @home(star)
   outgoing = home.obey(command)
   @settlements.put(star.name, home)
   @send_all(star, outgoing)
+}
+
+// For the claim above: a command's effect on a settlement with no galaxy around it.
+fn obeyed(take home: Settlement, command: Command) -> (Settlement, List<Dispatch>) {
+  outgoing = home.obey(command)
+  (home, outgoing)
 }
 
 // Every letter takes at least a year, so the order in which the stars take their turns is
@@ -109,35 +127,49 @@ pub fn Galaxy.begin_next_year(edit self) {
   for home in @settlements.all().values() { @sky.record(@year, home.star, home.portrait()) }
   @year += 1
   @sky.fade(@year)
-  for star in Star.all { @take_turn(star) }
+  for star in Star.all { @take_turn(star, @space.take_arrivals(@year, star)) }
 }
 
-// This reads nothing of the galaxy but what's at `star` and what has just arrived there.
-fn Galaxy.take_turn(edit self, star: Star) {
-  arrivals = @space.take_arrivals(@year, star)
-  var home = @settlements.get(star.name) else {
-    for letter in arrivals { @turn_back(letter) }
-    return
+fn Galaxy.take_turn(edit self, star: Star, arrivals: [Letter]) {
+  claim @only_acted_at(old self, star)
+
+  // Whoever lives there finds each arrival in their journal once.
+  claim if (old self).is_settled(star) { @journals.has_received(old @journals, star, arrivals) }
+
+  // What becomes of a settlement and what it sends depend only on what's at its star.
+  claim if (old @settlements).row(star.name) is some(home) {
+    ruler = (old @governments).row(star.name)
+    next = turn.live(home, ruler, @year, (old @journals).size(star), arrivals)
+    identical(@settlements.row(star.name), some(next.home))
+      and identical(@governments.row(star.name), next.government)
+      and @journals.has_sent(star, (old @journals).size(star) + arrivals.size, @year, next.outgoing)
+      and @space.has_gained(old @space, star, @year, next.outgoing)
   }
 
-  for letter in arrivals {
-    home.receive(@journals.record(star, :received(letter)), letter)
+  // An empty star stays empty, and only turns ships back.
+  claim if not (old self).is_settled(star) {
+    identical(self, Galaxy { ..old self, space: @space })
+      and @space.has_gained(old @space, star, @year, letters.unanswered(arrivals))
   }
 
-  var outgoing = home.begin_year(@year)
-  if edit @governments.get_to_edit(star.name) is some(government) {
-    outgoing.append(government.rule(edit home, @year, arrivals))
-  }
-
-  @settlements.put(star.name, home)
-  @send_all(star, outgoing)
+  home = @settlements.get(star.name) else return @post_all(star, letters.unanswered(arrivals))
+  next = turn.live(home, @governments.get(star.name), @year, @journals.size(star), arrivals)
+  @journals.record_arrivals(star, arrivals)
+  @settlements.put(star.name, next.home)
+  if next.government is some(government) { @governments.put(star.name, government) }
+  @send_all(star, next.outgoing)
 }
 
-// At an empty star, light goes by unheard and a ship turns for home.
-fn Galaxy.turn_back(edit self, letter: Letter) {
-  if letter.content is :offer(offer) and offer.ship is not none {
-    for reply in letters.replies(letter.from, offer, :nobody_there) { @post(letter.to, reply) }
-  }
+spec fn Galaxy.is_settled(self, star: Star) -> Bool { @settlements.row(star.name) is not none }
+
+// Nothing has changed but at `star`, apart from the letters that it has sent this year.
+spec fn Galaxy.only_acted_at(self, was: Galaxy, star: Star) -> Bool {
+  @settlements.differs_only_at(was.settlements, star.name)
+    and @governments.differs_only_at(was.governments, star.name)
+    and @only_sent_from(
+      Galaxy { ..was, settlements: @settlements, governments: @governments },
+      star,
+    )
 }
 
 // Nothing has changed but that `star` has added to its journal, and sent letters this year.
@@ -147,28 +179,31 @@ spec fn Galaxy.only_sent_from(self, was: Galaxy, star: Star) -> Bool {
     and @space.only_gained_from(was.space, star, @year)
 }
 
-// Each dispatch is in its sender's journal once, and on its way once to each star that it's for.
-spec fn Galaxy.has_sent(self, was: Galaxy, from: Star, outgoing: [Dispatch]) -> Bool {
-  earlier = was.journals.size(from)
-  @journals.size(from) == earlier + outgoing.size
-    and (every at, dispatch in outgoing {
-      identical(@journals.entry(from, earlier + at + 1), some(:sent(from, @year, dispatch)))
-    })
-    and every letter: Letter {
-      @space.copies(letter)
-        == was.space.copies(letter) + outgoing.count(it => it.calls_for(from, @year, letter))
-    }
-}
-
 fn Galaxy.send_all(edit self, from: Star, outgoing: [Dispatch]) {
   claim @only_sent_from(old self, from)
-  claim @has_sent(old self, from, outgoing)
+  claim @journals.has_sent(from, (old @journals).size(from), @year, outgoing)
+  claim @space.has_gained(old @space, from, @year, outgoing)
 
   for at, dispatch in outgoing {
-    invariant @only_sent_from(old self, from)
-    invariant @has_sent(old self, from, outgoing[..at])
+    invariant identical(self, Galaxy { ..old self, journals: @journals })
+    invariant @journals.only_grew_at(old @journals, from)
+    invariant @journals.has_sent(from, (old @journals).size(from), @year, outgoing[..at])
 
     _ = @journals.record(from, :sent(from, @year, dispatch))
+  }
+
+  @post_all(from, outgoing)
+}
+
+fn Galaxy.post_all(edit self, from: Star, outgoing: [Dispatch]) {
+  claim identical(self, Galaxy { ..old self, space: @space })
+  claim @space.only_gained_from(old @space, from, @year)
+  claim @space.has_gained(old @space, from, @year, outgoing)
+
+  for at, dispatch in outgoing {
+    invariant @space.only_gained_from(old @space, from, @year)
+    invariant @space.has_gained(old @space, from, @year, outgoing[..at])
+
     @post(from, dispatch)
   }
 }

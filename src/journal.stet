@@ -72,6 +72,43 @@ pub fn Journals.record(edit self, star: Star, entry: Entry) -> Int {
   number
 }
 
+// The entries that `star` has gained are `arrivals`, and then only what it has sent.
+pub spec fn Journals.has_received(self, was: Journals, star: Star, arrivals: [Letter]) -> Bool {
+  earlier = was.size(star)
+  @size(star) >= earlier + arrivals.size
+    and (every at, letter in arrivals {
+      identical(@entry(star, earlier + at + 1), some(:received(letter)))
+    })
+    and every number in earlier + arrivals.size + 1..@size(star) + 1 {
+      @entry(star, number) is some(:sent(_, _, _))
+    }
+}
+
+// After its first `earlier` entries, `star`'s journal has just `outgoing`, as sent in `year`.
+pub spec fn Journals.has_sent(
+  self,
+  star: Star,
+  earlier: Int,
+  year: Year,
+  outgoing: [Dispatch],
+) -> Bool {
+  @size(star) == earlier + outgoing.size and every at, dispatch in outgoing {
+    identical(@entry(star, earlier + at + 1), some(:sent(star, year, dispatch)))
+  }
+}
+
+pub fn Journals.record_arrivals(edit self, star: Star, arrivals: [Letter]) {
+  claim @only_grew_at(old self, star) and @has_received(old self, star, arrivals)
+  claim @size(star) == (old self).size(star) + arrivals.size
+
+  for at, letter in arrivals {
+    invariant @only_grew_at(old self, star) and @has_received(old self, star, arrivals[..at])
+    invariant @size(star) == (old self).size(star) + at
+
+    _ = @record(star, :received(letter))
+  }
+}
+
 // Returns at most `limit` entries, starting with the one numbered `first`.
 pub fn Journals.page(self, star: Star, first: Int, limit: Int) -> List<Numbered> {
   rows = @entries.all().under(star.name).from((star.name, first)).limit(limit).to_list()

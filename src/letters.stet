@@ -119,3 +119,32 @@ pub fn replies(to: Star, offer: Offer, verdict: Verdict) -> List<Dispatch> {
   load: Lot? = if lot is :goods(_, _) { lot } else { none }
   [answer, Dispatch { to, content: :homecoming(pace, load) }]
 }
+
+// What goes back from an empty star. Light goes by unheard, and a ship turns for home.
+pub fn unanswered(arrivals: [Letter]) -> List<Dispatch> {
+  // All the cargo that arrives is sent back.
+  claim every good: Good {
+    cargo_in(result, good) == arrivals.sum(letter => if letter.content is :offer(offer) {
+      offer.gives.amount(good)
+    } else {
+      0
+    })
+  }
+
+  var outgoing = List<Dispatch>()
+  for at, letter in arrivals {
+    invariant every good: Good {
+      cargo_in(outgoing, good) == arrivals[..at].sum(it => if it.content is :offer(offer) {
+        offer.gives.amount(good)
+      } else {
+        0
+      })
+    }
+
+    if letter.content is :offer(offer) and offer.ship is not none {
+      outgoing.append(replies(letter.from, offer, :nobody_there))
+    }
+  }
+
+  outgoing
+}

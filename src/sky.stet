@@ -12,6 +12,11 @@ pub Sky is store.Tables
 
 pub fn Sky.new() -> Sky { Sky {} }
 
+// How a star looked as a year ended, if anyone lived there and that light hasn't faded.
+pub spec fn Sky.light(self, year: Int, star: Star) -> Portrait? {
+  if Int.min_value() <= year <= Int.max_value() { @portraits.row((year, star.name)) } else { none }
+}
+
 // Call this for each settlement as a year ends.
 pub fn Sky.record(edit self, year: Year, star: Star, portrait: Portrait) {
   @portraits.insert((year, star.name), portrait)

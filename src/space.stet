@@ -1,7 +1,7 @@
 // The letters that are on their way. Nothing can look at one before it arrives.
 import server/saved_state { Tx }
 import server/store
-import ./letters { Letter }
+import ./letters { Dispatch, Letter }
 import ./stars { Star, Year }
 
 // The year of arrival, the recipient, the sender and a serial number. Letters that arrive together
@@ -31,6 +31,19 @@ pub spec fn Space.only_gained_from(self, was: Space, star: Star, year: Year) -> 
 // How many times a letter is on its way.
 pub spec fn Space.copies(self, letter: Letter) -> Int {
   @letters.sum(it => if identical(it, letter) { 1 } else { 0 })
+}
+
+// Each dispatch is on its way once to each star that it's for, and nothing else has been added.
+pub spec fn Space.has_gained(
+  self,
+  was: Space,
+  from: Star,
+  year: Year,
+  outgoing: [Dispatch],
+) -> Bool {
+  every letter: Letter {
+    @copies(letter) == was.copies(letter) + outgoing.count(it => it.calls_for(from, year, letter))
+  }
 }
 
 // Every letter is filed under the year that it's due and its recipient.

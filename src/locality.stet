@@ -1,0 +1,43 @@
+// Proves that nothing at a star depends on what's elsewhere, by comparing any two galaxies that
+// agree at that star. Nothing calls this code.
+part of galaxy
+
+// They have the same year, and the same settlement, government and journal at `star`. All else may
+// differ, including which other stars are settled and what letters are on their way.
+spec fn agree_at(a: Galaxy, b: Galaxy, star: Star) -> Bool {
+  a.year == b.year
+    and identical(a.settlements.row(star.name), b.settlements.row(star.name))
+    and identical(a.governments.row(star.name), b.governments.row(star.name))
+    and a.journals.size(star) == b.journals.size(star)
+    and every number: Int {
+      identical(a.journals.entry(star, number), b.journals.entry(star, number))
+    }
+}
+
+spec fn sent_alike(a: Galaxy, was_a: Galaxy, b: Galaxy, was_b: Galaxy) -> Bool {
+  every letter: Letter {
+    a.space.copies(letter) - was_a.space.copies(letter)
+      == b.space.copies(letter) - was_b.space.copies(letter)
+  }
+}
+
+// A command gets the same reply or refusal, has the same effect, and sends the same letters.
+pub fn commands_are_local(edit a: Galaxy, edit b: Galaxy, star: Star, command: Command) -> Bool
+    fails nothing {
+  proved require agree_at(a, b, star)
+  claim result
+  claim agree_at(a, b, star)
+  claim sent_alike(a, old a, b, old b)
+
+  play.carry_out(edit a, star, command) == play.carry_out(edit b, star, command)
+}
+
+// So does a year's turn, with its standing instructions, if the same letters arrive.
+pub fn turns_are_local(edit a: Galaxy, edit b: Galaxy, star: Star, arrivals: [Letter]) {
+  proved require agree_at(a, b, star)
+  claim agree_at(a, b, star)
+  claim sent_alike(a, old a, b, old b)
+
+  a.take_turn(star, arrivals)
+  b.take_turn(star, arrivals)
+}
