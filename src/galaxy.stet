@@ -42,15 +42,28 @@ pub Galaxy is saved_state.Stored {
     tx.guard_rule("time never goes back", after.year >= before.year)
     after.space.guard_rules(before.space, after.year, edit tx)
     after.journals.guard_rules(before.journals, after.year, edit tx)
+    if not tx.skips_proof {
+      proved require if before.is_valid() { after.is_valid() }
+    }
   }
 }
 
-pub fn Galaxy.new() -> Galaxy { Galaxy {} }
+// A new galaxy is like this, and every change is proved to keep it so. It's never checked as the
+// server runs.
+spec fn Galaxy.is_valid(self) -> Bool { @space.is_in_order() }
+
+pub fn Galaxy.new() -> Galaxy {
+  claim result.is_valid()
+
+  Galaxy {}
+}
 
 pub fn Galaxy.has_begun(self) -> Bool { @year > 0 }
 
 // Founds the old colonies, and gives their light time to fill the sky.
 pub fn Galaxy.begin(edit self, seed: u64) {
+  claim if (old self).is_valid() { @is_valid() }
+
   var dice = random.new(seed)
   for star in old_colonies {
     @settlements.insert(star.name, Settlement(star, star.title()))
@@ -124,17 +137,83 @@ fn obeyed(take home: Settlement, command: Command) -> (Settlement, List<Dispatch
 // Every letter takes at least a year, so the order in which the stars take their turns is
 // immaterial.
 pub fn Galaxy.begin_next_year(edit self) {
+  claim @year == old @year + 1
+  claim if (old self).is_valid() { @is_valid() }
+
+  // A letter leaves space in the year that it's due, and no other. It's then received once, if
+  // anyone lives at its star.
+  claim if (old self).is_valid() { @has_delivered(old self, Star.all.size) }
+
   for home in @settlements.all().values() { @sky.record(@year, home.star, home.portrait()) }
   @year += 1
   @sky.fade(@year)
-  for star in Star.all { @take_turn(star, @space.take_arrivals(@year, star)) }
+  @take_turns()
+}
+
+fn Galaxy.take_turns(edit self) {
+  claim @year == old @year and identical(@sky, old @sky) and identical(@owners, old @owners)
+  claim if (old @space).is_in_order() {
+    @space.is_in_order() and @has_delivered(old self, Star.all.size)
+  }
+
+  for done, star in Star.all {
+    invariant @year == old @year and identical(@sky, old @sky) and identical(@owners, old @owners)
+    invariant every it: Star { @is_settled(it) == (old self).is_settled(it) }
+    invariant if (old @space).is_in_order() {
+      @space.is_in_order() and @has_delivered(old self, done)
+    }
+
+    proof stars.names_differ()
+    @deliver(star)
+  }
+}
+
+fn Galaxy.deliver(edit self, star: Star) {
+  claim @year == old @year and identical(@sky, old @sky) and identical(@owners, old @owners)
+  claim every it: Star { @is_settled(it) == (old self).is_settled(it) }
+  claim if (old @space).is_in_order() { @space.is_in_order() }
+  claim if (old @space).is_in_order() {
+    every letter: Letter {
+      @has_moved(old self, letter, letter.to == star and letter.due() == @year)
+    }
+  }
+
+  arrivals = @space.take_arrivals(@year, star)
+  spec emptied = @space
+  @take_turn(star, arrivals)
+  prove every letter: Letter {
+    if letter.left < @year { @space.copies(letter) == emptied.copies(letter) }
+  }
+}
+
+// Says where a letter that left in an earlier year is now.
+spec fn Galaxy.has_moved(self, was: Galaxy, letter: Letter, has_landed: Bool) -> Bool {
+  landed = if has_landed { was.space.copies(letter) } else { 0 }
+  heard = if was.is_settled(letter.to) { landed } else { 0 }
+  if letter.left < @year {
+    @space.copies(letter) == was.space.copies(letter) - landed
+      and @journals.receipts(letter) == was.journals.receipts(letter) + heard
+  }
+}
+
+// This year's letters have landed at the first `star_count` stars.
+spec fn Galaxy.has_delivered(self, was: Galaxy, star_count: Int) -> Bool {
+  every letter: Letter {
+    @has_moved(was, letter, letter.due() == @year and Int(letter.to) < star_count)
+  }
 }
 
 fn Galaxy.take_turn(edit self, star: Star, arrivals: [Letter]) {
   claim @only_acted_at(old self, star)
+  claim every letter: Letter {
+    if letter.left != @year { @space.copies(letter) == (old @space).copies(letter) }
+  }
 
   // Whoever lives there finds each arrival in their journal once.
-  claim if (old self).is_settled(star) { @journals.has_received(old @journals, star, arrivals) }
+  claim if (old self).is_settled(star) {
+    @journals.has_received(old @journals, star, arrivals)
+      and @journals.counts_in(old @journals, arrivals)
+  }
 
   // What becomes of a settlement and what it sends depend only on what's at its star.
   claim if (old @settlements).row(star.name) is some(home) {
@@ -183,8 +262,10 @@ fn Galaxy.send_all(edit self, from: Star, outgoing: [Dispatch]) {
   claim @only_sent_from(old self, from)
   claim @journals.has_sent(from, (old @journals).size(from), @year, outgoing)
   claim @space.has_gained(old @space, from, @year, outgoing)
+  claim @journals.counts_in(old @journals, [])
 
   for at, dispatch in outgoing {
+    invariant @journals.counts_in(old @journals, [])
     invariant identical(self, Galaxy { ..old self, journals: @journals })
     invariant @journals.only_grew_at(old @journals, from)
     invariant @journals.has_sent(from, (old @journals).size(from), @year, outgoing[..at])

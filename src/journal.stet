@@ -47,6 +47,18 @@ pub spec fn Journals.entry(self, star: Star, number: Int) -> Entry? {
   }
 }
 
+// How many times a letter has been received, in all the journals.
+pub spec fn Journals.receipts(self, letter: Letter) -> Int {
+  @entries.sum(entry => if identical(entry, :received(letter)) { 1 } else { 0 })
+}
+
+// Each of `arrivals` has been received once more, and no other letter has.
+pub spec fn Journals.counts_in(self, was: Journals, arrivals: [Letter]) -> Bool {
+  every letter: Letter {
+    @receipts(letter) == was.receipts(letter) + arrivals.count(it => identical(it, letter))
+  }
+}
+
 // No entry was changed or lost, and no journal but `star`'s gained any.
 pub spec fn Journals.only_grew_at(self, was: Journals, star: Star) -> Bool {
   identical(@last_shown, was.last_shown)
@@ -65,6 +77,10 @@ pub fn Journals.record(edit self, star: Star, entry: Entry) -> Int {
   claim @only_grew_at(old self, star)
   claim result == (old self).size(star) + 1 and @size(star) == result
   claim identical(@entry(star, result), some(entry))
+  claim every letter: Letter {
+    @receipts(letter)
+      == (old self).receipts(letter) + if identical(entry, :received(letter)) { 1 } else { 0 }
+  }
 
   number = @size(star) + 1
   @entries.insert((star.name, number), entry)
@@ -100,10 +116,12 @@ pub spec fn Journals.has_sent(
 pub fn Journals.record_arrivals(edit self, star: Star, arrivals: [Letter]) {
   claim @only_grew_at(old self, star) and @has_received(old self, star, arrivals)
   claim @size(star) == (old self).size(star) + arrivals.size
+  claim @counts_in(old self, arrivals)
 
   for at, letter in arrivals {
     invariant @only_grew_at(old self, star) and @has_received(old self, star, arrivals[..at])
     invariant @size(star) == (old self).size(star) + at
+    invariant @counts_in(old self, arrivals[..at])
 
     _ = @record(star, :received(letter))
   }

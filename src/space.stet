@@ -30,7 +30,7 @@ pub spec fn Space.only_gained_from(self, was: Space, star: Star, year: Year) -> 
 
 // How many times a letter is on its way.
 pub spec fn Space.copies(self, letter: Letter) -> Int {
-  @letters.sum(it => if identical(it, letter) { 1 } else { 0 })
+  @letters.entries().count(entry => identical(entry.1, letter))
 }
 
 // Each dispatch is on its way once to each star that it's for, and nothing else has been added.
@@ -77,8 +77,12 @@ pub fn Space.take_arrivals(edit self, year: Year, star: Star) -> List<Letter> {
     result.count(it => identical(it, letter)) == (old self).copies(letter) - @copies(letter)
   }
 
+  // Those are just the letters that are due there then.
   claim if (old self).is_in_order() {
-    every letter in result { letter.to == star and letter.due() == year }
+    every letter: Letter {
+      @copies(letter)
+        == if letter.to == star and letter.due() == year { 0 } else { (old self).copies(letter) }
+    }
   }
 
   keys = @letters.keys_in(:under((year, star.name)))
