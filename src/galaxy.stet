@@ -8,10 +8,10 @@ import ./government { Government, old_colonies }
 import ./journal { Journals }
 import ./letters { Dispatch, Letter }
 import ./play
-import ./settlement { Command, Settlement }
+import ./settlement { Command, Portrait, Settlement }
 import ./sky { Sighting, Sky }
 import ./space { Space }
-import ./stars { Star, Year }
+import ./stars { Star, Year, max_distance }
 import ./turn
 import ./words { Name }
 
@@ -50,7 +50,7 @@ pub Galaxy is saved_state.Stored {
 
 // A new galaxy is like this, and every change is proved to keep it so. It's never checked as the
 // server runs.
-spec fn Galaxy.is_valid(self) -> Bool { @space.is_in_order() }
+spec fn Galaxy.is_valid(self) -> Bool { @space.is_in_order() and @sky.ends_before(@year) }
 
 pub fn Galaxy.new() -> Galaxy {
   claim result.is_valid()
@@ -89,7 +89,12 @@ pub fn Galaxy.home(self, star: Star) -> Settlement {
 }
 
 pub fn Galaxy.observe(self, observer: Star, star: Star) -> Sighting {
-  claim result.year == @year - stars.distance(observer, star)
+  claim result.star == star and result.year == @year - stars.distance(observer, star)
+  claim if star == observer {
+    @is_shown_by(star, result.portrait)
+  } else {
+    identical(result.portrait, @sky.light(result.year, star))
+  }
 
   if star == observer {
     return Sighting { star, year: @year, portrait: @home(star).portrait() }
@@ -144,10 +149,64 @@ pub fn Galaxy.begin_next_year(edit self) {
   // anyone lives at its star.
   claim if (old self).is_valid() { @has_delivered(old self, Star.all.size) }
 
-  for home in @settlements.all().values() { @sky.record(@year, home.star, home.portrait()) }
+  // Each star's light for the old year shows it as that year ended. Earlier light is unchanged
+  // until it has passed every star.
+  claim if (old self).is_valid() {
+    every star: Star { (old self).is_shown_by(star, @sky.light(old @year, star)) }
+  }
+
+  claim every star: Star {
+    every year in @year - max_distance..old @year {
+      identical(@sky.light(year, star), (old @sky).light(year, star))
+    }
+  }
+
+  @record_light()
   @year += 1
   @sky.fade(@year)
   @take_turns()
+}
+
+fn Galaxy.record_light(edit self) {
+  claim identical(self, Galaxy { ..old self, sky: @sky })
+  claim @has_recorded(old @sky, Star.all.size)
+
+  for done, star in Star.all {
+    invariant @has_recorded(old @sky, done)
+
+    proof stars.names_differ()
+    if @settlements.get(star.name) is some(home) { @sky.record(@year, star, home.portrait()) }
+  }
+}
+
+// This year's light has left the first `star_count` stars, and no other light has changed.
+spec fn Galaxy.has_recorded(self, was: Sky, star_count: Int) -> Bool {
+  (every star: Star {
+    every year: Int {
+      if year != @year { identical(@sky.light(year, star), was.light(year, star)) }
+    }
+  })
+    and if was.ends_before(@year) {
+      @sky.ends_before(@year + 1) and every star: Star {
+        if Int(star) < star_count {
+          @is_shown_by(star, @sky.light(@year, star))
+        } else {
+          @sky.light(@year, star) is none
+        }
+      }
+    }
+}
+
+// Whether `light` shows a star as it is now.
+spec fn Galaxy.is_shown_by(self, star: Star, light: Portrait?) -> Bool {
+  match (@settlements.row(star.name), light) {
+    (some(home), some(seen)) => seen.name == home.name
+      and seen.cities == home.cities
+      and identical(seen.inventions, home.inventions)
+      and identical(seen.instructions, home.instructions)
+    (none, none) => true
+    else => false
+  }
 }
 
 fn Galaxy.take_turns(edit self) {
