@@ -8,6 +8,7 @@ import ./government { Government, old_colonies }
 import ./journal { Journals }
 import ./letters { Dispatch, Letter }
 import ./play
+import ./protocol { Query }
 import ./settlement { Command, Portrait, Settlement }
 import ./sky { Sighting, Sky }
 import ./space { Space }
@@ -85,6 +86,8 @@ pub fn Galaxy.found(edit self, star: Star, name: Name, key: KeyHash) {
 pub fn Galaxy.star_for_key(self, key: KeyHash) -> Star? { @owners.get(key) }
 
 pub fn Galaxy.home(self, star: Star) -> Settlement {
+  claim identical(@settlements.row(star.name), some(result))
+
   @settlements.get(star.name) else panic("a settlement is never removed")
 }
 
@@ -105,7 +108,9 @@ pub fn Galaxy.observe(self, observer: Star, star: Star) -> Sighting {
 
 // Every star, with the nearest first.
 pub fn Galaxy.survey(self, observer: Star) -> List<Sighting> {
-  Star.all.map(star => @observe(observer, star)).sorted_by(sighting => -sighting.year)
+  claim identical(result, stars.nearest_first(observer).map(star => @observe(observer, star)))
+
+  stars.nearest_first(observer).map(star => @observe(observer, star))
 }
 
 pub fn Galaxy.mark_shown(edit self, star: Star, number: Int) { @journals.mark_shown(star, number) }

@@ -41,3 +41,32 @@ pub fn turns_are_local(edit a: Galaxy, edit b: Galaxy, star: Star, arrivals: [Le
   a.take_turn(star, arrivals)
   b.take_turn(star, arrivals)
 }
+
+// The same light is reaching `star` in both. Any that's still on its way may differ.
+spec fn look_alike(a: Galaxy, b: Galaxy, star: Star) -> Bool {
+  every other: Star {
+    left = a.year - stars.distance(star, other)
+    other == star or identical(a.sky.light(left, other), b.sky.light(left, other))
+  }
+}
+
+// A proof can't tell that two reads of the disk agree, so `play.answer` has claims of its own about
+// the queries that read a journal.
+spec fn reads_journal(query: Query, now: Year) -> Bool {
+  query is :journal(_) or (query is :chart(_, asked) and (asked else now) <= now)
+}
+
+// A query gets the same report or refusal.
+pub fn queries_are_local(a: Galaxy, b: Galaxy, star: Star, query: Query) -> Bool fails nothing {
+  proved require agree_at(a, b, star) and look_alike(a, b, star)
+  proved require not reads_journal(query, a.year)
+  claim result
+
+  if query is :survey | :scores {
+    // This step shows the prover that the two surveys are the same list.
+    surveys = (a.survey(star), b.survey(star))
+    prove identical(surveys.0, surveys.1)
+  }
+
+  play.answer(a, star, query) == play.answer(b, star, query)
+}

@@ -95,6 +95,8 @@ pub fn distance(from: Star, to: Star) -> Distance {
   if root * root == square { root } else { root + 1 }
 }
 
+pub fn nearest_first(from: Star) -> List<Star> { Star.all.sorted_by(star => distance(from, star)) }
+
 spec fn squared_distance(a: Star, b: Star) -> Int {
   (a.x - b.x) * (a.x - b.x) + (a.y - b.y) * (a.y - b.y)
 }
