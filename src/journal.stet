@@ -129,6 +129,8 @@ pub fn Journals.record_arrivals(edit self, star: Star, arrivals: [Letter]) {
 
 // Returns at most `limit` entries, starting with the one numbered `first`.
 pub fn Journals.page(self, star: Star, first: Int, limit: Int) -> List<Numbered> {
+  claim every it in result { identical(@entry(star, it.number), some(it.entry)) }
+
   rows = @entries.all().under(star.name).from((star.name, first)).limit(limit).to_list()
   rows.map((((_, number), entry)) => Numbered { number, entry })
 }
@@ -141,23 +143,39 @@ pub fn Journals.latest_with(
   year: Year,
   limit: Int,
 ) -> List<Passage> {
+  claim every passage in result { @has_passage(star, other, passage) }
+
   rows = @entries
     .all_by(it => it.correspondence)
     .under((star.name, other.name))
     .through((star.name, other.name, year))
-  passages(rows.reversed().limit(limit).to_list(), other).reversed()
+  passages(rows.reversed().limit(limit).to_list(), star, other).reversed()
 }
 
 // Returns the letters with another star that were recorded from year `first` through `last`.
 pub fn Journals.all_with(self, star: Star, other: Star, first: Year, last: Year) -> List<Passage> {
+  claim every passage in result { @has_passage(star, other, passage) }
+
   rows = @entries
     .all_by(it => it.correspondence)
     .from((star.name, other.name, first))
     .through((star.name, other.name, last))
-  passages(rows.to_list(), other)
+  passages(rows.to_list(), star, other)
 }
 
-fn passages(rows: [((Text, Int), Entry)], other: Star) -> List<Passage> {
+spec fn Journals.has_passage(self, star: Star, other: Star, passage: Passage) -> Bool {
+  match @entry(star, passage.number) {
+    some(:sent(from, left, dispatch)) =>
+      identical(passage.letter, dispatch.letter(from, other, left))
+    some(:received(letter)) => identical(passage.letter, letter)
+    none => false
+  }
+}
+
+fn passages(rows: [((Text, Int), Entry)], star: Star, other: Star) -> List<Passage> {
+  // A proof doesn't know which rows an index on disk gives, so this is checked on every call.
+  require every ((owner, _), _) in rows { owner == star.name }
+
   rows.map((((_, number), entry)) => match entry {
     :sent(from, left, dispatch) => Passage { number, letter: dispatch.letter(from, other, left) }
     :received(letter) => Passage { number, letter }

@@ -4,8 +4,10 @@ import error
 import net
 import server/listener
 import server/rules
+import server/saved_state
 import server/store
-import ./galaxy { database }
+import ./galaxy { Galaxy, database }
+import ./journal { Journals }
 import ./lobby { Denial, Owner }
 import ./play
 import ./protocol { Query }
@@ -23,6 +25,10 @@ pub const options: listener.Options = listener.Options {
 }
 
 pub fn handle_connection(edit connection: listener.Connection, joins_per_day: Int) {
+  // Nothing of the galaxy is read until a client has a star, except to find it one.
+  claim never uses saved_state.Store except [lobby.join, lobby.resume, attend]
+  claim never uses Galaxy.free_stars except [lobby.join]
+
   connection.send(protocol.banner)
   {
     if admit(edit connection, joins_per_day) is some(owner) { attend(edit connection, owner) }
@@ -76,6 +82,20 @@ fn admit(edit connection: listener.Connection, joins_per_day: Int) -> Owner? {
 }
 
 fn attend(edit connection: listener.Connection, owner: Owner) {
+  // A connection only looks from its owner's star, and only acts there. package.stet keeps the
+  // galaxy's other methods out of its reach.
+  claim before Galaxy.home(_, star) { star == owner.star }
+  claim before Galaxy.observe(_, observer, _) { observer == owner.star }
+  claim before Galaxy.obey(_, star, _) { star == owner.star }
+  claim before Journals.size(_, star) { star == owner.star }
+  claim before Journals.page(_, star, _, _) { star == owner.star }
+  claim before Journals.latest_with(_, star, _, _, _) { star == owner.star }
+  claim before Journals.all_with(_, star, _, _, _) { star == owner.star }
+  claim before Journals.shown(_, star) { star == owner.star }
+  claim before Journals.mark_shown(_, star, _) { star == owner.star }
+  claim never uses lobby.join
+  claim never uses lobby.resume
+
   connection.idle_timeout = forever  // A player may only listen.
   connection.read_timeout = 5m
   connection.send(ask(owner, :status))
@@ -151,6 +171,8 @@ fn describe_outage(failure: error.Error) -> Text {
 }
 
 pub fn send_goodbye(socket: net.Conn, reason: listener.EndReason) {
+  claim never uses saved_state.Store
+
   match reason {
     :full => _ = Net.write(socket, "bye: the server is full\n")
     :draining => _ = Net.write(socket, "bye: the server is stopping, and time with it\n")
