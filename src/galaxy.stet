@@ -43,6 +43,16 @@ pub Galaxy is saved_state.Stored {
     tx.guard_rule("time never goes back", after.year >= before.year)
     after.space.guard_rules(before.space, after.year, edit tx)
     after.journals.guard_rules(before.journals, after.year, edit tx)
+
+    keys_are_kept = after.owners.all_changes(before.owners, (_, was, now) => match (was, now) {
+      (none, some(star)) => not before.settlements.has(star.name)
+      else => was == now
+    })
+
+    kept_keys =
+      tx.keeps_rule("a key is only made for a free star, and never changes", keys_are_kept)
+    proved require kept_keys
+
     if not tx.skips_proof {
       proved require if before.is_valid() { after.is_valid() }
     }
@@ -64,6 +74,7 @@ pub fn Galaxy.has_begun(self) -> Bool { @year > 0 }
 // Founds the old colonies, and gives their light time to fill the sky.
 pub fn Galaxy.begin(edit self, seed: u64) {
   claim if (old self).is_valid() { @is_valid() }
+  claim identical(@owners, old @owners)
 
   var dice = random.new(seed)
   for star in old_colonies {
@@ -79,11 +90,18 @@ pub fn Galaxy.free_stars(self) -> List<Star> {
 }
 
 pub fn Galaxy.found(edit self, star: Star, name: Name, key: KeyHash) {
+  claim @owners.row(key) == star and @settlements.differs_only_at(old @settlements, star.name)
+  claim identical(self, Galaxy { ..old self, settlements: @settlements, owners: @owners })
+
   @settlements.insert(star.name, Settlement(star, name))
   @owners.insert(key, star)
 }
 
-pub fn Galaxy.star_for_key(self, key: KeyHash) -> Star? { @owners.get(key) }
+pub fn Galaxy.star_for_key(self, key: KeyHash) -> Star? {
+  claim result == @owners.row(key)
+
+  @owners.get(key)
+}
 
 pub fn Galaxy.home(self, star: Star) -> Settlement {
   claim identical(@settlements.row(star.name), some(result))
@@ -147,7 +165,7 @@ fn obeyed(take home: Settlement, command: Command) -> (Settlement, List<Dispatch
 // Every letter takes at least a year, so the order in which the stars take their turns is
 // immaterial.
 pub fn Galaxy.begin_next_year(edit self) {
-  claim @year == old @year + 1
+  claim @year == old @year + 1 and identical(@owners, old @owners)
   claim if (old self).is_valid() { @is_valid() }
 
   // A letter leaves space in the year that it's due, and no other. It's then received once, if

@@ -1,4 +1,5 @@
 // Long games of random commands, checked against the rules in NOTES.md.
+import sha256
 import ./goods { Good, Invention }
 import ./helpers { enter, enter_all, pass_years, reply_to, settle, settled }
 import ./offers { Lot, Offer }
@@ -293,5 +294,19 @@ test "a change that tampers with a letter or the year isn't saved" {
     :rewind => after.year -= 1
   }
 
+  expect not keeps_rules(before, after)
+}
+
+test "a change that gives a settlement a second key, or moves or drops a key, isn't saved" {
+  before = settled([:sol, :bellatrix])
+  sols_key = sha256.sha256("sol")
+  var after = copy before
+  match each("second", "move", "drop") {
+    "second" => after.owners.insert(sha256.sha256("thief"), :sol)
+    "move" => after.owners.put(sols_key, :bellatrix)
+    else => after.owners.remove(sols_key)
+  }
+
+  expect before.star_for_key(sols_key) == :sol
   expect not keeps_rules(before, after)
 }

@@ -5,7 +5,7 @@ import sha256
 import server/auth_throttle
 import server/rate
 import server/rules
-import ./galaxy { KeyHash, database }
+import ./galaxy { Galaxy, KeyHash, database }
 import ./stars { Star }
 import ./words { Name }
 
@@ -30,6 +30,12 @@ pub Denial is Shown {
 
 // Founds a settlement, and returns its key too. `source` stands for the client's address.
 pub fn join(name: Name, source: u64, joins_per_day: Int) -> (Owner, Text) {
+  claim if succeeds {
+    any Galaxy.found(_, star, _, saved) returned _ {
+      star == result.0.star and saved == sha256.sha256(result.1)
+    }
+  }
+
   allowance = rate.Rate { ..joins, multiplier: joins_per_day }
   if not rate.spend(allowance, "{source}", 1) { fail Denial.too_many_joins }
 
@@ -50,6 +56,12 @@ pub fn join(name: Name, source: u64, joins_per_day: Int) -> (Owner, Text) {
 
 // No star is named here, so a refusal can't tell whether one is settled.
 pub fn resume(socket: net.Conn, key: Str) -> Owner {
+  claim if succeeds {
+    any Galaxy.star_for_key(_, asked) returned some(star) {
+      star == result.star and asked == sha256.sha256(key)
+    }
+  }
+
   source = auth_throttle.from_conn(socket).unless_long_token_text(key)
   match auth_throttle.attempt(source, () => database.state().star_for_key(hash(key))) {
     :valid(star) => Owner { star }
