@@ -52,6 +52,15 @@ pub fn decide(
     every rule in instructions { not (covers(rule, sender) and allows(rule, offer, stock)) }
   }
 
+  // The first that applies decides.
+  claim every at, rule in instructions {
+    if applies(rule, sender, offer, stock, is_possible) and every earlier in instructions[..at] {
+      not applies(earlier, sender, offer, stock, is_possible)
+    } {
+      result == if rule.action is :decline { Verdict.declined } else { Verdict.accepted }
+    }
+  }
+
   for rule in instructions {
     if rule.from is some(star) and star != sender { continue }
     :accept(get, pay, keep) = rule.action else return :declined
@@ -91,25 +100,42 @@ fn can_spare(price: Lot, keep: Size, stock: Stock, known: [Invention]) -> Bool {
 
 // ## What an instruction means, for the claims
 
+// Whether one of the instructions allows these terms, given stores as large as any `keep` needs.
+pub spec fn permit(instructions: [Instruction], sender: Star, offer: Offer) -> Bool {
+  any rule in instructions { covers(rule, sender) and allows_terms(rule, offer) }
+}
+
+spec fn applies(
+  rule: Instruction,
+  sender: Star,
+  offer: Offer,
+  stock: Stock,
+  is_possible: Bool,
+) -> Bool {
+  covers(rule, sender) and (rule.action is :decline or (is_possible and allows(rule, offer, stock)))
+}
+
 spec fn covers(rule: Instruction, sender: Star) -> Bool { rule.from is none or rule.from == sender }
 
 spec fn allows(rule: Instruction, offer: Offer, stock: Stock) -> Bool {
-  :accept(get, pay, keep) = rule.action else return false
+  :accept(_, _, keep) = rule.action else return false
+  allows_terms(rule, offer)
+    and if offer.wants is :goods(paid, good) { stock.amount(good) - paid >= keep }
+}
+
+spec fn allows_terms(rule: Instruction, offer: Offer) -> Bool {
+  :accept(get, pay, _) = rule.action else return false
   match (offer.gives, offer.wants) {
     (:invention(got), :invention(paid)) => names(get, got) and names(pay, paid)
     (:goods(got, good), :invention(paid)) =>
       names(pay, paid) and get is :lot(:goods(least, kind)) and kind == good and got >= least
-    (:invention(got), :goods(paid, good)) => names(get, got)
-      and pay is :lot(:goods(most, kind))
-      and kind == good
-      and paid <= most
-      and stock.amount(good) - paid >= keep
+    (:invention(got), :goods(paid, good)) =>
+      names(get, got) and pay is :lot(:goods(most, kind)) and kind == good and paid <= most
     (:goods(got, bought), :goods(paid, sold)) => get is :lot(:goods(least, wanted))
       and wanted == bought
       and pay is :lot(:goods(most, spared))
       and spared == sold
       and got * most >= least * paid
-      and stock.amount(sold) - paid >= keep
   }
 }
 

@@ -113,6 +113,11 @@ pub fn replies(to: Star, offer: Offer, verdict: Verdict) -> List<Dispatch> {
       == if verdict is :accepted { offer.wants.amount(good) } else { offer.gives.amount(good) }
   }
 
+  // The answer is the verdict, and nothing else goes but the ship.
+  claim result.size == (if offer.ship is none { 1 } else { 2 })
+  claim identical(result[0].content, :answer(offer, verdict))
+  claim if offer.ship is some(pace) { result[1].content is :homecoming(speed, _) and speed == pace }
+
   answer = Dispatch { to, content: :answer(offer, verdict) }
   pace = offer.ship else return [answer]
   lot = if verdict is :accepted { offer.wants } else { offer.gives }

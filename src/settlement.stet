@@ -66,6 +66,15 @@ pub type Command =
 
 // Returns what to send.
 pub fn Settlement.obey(edit self, command: Command) -> List<Dispatch> {
+  // An offer is answered by hand only as its owner says.
+  claim before Settlement.answer(home, at, verdict) {
+    at < home.pending.size and match command {
+      :accept(number) => verdict is :accepted and home.pending[at].number == number
+      :decline(number) => verdict is :declined and home.pending[at].number == number
+      else => false
+    }
+  }
+
   match command {
     :invent(invention) => @invent(invention)
     :build => @build()
@@ -90,6 +99,22 @@ pub fn Settlement.obey(edit self, command: Command) -> List<Dispatch> {
 
 // Call this after the year's letters have been received. Returns what to send.
 pub fn Settlement.begin_year(edit self, year: Year) -> List<Dispatch> {
+  // The offers are judged with this settlement's own instructions and inventions, and it keeps the
+  // outcome.
+  claim before Settlement.answer_waiting_offers(home, _) {
+    identical(home, Settlement {
+      ..old self,
+      stock: home.stock,
+      transmissions: 0,
+      broadcast_wait: home.broadcast_wait,
+    })
+  }
+
+  claim last Settlement.answer_waiting_offers(home, year) returned sent
+    and identical(home, self)
+    and identical(sent, result)
+  claim identical(@instructions, old @instructions) and keeps_to(@instructions, result)
+
   @transmissions = 0
   if @broadcast_wait > 0 { @broadcast_wait -= 1 }
   @harvest()

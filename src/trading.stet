@@ -60,6 +60,19 @@ pub fn Settlement.receive(edit self, number: Int, letter: Letter) {
     @holds(good) == (old self).holds(good) + letter.content.cargo(good)
   }
 
+  // An offer joins the end of the queue, under its sender's name and on its sender's terms.
+  claim identical(@instructions, old @instructions)
+  claim if letter.content is :offer(offer) {
+    @pending.last() is some(waiting)
+      and identical(@pending, old @pending + [waiting])
+      and waiting.number == number
+      and waiting.from == letter.from
+      and waiting.lapses == letter.due() + offer_years
+      and identical(waiting.offer, offer)
+  } else {
+    identical(@pending, old @pending)
+  }
+
   match letter.content {
     :greeting(_, _) => {}
     :offer(offer) => @pending.push(Pending {
@@ -87,8 +100,38 @@ fn Settlement.answer_by_hand(edit self, number: Int, verdict: Verdict) -> List<D
 
 // Goes through the offers, oldest first, so that each is judged by what the earlier ones have left.
 fn Settlement.answer_waiting_offers(edit self, year: Year) -> List<Dispatch> {
+  claim identical(@instructions, old @instructions)
+
+  // Each answer is the one that this settlement's instructions give, with its stock and inventions
+  // as they are at that moment.
+  claim before Settlement.answer(home, at, verdict) {
+    at < home.pending.size and home.is_standing_verdict(home.pending[at], year, verdict)
+  }
+
+  // Those answers are sent, and nothing else is.
+  claim identical(result, Settlement.answer.calls.flat_map(call => call.result else []))
+
+  // An offer goes on waiting only if the instructions were asked, and had no answer.
+  claim every waiting in @pending {
+    any Settlement.standing_verdict(_, asked, asked_in) returned none {
+      identical(asked, waiting) and asked_in == year
+    }
+  }
+
+  claim keeps_to(@instructions, result)
+
   var outgoing = List<Dispatch>(), at = 0
   while at < @pending.size {
+    invariant identical(@instructions, old @instructions)
+    invariant keeps_to(@instructions, outgoing)
+    invariant identical(outgoing, Settlement.answer.calls.flat_map(call => call.result else []))
+    invariant 0 <= at <= @pending.size
+    invariant every waiting in @pending[..at] {
+      any Settlement.standing_verdict(_, asked, asked_in) returned none {
+        identical(asked, waiting) and asked_in == year
+      }
+    }
+
     if @standing_verdict(@pending[at], year) is some(verdict) {
       outgoing.append(@answer(at, verdict))
     } else {
@@ -99,7 +142,31 @@ fn Settlement.answer_waiting_offers(edit self, year: Year) -> List<Dispatch> {
   outgoing
 }
 
+// No trade is accepted on worse terms than the owner set for that star.
+pub spec fn keeps_to(rules: [Instruction], outgoing: [Dispatch]) -> Bool {
+  every dispatch in outgoing {
+    if dispatch.content is :answer(offer, :accepted) {
+      dispatch.to is some(sender) and instructions.permit(rules, sender, offer)
+    }
+  }
+}
+
+spec fn Settlement.is_standing_verdict(
+  self,
+  waiting: Pending,
+  year: Year,
+  verdict: Verdict?,
+) -> Bool {
+  if year >= waiting.lapses {
+    verdict == :lapsed
+  } else {
+    verdict == decide(@instructions, waiting.from, waiting.offer, @stock, @inventions)
+  }
+}
+
 fn Settlement.standing_verdict(self, waiting: Pending, year: Year) -> Verdict? {
+  claim @is_standing_verdict(waiting, year, result)
+
   if year >= waiting.lapses { return :lapsed }
   decide(@instructions, waiting.from, waiting.offer, @stock, @inventions)
 }
@@ -112,6 +179,33 @@ fn Settlement.answer(edit self, at: Size, verdict: Verdict) -> List<Dispatch> {
   // Whatever the answer, goods are neither made nor lost.
   claim every good: Good {
     @holds(good) + cargo_in(result, good) == (old self).holds(good)
+  }
+
+  // The verdict is carried out: its sender is told, and the trade is made only if it's accepted.
+  spec offer = (old @pending)[at].offer
+  claim identical(result, letters.replies((old @pending)[at].from, offer, verdict))
+  claim identical(@pending, (old @pending)[..at] + (old @pending)[at + 1..])
+  claim identical(self, Settlement {
+    ..old self,
+    pending: @pending,
+    stock: @stock,
+    inventions: @inventions,
+  })
+
+  claim every good: Good {
+    traded = if verdict is :accepted {
+      offer.gives.amount(good) - offer.wants.amount(good)
+    } else {
+      0
+    }
+
+    @stock.amount(good) == (old @stock).amount(good) + traded
+  }
+
+  claim every invention: Invention {
+    @inventions.has(invention)
+      == ((old @inventions).has(invention)
+        or (verdict is :accepted and offer.gives == :invention(invention)))
   }
 
   waiting = @pending.remove(at)
