@@ -66,6 +66,21 @@ pub type Command =
 
 // Returns what to send.
 pub fn Settlement.obey(edit self, command: Command) -> List<Dispatch> {
+  claim if fails { identical(self, old self) }
+
+  // Goods are spent only on inventions and cities, and no command makes any.
+  claim if succeeds and command is not :invent(_) | :build { @balances(old self, result) }
+  claim if succeeds and command is :invent(_) | :build {
+    result.is_empty() and every good: Good { @holds(good) <= (old self).holds(good) }
+  }
+
+  // A broadcast is copied to every star, so it mustn't carry anything.
+  claim if succeeds {
+    every dispatch in result {
+      dispatch.to is not none or dispatch.content is :greeting(_, _)
+    }
+  }
+
   // An offer is answered by hand only as its owner says.
   claim before Settlement.answer(home, at, verdict) {
     at < home.pending.size and match command {
@@ -114,6 +129,11 @@ pub fn Settlement.begin_year(edit self, year: Year) -> List<Dispatch> {
     and identical(home, self)
     and identical(sent, result)
   claim identical(@instructions, old @instructions) and keeps_to(@instructions, result)
+
+  // Apart from the harvest, goods are neither made nor lost.
+  claim every good: Good {
+    (old self).could_harvest(good, @holds(good) + cargo_in(result, good) - (old self).holds(good))
+  }
 
   @transmissions = 0
   if @broadcast_wait > 0 { @broadcast_wait -= 1 }

@@ -5,8 +5,24 @@ part of settlement
 pub data Pending { number: Int, from: Star, lapses: Year, offer: Offer }
 
 // All of a good that's at this star, whether in store or aboard a visiting ship.
-spec fn Settlement.holds(self, good: Good) -> Int {
+pub spec fn Settlement.holds(self, good: Good) -> Int {
   @stock.amount(good) + @pending.sum(waiting => waiting.offer.gives.amount(good))
+}
+
+// Every good that was here is still here or aboard `outgoing`, and there's no more of it.
+spec fn Settlement.balances(self, was: Settlement, outgoing: [Dispatch]) -> Bool {
+  every good: Good { @holds(good) + cargo_in(outgoing, good) == was.holds(good) }
+}
+
+// Whether `amount` of a good could be one year's harvest.
+pub spec fn Settlement.could_harvest(self, good: Good, amount: Int) -> Bool {
+  0
+    <= amount
+    <= if good == @star.good {
+      @cities * (2 + @inventions.count(it => it.effect is :harvest))
+    } else {
+      0
+    }
 }
 
 pub fn Settlement.can_pay(self, lot: Lot) -> Bool {
@@ -119,11 +135,13 @@ fn Settlement.answer_waiting_offers(edit self, year: Year) -> List<Dispatch> {
   }
 
   claim keeps_to(@instructions, result)
+  claim @balances(old self, result)
 
   var outgoing = List<Dispatch>(), at = 0
   while at < @pending.size {
     invariant identical(@instructions, old @instructions)
     invariant keeps_to(@instructions, outgoing)
+    invariant @balances(old self, outgoing)
     invariant identical(outgoing, Settlement.answer.calls.flat_map(call => call.result else []))
     invariant 0 <= at <= @pending.size
     invariant every waiting in @pending[..at] {
@@ -177,9 +195,7 @@ fn Settlement.answer(edit self, at: Size, verdict: Verdict) -> List<Dispatch> {
   proved require if verdict is :accepted { @can_pay(@pending[at].offer.wants) }
 
   // Whatever the answer, goods are neither made nor lost.
-  claim every good: Good {
-    @holds(good) + cargo_in(result, good) == (old self).holds(good)
-  }
+  claim @balances(old self, result)
 
   // The verdict is carried out: its sender is told, and the trade is made only if it's accepted.
   spec offer = (old @pending)[at].offer

@@ -1,6 +1,7 @@
 // One settlement's year. Nothing here can see the rest of the galaxy.
+import ./goods { Good }
 import ./government { Government }
-import ./letters { Dispatch, Letter }
+import ./letters { Dispatch, Letter, cargo_in }
 import ./settlement { Settlement }
 import ./stars { Year }
 
@@ -28,7 +29,25 @@ pub fn live(
       and settlement.keeps_to(old home.instructions, result.outgoing)
   }
 
-  for at, letter in arrivals { home.receive(journal_size + at + 1, letter) }
+  // Nor do they gain or lose any goods but their own star's harvest, except by ship.
+  claim if old government is none {
+    every good: Good {
+      brought = arrivals.sum(letter => letter.content.cargo(good))
+      gained =
+        result.home.holds(good) + cargo_in(result.outgoing, good) - (old home).holds(good) - brought
+      gained == 0 or (gained > 0 and good == old home.star.good)
+    }
+  }
+
+  for at, letter in arrivals {
+    invariant identical(home.instructions, old home.instructions) and home.star == old home.star
+    invariant every good: Good {
+      home.holds(good) == (old home).holds(good) + arrivals[..at].sum(it => it.content.cargo(good))
+    }
+
+    home.receive(journal_size + at + 1, letter)
+  }
+
   var outgoing = home.begin_year(year)
   if edit government is some(ruler) { outgoing.append(ruler.rule(edit home, year, arrivals)) }
   Turn { home, government, outgoing }
