@@ -187,8 +187,9 @@ fn invention(word: Str) -> Invention {
 }
 
 fn first_word(line: Str) -> (Str, Str) {
-  (word, rest) = line.trim().cut(' ')
-  (word, (rest else "").trim())
+  text = line.trim()
+  word = text.words().first() else ""
+  (word, text[word.size..].trim())
 }
 
 fn name(text: Str) -> Name {
@@ -199,6 +200,9 @@ expect parse_entrance(" JOIN  New Hope ") == :join("New Hope")
 expect parse_entrance("join") fails Mistake { .. }
 expect parse_entrance("GET / HTTP/1.1") is none
 expect parse("greet vega hi\r#1 forged") fails Mistake { .. }
+
+expect parse(each("greet vega\thello there", "greet\tvega hello there"))
+  == :command(:greet(:vega, "hello there"))
 
 expect parse("Ship VEGA 20 ore for fusion")
   == :command(:ship(:vega, :goods(20, :ore), :invention(:fusion)))
