@@ -239,13 +239,13 @@ fn Galaxy.take_turns(edit self) {
   }
 
   for done, star in Star.all {
-    invariant @year == old @year and identical(@sky, old @sky) and identical(@owners, old @owners)
     invariant every it: Star { @is_settled(it) == (old self).is_settled(it) }
+
+    // Each turn delivers one more star's letters, and leaves the others' alone.
     invariant if (old @space).is_in_order() {
       @space.is_in_order() and @has_delivered(old self, done)
     }
 
-    proof stars.names_differ()
     @deliver(star)
   }
 }
@@ -261,11 +261,7 @@ fn Galaxy.deliver(edit self, star: Star) {
   }
 
   arrivals = @space.take_arrivals(@year, star)
-  spec emptied = @space
   @take_turn(star, arrivals)
-  prove every letter: Letter {
-    if letter.left < @year { @space.copies(letter) == emptied.copies(letter) }
-  }
 }
 
 // Says where a letter that left in an earlier year is now.
@@ -363,12 +359,7 @@ fn Galaxy.post_all(edit self, from: Star, outgoing: [Dispatch]) {
   claim @space.only_gained_from(old @space, from, @year)
   claim @space.has_gained(old @space, from, @year, outgoing)
 
-  for at, dispatch in outgoing {
-    invariant @space.only_gained_from(old @space, from, @year)
-    invariant @space.has_gained(old @space, from, @year, outgoing[..at])
-
-    @post(from, dispatch)
-  }
+  for dispatch in outgoing { @post(from, dispatch) }
 }
 
 fn Galaxy.post(edit self, from: Star, dispatch: Dispatch) {
@@ -381,7 +372,6 @@ fn Galaxy.post(edit self, from: Star, dispatch: Dispatch) {
 
   recipients = dispatch.recipients(from)
   for at, to in recipients {
-    invariant @space.only_gained_from(old @space, from, @year)
     invariant every letter: Letter {
       @space.copies(letter)
         == (old @space).copies(letter)

@@ -119,9 +119,7 @@ pub fn Journals.record_arrivals(edit self, star: Star, arrivals: [Letter]) {
   claim @counts_in(old self, arrivals)
 
   for at, letter in arrivals {
-    invariant @only_grew_at(old self, star) and @has_received(old self, star, arrivals[..at])
     invariant @size(star) == (old self).size(star) + at
-    invariant @counts_in(old self, arrivals[..at])
 
     _ = @record(star, :received(letter))
   }

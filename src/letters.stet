@@ -86,10 +86,7 @@ proof fn others_differ(all: [Star], from: Star) {
   require all.all_distinct(star => star)
   claim all.filter(star => star != from).all_distinct(star => star)
 
-  if all.last() is some(last) {
-    others_differ(all[..all.size - 1], from)
-    filter_join(all[..all.size - 1], [last], star => star != from)
-  }
+  if all.last() is some(last) { others_differ(all[..all.size - 1], from) }
 }
 
 // Whether sending this from a star in some year should put `letter` in space.

@@ -79,8 +79,6 @@ pub proof fn names_differ() {
   claim every a: Star {
     every b: Star { a == b or a.name != b.name }
   }
-
-  prove every star: Star { Star.from_name(star.name) == star } by { cases star }
 }
 
 // The years that light takes between two stars. Rounding up means that news is never early, and

@@ -139,16 +139,7 @@ fn Settlement.answer_waiting_offers(edit self, year: Year) -> List<Dispatch> {
 
   var outgoing = List<Dispatch>(), at = 0
   while at < @pending.size {
-    invariant identical(@instructions, old @instructions)
-    invariant keeps_to(@instructions, outgoing)
     invariant @balances(old self, outgoing)
-    invariant identical(outgoing, Settlement.answer.calls.flat_map(call => call.result else []))
-    invariant 0 <= at <= @pending.size
-    invariant every waiting in @pending[..at] {
-      any Settlement.standing_verdict(_, asked, asked_in) returned none {
-        identical(asked, waiting) and asked_in == year
-      }
-    }
 
     if @standing_verdict(@pending[at], year) is some(verdict) {
       outgoing.append(@answer(at, verdict))

@@ -40,7 +40,6 @@ pub fn live(
   }
 
   for at, letter in arrivals {
-    invariant identical(home.instructions, old home.instructions) and home.star == old home.star
     invariant every good: Good {
       home.holds(good) == (old home).holds(good) + arrivals[..at].sum(it => it.content.cargo(good))
     }
