@@ -50,8 +50,8 @@ spec fn look_alike(a: Galaxy, b: Galaxy, star: Star) -> Bool {
   }
 }
 
-// A proof can't tell that two reads of the disk agree, so `play.answer` has claims of its own about
-// the queries that read a journal.
+// A proof can't tell that two reads of the disk agree, so the queries that read a journal are left
+// to the claims of `talk.attend`.
 spec fn reads_journal(query: Query, now: Year) -> Bool {
   query is :journal(_) or (query is :chart(_, asked) and (asked else now) <= now)
 }
