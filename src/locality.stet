@@ -2,11 +2,14 @@
 // agree at that star. Nothing calls this code.
 part of galaxy
 
-// They have the same year, and the same settlement, government and journal at `star`. All else may
-// differ, including which other stars are settled and what letters are on their way.
+// All else may differ, including which other stars are settled and what letters are on their way.
 spec fn agree_at(a: Galaxy, b: Galaxy, star: Star) -> Bool {
-  a.year == b.year
-    and identical(a.settlements.row(star.name), b.settlements.row(star.name))
+  a.year == b.year and same_at(a, b, star)
+}
+
+// They have the same settlement, government and journal at `star`.
+spec fn same_at(a: Galaxy, b: Galaxy, star: Star) -> Bool {
+  identical(a.settlements.row(star.name), b.settlements.row(star.name))
     and identical(a.governments.row(star.name), b.governments.row(star.name))
     and a.journals.size(star) == b.journals.size(star)
     and every number: Int {

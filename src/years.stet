@@ -23,6 +23,16 @@ pub fn Galaxy.begin_next_year(edit self) {
     }
   }
 
+  // Nothing happens at a star but its own turn, which is given just the letters that land there.
+  claim before Galaxy.take_turn(galaxy, star, arrivals) {
+    same_at(galaxy, old self, star)
+      and last Space.take_arrivals(_, year: galaxy.year, star: star) returned landed
+      and identical(landed, arrivals)
+  }
+
+  claim every star: Star { @is_as_its_turn_left_it(star) }
+  claim never uses Space.post except [Galaxy.take_turn]
+
   @record_light()
   @year += 1
   @sky.fade(@year)
@@ -81,7 +91,13 @@ fn Galaxy.take_turns(edit self) {
     @space.is_in_order() and @has_delivered(old self, Star.all.size)
   }
 
+  claim every star: Star { @is_as_its_turn_left_it(star) }
+
   for done, star in Star.all {
+    invariant every it: Star {
+      if Int(it) < done { @is_as_its_turn_left_it(it) } else { same_at(self, old self, it) }
+    }
+
     invariant every it: Star { @is_settled(it) == (old self).is_settled(it) }
 
     // Each turn delivers one more star's letters, and leaves the others' alone.
@@ -93,7 +109,18 @@ fn Galaxy.take_turns(edit self) {
   }
 }
 
+spec fn Galaxy.is_as_its_turn_left_it(self, star: Star) -> Bool {
+  any Galaxy.take_turn(galaxy, whose, _) returned _ {
+    whose == star and same_at(galaxy, self, star)
+  }
+}
+
 fn Galaxy.deliver(edit self, star: Star) {
+  claim @is_as_its_turn_left_it(star)
+  claim every other: Star { other == star or same_at(self, old self, other) } by {
+    stars.names_differ()
+  }
+
   claim @year == old @year and identical(@sky, old @sky) and identical(@owners, old @owners)
   claim every it: Star { @is_settled(it) == (old self).is_settled(it) }
   claim if (old @space).is_in_order() { @space.is_in_order() }
