@@ -253,6 +253,19 @@ test "two ships that arrive together can't both be paid from the same goods" {
   expect galaxy.home(:bellatrix).stock == goods.Stock { ore: 10, grain: 20 }
 }
 
+test "when there's only enough for one, the older offer is accepted" {
+  var galaxy = settled([:sol, :bellatrix])
+  for grain in [10, 20] {
+    enter_all(edit galaxy, :sol, ["ship bellatrix {grain} grain for 40 ore"])
+    pass_years(edit galaxy, 1)
+  }
+
+  pass_years(edit galaxy, 11)
+  enter_all(edit galaxy, :bellatrix, ["standing accept 1 grain for 4 ore"])
+  pass_years(edit galaxy, 1)
+  expect galaxy.home(:bellatrix).stock == goods.Stock { ore: 30 + 28 - 40, grain: 10 }
+}
+
 test "instructions are listed as they were typed, and a muddled one isn't guessed at" {
   var galaxy = settled([:sol])
   rule =
