@@ -35,17 +35,49 @@ Greetings, offers of inventions and all answers go by light. Goods go by ship, a
 A reply's last line begins with `ok` or `no:`. Journal entries begin with `#`, and are sent as they happen.
 
 ## What's proved
+The proofs take the store's word for how its tables behave, and are about calls that don't panic.
+
+**No early news** (src/locality.stet, `talk.attend`, and the limits in package.stet)
+- Take any two galaxies that agree on the year and on one star's settlement, government and journal. A command there gets the same reply or refusal in both, has the same effect and sends the same letters. So does that star's yearly turn, given the same arrivals.
+- If the same light is reaching that star too, each query gets the same reply. That leaves out `journal`, and `chart` for a year that has come, since they read the disk.
+- Once a connection has a star, it asks only for that star's settlement, journal and telescope, and acts only there. That covers `journal`, `chart` and pushed lines. Before then, it reaches the galaxy only through `join` and `resume`. The limits cover the galaxy's methods, but wouldn't cover a new public field.
+- A command changes no settlement but its own, adds only to its own journal, and sends only letters from its own star. If it's refused, it changes nothing. A new year does nothing to a settlement or its journal but that star's own turn.
+- Each of those is about one step. That they add up to no early news over many years is only tested.
+
+**Letters**
 - A distance is the straight line, rounded up to whole light-years. A letter by light is due exactly that many years after it leaves, and goods are always later.
-- The telescope looks up another star's portrait for exactly that many years ago. Recording the portraits is only tested.
-- A command changes no settlement but its own.
-- Standing instructions accept only terms that one of them allows for that sender, only if the settlement can pay, and never for an invention that it knows. They don't pass over such a trade in silence, and decline only if one of them says to. Which comes first is only tested.
-- Loading a ship, receiving a letter and answering an offer neither make nor lose goods. A ship turns for home with the price if it was accepted, and otherwise with its cargo. Carrying it between those steps is only tested.
+- Whatever a settlement sends goes in its journal once, and is posted once to each star that it's for.
+- A new year takes out of space just the letters that are due in it, and enters each one once in its recipient's journal, if anyone lives there. Surviving a crash and reaching a connection are only tested.
+
+**The telescope**
+- Each year's light shows each star's name, cities, inventions and instructions as that year ended, or that nobody lived there. Later years leave it unchanged until it has passed every star.
+- The telescope looks up another star's light from exactly as many years ago as it's distant.
+
+This and the delivery of letters rely on the tables being in order. That's proved of a new galaxy and of every change to one, and isn't checked when saved data is loaded.
+
+**Standing instructions**
+- They accept only terms that one of them allows for that sender, only if the settlement can pay and still has what it was to keep, and never for an invention that it knows. They decline only if one of them says to, and the first that applies decides.
+- Each year, every waiting offer lapses or is put to the settlement's own instructions, with its stock and inventions as they are at that moment. The verdict is what's carried out and sent. That the oldest offer goes first is only tested.
+- So a player's yearly turn never accepts worse terms than they set, and never changes their instructions.
+
+**Goods**
+- No command makes goods, and only inventing and building use them up. In a yearly turn, a player's goods change only by what ships bring and take, and by a harvest of their own star's good.
+- A ship turns for home with the price if it was accepted, and otherwise with its cargo. An empty star sends back all that's offered there. The total over a whole game is only tested.
+
+**Keys**
+- `join` saves the hash of the key that it hands out, and `resume` opens only the star that's saved under a key's hash. No change gives a key to a star that's already settled, or moves or drops one.
+
+**The chart**
 - Two letters in opposite directions count as crossed exactly if they were in flight together. Finding and drawing them is only tested.
 
-## What's checked on every change
-Nothing is saved if time goes back, if a letter is backdated, altered, overdue or taken out of space in the wrong year, or if a journal loses an entry or gains one from another star or year.
+## What's checked as it runs
+- Nothing is saved if time goes back, if a letter is backdated, altered, overdue or taken out of space in the wrong year, or if a journal loses an entry or gains one from another star or year.
+- Each chart checks that the entries it found are from its own star's journal.
 
 ## What's only tested
-- That no reply gives early news. Pairs of random games that differ at one star have to look the same from other stars, in every report and refusal, until its light arrives.
-- That each letter arrives exactly once: in random games, through simulated crashes and disk faults, and on the built server with every star settled.
-- Keys, the economy, the old colonies and the wording of reports.
+- That no early news builds up over the years, as it might through the order of letters that arrive together. Pairs of random games have to give the same reports and refusals until the light of their differences arrives, at distances of up to 39 light-years. They try every kind of request.
+- That what `join` and `resume` say gives nothing away, apart from the refusal when no star is free (see NOTES.md). The real server is run with and without distant strangers, and has to send a player the same bytes on joining, on returning and in pushed lines.
+- That no detour is quicker than the straight line, for every three stars.
+- That each letter arrives exactly once through simulated crashes and disk faults, and on the built server with every star settled.
+- That the chart has the right letters and crossings, against a plain model.
+- Reading commands, the limits on joins, the economy, learning an invention from an accepted offer, the old colonies and the wording of reports.
