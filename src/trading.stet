@@ -139,6 +139,7 @@ fn Settlement.answer_waiting_offers(edit self, year: Year) -> List<Dispatch> {
 
   var outgoing = List<Dispatch>(), at = 0
   while at < @pending.size {
+    // Each answer moves goods between the stores and a ship, and leaves the total as it was.
     invariant @balances(old self, outgoing)
 
     if @standing_verdict(@pending[at], year) is some(verdict) {
