@@ -29,6 +29,9 @@ pub fn handle_connection(edit connection: listener.Connection, joins_per_day: In
   claim never uses saved_state.Store except [lobby.join, lobby.resume, attend]
   claim never uses Galaxy.free_stars except [lobby.join]
 
+  // Only the code that tried a change may say whether it was made.
+  claim never uses describe_outage except [admit, carry_out]
+
   connection.send(protocol.banner)
   {
     if admit(edit connection, joins_per_day) is some(owner) { attend(edit connection, owner) }
@@ -95,6 +98,11 @@ fn attend(edit connection: listener.Connection, owner: Owner) {
   claim before Journals.mark_shown(_, star, _) { star == owner.star }
   claim never uses lobby.join
   claim never uses lobby.resume
+
+  // Whatever the store does next, a command's reply is sent unless the connection has ended.
+  claim after carry_out(_, _) returned reply {
+    listener.Connection.send(_, reply) called or listener.Connection.send failed or listener.Connection.flush failed
+  }
 
   connection.idle_timeout = forever  // A player may only listen.
   connection.read_timeout = 5m
