@@ -67,6 +67,9 @@ This and the delivery of letters rely on the tables being in order. That's prove
 **Keys**
 - `join` saves the hash of the key that it hands out, and `resume` opens only the star that's saved under a key's hash. No change gives a key to a star that's already settled, or moves or drops one.
 
+**Replies**
+- Once a command has been carried out or refused, its reply is sent unless the connection fails, even if the journal then can't be read. That the reply's words are true is only tested.
+
 **The chart**
 - Two letters in opposite directions count as crossed exactly if they were in flight together. Finding and drawing them is only tested.
 
@@ -79,5 +82,6 @@ This and the delivery of letters rely on the tables being in order. That's prove
 - That what `join` and `resume` say gives nothing away, apart from the refusal when no star is free (see NOTES.md). The real server is run with and without distant strangers, and has to send a player the same bytes on joining, on returning and in pushed lines.
 - That no detour is quicker than the straight line, for every three stars.
 - That each letter arrives exactly once through simulated crashes and disk faults, and on the built server with every star settled.
+- That the built server's replies say what was done when its journals are damaged.
 - That the chart has the right letters and crossings, against a plain model.
 - Reading commands, the limits on joins, the economy, learning an invention from an accepted offer, the old colonies and the wording of reports.

@@ -33,14 +33,9 @@ pub fn handle_connection(edit connection: listener.Connection, joins_per_day: In
   claim never uses describe_outage except [admit, carry_out]
 
   connection.send(protocol.banner)
-  {
-    if admit(edit connection, joins_per_day) is some(owner) { attend(edit connection, owner) }
-  } catch e {
-    match e {
-      Denial(denial) => connection.send("no: {denial}\n")
-      error.Error(failure) => connection.send(describe_outage(failure))
-      listener.EndReason(reason) => fail reason
-    }
+  owner = admit(edit connection, joins_per_day) else return
+  attend(edit connection, owner) catch error.Error(failure) {
+    connection.send("bye: {describe_failed_read(failure)}\n")
   }
 }
 
@@ -56,7 +51,15 @@ fn admit(edit connection: listener.Connection, joins_per_day: Int) -> Owner? {
 
     match entrance {
       some(:join(name)) => {
-        (owner, key) = lobby.join(name, connection.source(), joins_per_day)
+        (owner, key) = lobby.join(name, connection.source(), joins_per_day) catch e {
+          connection.send(match e {
+            Denial(denial) => "no: {denial}\n"
+            error.Error(failure) => describe_outage(failure)
+          })
+
+          return none
+        }
+
         connection.send(
           "You have founded {name} at {owner.star.title()}.\n"
             + "Keep this line, which is your only way back: resume {key}\n"
@@ -65,7 +68,11 @@ fn admit(edit connection: listener.Connection, joins_per_day: Int) -> Owner? {
         return owner
       }
       some(:resume(key)) => {
-        owner = lobby.resume(connection.socket, key)
+        owner = lobby.resume(connection.socket, key) catch denial {
+          connection.send("no: {denial}\n")
+          return none
+        }
+
         connection.send("Welcome back to {owner.star.title()}.\n")
         return owner
       }
@@ -101,7 +108,9 @@ fn attend(edit connection: listener.Connection, owner: Owner) {
 
   // Whatever the store does next, a command's reply is sent unless the connection has ended.
   claim after carry_out(_, _) returned reply {
-    listener.Connection.send(_, reply) called or listener.Connection.send failed or listener.Connection.flush failed
+    listener.Connection.send(_, reply) called
+      or listener.Connection.send failed
+      or listener.Connection.flush failed
   }
 
   connection.idle_timeout = forever  // A player may only listen.
@@ -110,7 +119,7 @@ fn attend(edit connection: listener.Connection, owner: Owner) {
   star = owner.star
   var shown = database.state().journals.shown(star)
   loop {
-    shown = show_news(edit connection, owner, shown)
+    show_news(edit connection, owner, edit shown)
     news = database.watch(galaxy => galaxy.journals.size(star) > shown)
     connection.mark_idle()
     line = connection.read_line_or(max_line_size, news.key, () => news.is_due()) else continue
@@ -123,7 +132,9 @@ fn attend(edit connection: listener.Connection, owner: Owner) {
       :query(query) => connection.send(ask(owner, query))
       :command(command) => {
         reply = carry_out(owner, command)
-        shown = show_news(edit connection, owner, shown)  // This has what the command sent.
+
+        // This has what the command sent. If it can't be read, it's tried again after the reply.
+        show_news(edit connection, owner, edit shown) catch error.Error(_) {}
         connection.send(reply)
       }
       :quit => return connection.send("bye\n")
@@ -131,31 +142,33 @@ fn attend(edit connection: listener.Connection, owner: Owner) {
   }
 }
 
-// Sends the journal's entries after the one numbered `shown`, and returns the last one's number.
-fn show_news(edit connection: listener.Connection, owner: Owner, shown: Int) -> Int {
+// Sends the journal's entries after the one numbered `shown`, and moves that on to the last.
+fn show_news(edit connection: listener.Connection, owner: Owner, edit shown: Int) {
   star = owner.star
-  var last = shown
-  while last < database.state().journals.size(star) {
+  while shown < database.state().journals.size(star) {
     page = store.read_state(
       database.state(),
-      galaxy => galaxy.journals.page(star, last + 1, entries_per_write),
+      galaxy => galaxy.journals.page(star, shown + 1, entries_per_write),
     )
     connection.send(reports.entries(page))
-    last += page.size
+    shown += page.size
 
     // Sending comes first, so a failure here can repeat an entry's line but can't hide one.
     connection.flush()
-    database.change(rules.no_caller(), (galaxy, _) => galaxy.mark_shown(star, last)) catch failure {
+    database.change(
+      rules.no_caller(),
+      (galaxy, _) => galaxy.mark_shown(star, shown),
+    ) catch failure {
       Log.line("can't save how much of a journal was shown: {failure}")
     }
   }
-
-  last
 }
 
 fn ask(owner: Owner, query: Query) -> Text {
   star = owner.star
-  store.read_state(database.state(), galaxy => play.answer(galaxy, star, query))
+  store.read_state(database.state(), galaxy => play.answer(galaxy, star, query)) catch failure {
+    "no: {describe_failed_read(failure)}\n"
+  }
 }
 
 // Returns once the command's effects are on disk.
@@ -169,6 +182,12 @@ fn carry_out(owner: Owner, command: Command) -> Text {
   }
 }
 
+fn describe_failed_read(failure: error.Error) -> Str {
+  Log.line("can't read a journal: {failure}")
+  "the server can't read your journal now"
+}
+
+// `failure` has to be that of the change that the reply is about.
 fn describe_outage(failure: error.Error) -> Text {
   Log.line("the store failed: {failure}")
   if failure.had_no_effect() {

@@ -43,7 +43,13 @@ try:
     unreadable = 0
     for key, good in zip(keys, goods):
         unreadable += Client(f"resume {key}").ask("journal 1")[-1].startswith("no:")
-        reply = Client(f"resume {key}").ask(f"ship sol 1 {good} for fusion")[-1]
+        client = Client(f"resume {key}")
+        try:
+            reply = client.ask(f"ship sol 1 {good} for fusion")[-1]
+        except ConnectionResetError:
+            # The store ends the connection if the change itself meets the damage, and saves nothing.
+            reply = "no reply"
+
         assert reply.startswith("ok") == (ships_at_home(key) == 2), f"{reply!r} was untrue"
 
     assert unreadable > 0, "the damage was never noticed"
