@@ -1,7 +1,8 @@
 // These tests run the real main on a simulated network, disk and clock.
 import tasks
 import server/scenarios {
-  close, count_files_containing, kill, power_loss, send_sigterm, start, wait, write_bytes,
+  close, count_files_containing, kill, power_loss, send_sigterm, set_disk_fault, start, wait,
+  write_bytes,
 }
 import ./government
 import ./stars { Star, distance, max_distance }
@@ -99,6 +100,34 @@ test "one address can't take every star" {
   with_server(() => {
     for i in 0..8 { _ = join("Player {i}") }
     expect send("ninth", "join Ninth").contains("no: your address has founded enough")
+  })
+}
+
+// Years are long here, so that days can pass quickly.
+fn with_slow_server(scenario: fn()) {
+  scenarios.run(main, settings: ["--listen", "127.0.0.1:8090", "--year", "24h"], scenario)
+}
+
+test "an address that has founded its eight settlements waits a day for more" {
+  with_slow_server(() => {
+    for i in 0..8 { _ = join("Player {i}") }
+    wait(23h, jumps: 2)
+    expect send("early", "join Early").contains("no: your address has founded enough")
+    wait(1h, jumps: 2)
+    expect send("later", "join Later").contains("You have founded Later")
+  })
+}
+
+test "joins that couldn't be saved don't use up an address's settlements" {
+  with_slow_server(() => {
+    set_disk_fault(:full)
+    for i in 0..9 {
+      expect send("try {i}", "join Ann").ends_with("nothing was changed\n")
+    }
+
+    set_disk_fault(:ok)
+    wait(1m)
+    for i in 0..8 { _ = join("Player {i}") }
   })
 }
 
