@@ -1,4 +1,5 @@
 // These tests run the real main on a simulated network, disk and clock.
+import random
 import tasks
 import server/scenarios {
   close, count_files_containing, kill, power_loss, send_sigterm, set_disk_fault, start, wait,
@@ -128,6 +129,39 @@ test "joins that couldn't be saved don't use up an address's settlements" {
     set_disk_fault(:ok)
     wait(1m)
     for i in 0..8 { _ = join("Player {i}") }
+  })
+}
+
+test "whenever joins come, one is over the limit just if eight were founded in the past day" {
+  set_time_limit(120s)
+  var dice = random.new(u64(each(0..4))), founded = List<Moment>(), refusals = 0
+  with_slow_server(() => {
+    for attempt in 0..40 {
+      // The extra minutes keep two joins from being exactly a day apart.
+      wait(1h * dice.below(4) + 7m, jumps: 1)
+      is_full = dice.chance(0.25)
+      set_disk_fault(if is_full { :full } else { :ok }, optional: true)
+      reply = send("attempt {attempt}", "join Ann")
+      set_disk_fault(:ok)
+      if founded.count(at => Clock.now() - at < 24h) >= 8 {
+        expect reply.ends_with("no: your address has founded enough settlements for today\n")
+        refusals += 1
+      } else if is_full {
+        expect reply.ends_with("nothing was changed\n")
+      } else {
+        expect reply.contains("You have founded Ann")
+        founded.push(Clock.now())
+      }
+    }
+  })
+
+  expect refusals > 0 and founded.size > 8
+}
+
+test "of nine who join at once from one address, eight get stars" {
+  with_server(() => {
+    replies = simulate(only: [], () => tasks.map_index(9, i => send("Player {i}", "join Ann")))
+    expect replies.count(reply => reply.contains("You have founded")) == 8
   })
 }
 
