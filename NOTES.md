@@ -27,4 +27,5 @@
 - A chart draws the latest 12 letters. One that leaves in the year that another arrives hasn't crossed it.
 - An old colony's government lasts 60 to 140 years, and writes only to stars that have greeted it. Its successor writes to the last three of those once, and may send them a ship.
 - If a journal can't be read from the disk, `journal` and `chart` are refused. If a new entry can't, the connection is closed, after the reply to any command. A command that itself meets a damaged file does nothing, and its connection is reset.
+- Only a join that founds a settlement, or may have, counts toward its address's limit. A restart forgets the counts.
 - Before signing in, a wrong key, a refused join, a line that isn't a command or five minutes' silence closes the connection. A line of over 2,048 bytes always does.

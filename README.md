@@ -5,7 +5,7 @@ A trading galaxy where news travels no faster than light. It's a TCP server, and
     tmp/main --listen 127.0.0.1:7000
     nc 127.0.0.1 7000      # in another terminal
 
-The galaxy is saved in `--data DIR` (data by default). `--year 5s` sets how long a year takes, and `--joins-per-day 8` how many settlements one address may found. Connections aren't encrypted, so use a tunnel on a network that you don't trust.
+The galaxy is saved in `--data DIR` (data by default). `--year 5s` sets how long a year takes, and `--joins-per-day 8` how many settlements one address may found in any 24 hours. Connections aren't encrypted, so use a tunnel on a network that you don't trust.
 
 ## Playing
 `join NAME` founds a settlement at a random free star, and gives you a key. `resume KEY` brings you back. `help` lists the commands.

@@ -1,16 +1,14 @@
 // How a connection comes to speak for a settlement.
 import codec
+import error
 import net
 import sha256
 import server/auth_throttle
-import server/rate
 import server/rules
 import ./galaxy { Galaxy, KeyHash, database }
+import ./joins { Join, Joins }
 import ./stars { Star }
 import ./words { Name }
-
-// Stars are few and are never given back, so one address mustn't take them all at once.
-const joins = rate.Rate { name: "joins", n: 1, per: 24h, burst: 1 }
 
 // Only this module can make one, so nothing is shown or done for a star without its key.
 pub check Owner { pub star: Star }
@@ -36,8 +34,9 @@ pub fn join(name: Name, source: u64, joins_per_day: Int) -> (Owner, Text) {
     }
   }
 
-  allowance = rate.Rate { ..joins, multiplier: joins_per_day }
-  if not rate.spend(allowance, "{source}", 1) { fail Denial.too_many_joins }
+  // It's counted before it's saved, so that joins that come at once can't all pass the limit.
+  attempt = Join { source, at: Clock.monotonic() }
+  if not Joins.reserve(attempt, joins_per_day) { fail Denial.too_many_joins }
 
   key = codec.hex(Random.bytes(16))
   founded = database.change(rules.no_caller(), (state, _) => {
@@ -49,7 +48,11 @@ pub fn join(name: Name, source: u64, joins_per_day: Int) -> (Owner, Text) {
     star = free[Random.below(free.size)]
     state.found(star, name, hash(key))
     star
-  })
+  }) catch e {
+    may_be_saved = e is error.Error(failure) and not failure.had_no_effect()
+    if not may_be_saved { Joins.release(attempt) }
+    fail e
+  }
 
   (Owner { star: founded }, key)
 }

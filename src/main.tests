@@ -260,7 +260,9 @@ test "when only old colonies and players are left, a newcomer is turned away" {
   scenarios.run(main, settings: ["--listen", "127.0.0.1:8090", "--joins-per-day", "99"], () => {
     stars = Set.of(List.filled_by(48, i => join("Player {i}").star))
     expect stars.size == 48 and not stars.has_any(Set.of(government.old_colonies))
-    expect send("late", "join Late").ends_with("no: every star is settled\n")
+    for i in 0..60 {
+      expect send("late {i}", "join Late").ends_with("no: every star is settled\n")
+    }
   })
 }
 
