@@ -55,3 +55,21 @@ test "every colony's name fits" {
     expect Regime.all.all(regime => words.Name.of("{regime.title} of {star.title()}") is not none)
   }
 }
+
+// Each caller greets Sol in a year of its own. Returns the stars that are then told of its fall.
+fn told_of_fall(callers: [Star]) -> List<Star> {
+  var government = Government { ..Government(7), falls: callers.size }
+  var home = Settlement(:sol, "Sol")
+  for year, caller in callers {
+    greeting = Letter { from: caller, to: :sol, left: 0, content: :greeting("Ann", "Hello") }
+    _ = government.rule(edit home, year, [greeting])
+    _ = home.begin_year(year)
+  }
+
+  government.rule(edit home, callers.size, [])
+    .filter_map(sent => if sent.content is :greeting(_, _) { sent.to } else { none })
+}
+
+test "a star that greeted a colony first, and again last, hears of its fall" {
+  expect told_of_fall([:vega, :naos, :izar, :maia, :vega]) == [:izar, :maia, :vega]
+}
