@@ -73,3 +73,14 @@ fn told_of_fall(callers: [Star]) -> List<Star> {
 test "a star that greeted a colony first, and again last, hears of its fall" {
   expect told_of_fall([:vega, :naos, :izar, :maia, :vega]) == [:izar, :maia, :vega]
 }
+
+type Caller = Int where 0 <= it < 6
+
+test "whoever greets a colony and however often, its last three callers hear of its fall" (
+  calls: List<Caller>,
+) {
+  neighbors: [Star; 6] = [:vega, :naos, :izar, :maia, :rigel, :spica]
+  callers = calls.map(at => neighbors[at])
+  latest_first = Set.of(callers.reversed()).keys()
+  expect told_of_fall(callers) == latest_first.first_items(3).reversed()
+}
