@@ -25,7 +25,7 @@
 - A full store stops the harvest, but never turns away a ship's goods.
 - A telescope shows a settlement's name, cities, inventions and instructions, but not its stock or any ship.
 - A chart draws the latest 12 letters. One that leaves in the year that another arrives hasn't crossed it.
-- An old colony's government lasts 60 to 140 years, and writes only to stars that have greeted it. Its successor writes to the last three of those once, and may send them a ship.
+- An old colony's government lasts 60 to 140 years, and answers one star's greeting a year. Its successor answers any that are still waiting. It also writes once to the last three stars that were answered, and may send them a ship.
 - If a journal can't be read from the disk, `journal` and `chart` are refused. If a new entry can't, the connection is closed, after the reply to any command. A command that itself meets a damaged file does nothing, and its connection is reset.
 - Only a join that founds a settlement, or may have, counts toward its address's limit. A restart forgets the counts.
 - Before signing in, a wrong key, a refused join, a line that isn't a command or five minutes' silence closes the connection. A line of over 2,048 bytes always does.

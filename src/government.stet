@@ -44,7 +44,7 @@ pub type Government {
   regime: Regime = :republic,
   craving: Good = :ore,
   falls: Year = 0,
-  callers: List<Star> = [],  // Those that it has greeted. It only writes to stars that wrote first.
+  callers: List<Star> = [],  // Those that it has answered, with the latest last.
   unanswered: List<Star> = [],
 }
 
@@ -165,6 +165,7 @@ fn Government.answer_a_caller(edit self, home: Settlement) -> List<Command> {
     if (gives, wants) is (some(given), some(wanted)) { plans.push(:offer(caller, given, wanted)) }
   }
 
-  @callers.push_unique(caller)
+  @callers.retain(earlier => earlier != caller)
+  @callers.push(caller)
   plans
 }
