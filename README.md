@@ -46,6 +46,7 @@ The proofs take the store's word for how its tables behave, and are about calls 
 
 **Letters**
 - A distance is the straight line, rounded up to whole light-years. A letter by light is due exactly that many years after it leaves, and goods are always later.
+- A greeting, an offer or a ship leaves for the star that its command names, with that command's words or terms.
 - Whatever a settlement sends goes in its journal once, and is posted once to each star that it's for.
 - A new year takes out of space just the letters that are due in it, and enters each one once in its recipient's journal, if anyone lives there. Surviving a crash and reaching a connection are only tested.
 
@@ -62,7 +63,7 @@ This and the delivery of letters rely on the tables being in order. That's prove
 
 **Goods**
 - No command makes goods, and only inventing and building use them up. In a yearly turn, a player's goods change only by what ships bring and take, and by a harvest of their own star's good.
-- A ship turns for home with the price if it was accepted, and otherwise with its cargo. An empty star sends back all that's offered there. The total over a whole game is only tested.
+- A ship turns for home with the price if it was accepted, and otherwise with its cargo. An empty star sends each cargo that's offered there back to the star that it came from. The total over a whole game is only tested.
 
 **Keys**
 - `join` saves the hash of the key that it hands out, and `resume` opens only the star that's saved under a key's hash. No change gives a key to a star that's already settled, or moves or drops one.
@@ -84,4 +85,4 @@ This and the delivery of letters rely on the tables being in order. That's prove
 - That each letter arrives exactly once through simulated crashes and disk faults, and on the built server with every star settled.
 - That the built server's replies say what was done when its journals are damaged.
 - That the chart has the right letters and crossings, against a plain model.
-- Reading commands, the limits on joins, the economy, learning an invention from an accepted offer, the old colonies and the wording of reports.
+- Reading commands, that a command isn't refused without cause, the limits on joins, the economy, learning an invention from an accepted offer, the old colonies and the wording of reports.

@@ -124,24 +124,12 @@ pub fn replies(to: Star, offer: Offer, verdict: Verdict) -> List<Dispatch> {
 
 // What goes back from an empty star. Light goes by unheard, and a ship turns for home.
 pub fn unanswered(arrivals: [Letter]) -> List<Dispatch> {
-  // All the cargo that arrives is sent back.
-  claim every good: Good {
-    cargo_in(result, good) == arrivals.sum(letter => if letter.content is :offer(offer) {
-      offer.gives.amount(good)
-    } else {
-      0
-    })
-  }
+  // Each star is sent back all the cargo that it offered here, and no other.
+  claim goes_back(arrivals, result)
 
   var outgoing = List<Dispatch>()
   for at, letter in arrivals {
-    invariant every good: Good {
-      cargo_in(outgoing, good) == arrivals[..at].sum(it => if it.content is :offer(offer) {
-        offer.gives.amount(good)
-      } else {
-        0
-      })
-    }
+    invariant goes_back(arrivals[..at], outgoing)
 
     if letter.content is :offer(offer) and offer.ship is not none {
       outgoing.append(replies(letter.from, offer, :nobody_there))
@@ -149,4 +137,17 @@ pub fn unanswered(arrivals: [Letter]) -> List<Dispatch> {
   }
 
   outgoing
+}
+
+spec fn goes_back(arrivals: [Letter], outgoing: [Dispatch]) -> Bool {
+  (every dispatch in outgoing { dispatch.to is not none }) and every star: Star {
+    every good: Good {
+      outgoing.sum(it => if it.to == star { it.content.cargo(good) } else { 0 })
+        == arrivals.sum(it => if it.from == star and it.content is :offer(offer) {
+          offer.gives.amount(good)
+        } else {
+          0
+        })
+    }
+  }
 }

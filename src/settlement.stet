@@ -81,6 +81,17 @@ pub fn Settlement.obey(edit self, command: Command) -> List<Dispatch> {
     }
   }
 
+  // What's sent is what the owner asked for, to the star that they named.
+  claim if succeeds {
+    match command {
+      :greet(to, words) => identical(result, [Dispatch { to, content: :greeting(@name, words) }])
+      :offer(to, gives, wants) => is_offer(result, to, :invention(gives), :invention(wants), none)
+      :ship(to, gives, wants) => is_offer(result, to, gives, wants, @pace())
+      :accept(_) | :decline(_) => true
+      else => result.is_empty()
+    }
+  }
+
   // An offer is answered by hand only as its owner says.
   claim before Settlement.answer(home, at, verdict) {
     at < home.pending.size and match command {
@@ -110,6 +121,15 @@ pub fn Settlement.obey(edit self, command: Command) -> List<Dispatch> {
   }
 
   []
+}
+
+spec fn is_offer(outgoing: [Dispatch], to: Star, gives: Lot, wants: Lot, ship: Pace?) -> Bool {
+  outgoing is [sent]
+    and sent.to == to
+    and sent.content is :offer(offer)
+    and offer.gives == gives
+    and offer.wants == wants
+    and offer.ship == ship
 }
 
 // Call this after the year's letters have been received. Returns what to send.

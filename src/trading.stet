@@ -59,6 +59,7 @@ fn Settlement.launch(edit self, to: Star, gives: Lot, wants: Lot) -> Dispatch {
     }
   }
 
+  claim if succeeds { is_offer([result], to, gives, wants, @pace()) }
   claim if fails { identical(self, old self) }
 
   if to == @star { fail Refusal.own_star }
