@@ -40,7 +40,7 @@ The proofs take the store's word for how its tables behave, and are about calls 
 **No early news** (src/locality.stet, `talk.attend`, and the limits in package.stet)
 - Take any two galaxies that agree on the year and on one star's settlement, government and journal. A command there gets the same reply or refusal in both, has the same effect and sends the same letters. So does that star's yearly turn, given the same arrivals.
 - If the same light is reaching that star too, each query gets the same reply. That leaves out `journal`, and `chart` for a year that has come, since they read the disk.
-- Once a connection has a star, it asks only for that star's settlement, journal and telescope, and acts only there. That covers `journal`, `chart` and pushed lines. Before then, it reaches the galaxy only through `join` and `resume`. The limits cover the galaxy's methods, but wouldn't cover a new public field.
+- Once a connection has a star, it asks only for that star's settlement, journal and telescope, and acts only there. That covers `journal`, `chart` and pushed lines. Before then, it reaches the galaxy only through `join` and `resume`. The limits cover the galaxy's methods and tables, but wouldn't cover a plain field that's made public, such as its count of letters.
 - A command changes no settlement but its own, adds only to its own journal, and sends only letters from its own star. If it's refused, it changes nothing. A new year does nothing to a settlement or its journal but that star's own turn.
 - Each of those is about one step. That they add up to no early news over many years is only tested.
 

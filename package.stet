@@ -12,3 +12,7 @@ limits src/main.stet
   only src/main, src/lobby may use src/galaxy.stet except src/galaxy.Galaxy.home, src/galaxy.Galaxy.observe, src/galaxy.Galaxy.survey, src/galaxy.Galaxy.obey, src/galaxy.Galaxy.mark_shown, src/galaxy.Galaxy.rules
   only src/galaxy may use src/journal.stet except src/journal.Journals.size, src/journal.Journals.page, src/journal.Journals.latest_with, src/journal.Journals.all_with, src/journal.Journals.shown, src/journal.EntryIndexes.add_keys
   only src/lobby may use src/lobby.stet except src/lobby.join, src/lobby.resume
+
+  // Nor is a table any use to a connection, even if one of the galaxy's is made public.
+  only src/galaxy, src/journal, src/sky, src/space may use server/store except store.read_state
+  only src/galaxy may use src/sky.stet, src/space.stet
