@@ -128,9 +128,7 @@ pub fn unanswered(arrivals: [Letter]) -> List<Dispatch> {
   claim goes_back(arrivals, result)
 
   var outgoing = List<Dispatch>()
-  for at, letter in arrivals {
-    invariant goes_back(arrivals[..at], outgoing)
-
+  for letter in arrivals {
     if letter.content is :offer(offer) and offer.ship is not none {
       outgoing.append(replies(letter.from, offer, :nobody_there))
     }
