@@ -3,7 +3,7 @@ import random
 import tasks
 import server/scenarios {
   close, count_files_containing, kill, power_loss, send_sigterm, set_disk_fault, start, wait,
-  write_bytes,
+  write_bytes, write_bytes_until,
 }
 import ./government
 import ./stars { Star, distance, max_distance }
@@ -19,6 +19,18 @@ fn send(connection: Str, line: Str) -> Text {
   write_bytes(connection, "{line}\n", 1s).bytes().utf8_lossy()
 }
 
+// Waits for the whole reply, since a busy server may pause after its banner.
+fn ask_to_join(connection: Str, name: Str) -> Text {
+  write_bytes_until(
+    connection,
+    "join {name}\n",
+    5s,
+    reply => reply.bytes().contains("\nok, ") or reply.bytes().contains("\nno: "),
+  )
+    .bytes()
+    .utf8_lossy()
+}
+
 // Returns the text between two marks.
 fn between(text: Str, opening: Str, closing: Str) -> Text {
   rest = text.cut_text(opening).1 else panic("no `{opening}` in: {text}")
@@ -28,7 +40,7 @@ fn between(text: Str, opening: Str, closing: Str) -> Text {
 data Player { connection: Text, star: Star, key: Text }
 
 fn join(name: Str) -> Player {
-  welcome = send(name, "join {name}")
+  welcome = ask_to_join(name, name)
   title = between(welcome, "founded {name} at ", ".")
   star = Star.from_name(title.lower_ascii()) else panic("no star in: {welcome}")
   Player { connection: name, star, key: between(welcome, "back: resume ", "\n") }
@@ -160,8 +172,9 @@ test "whenever joins come, one is over the limit just if eight were founded in t
 
 test "of nine who join at once from one address, eight get stars" {
   with_server(() => {
-    replies = simulate(only: [], () => tasks.map_index(9, i => send("Player {i}", "join Ann")))
+    replies = simulate(only: [], () => tasks.map_index(9, i => ask_to_join("Player {i}", "Ann")))
     expect replies.count(reply => reply.contains("You have founded")) == 8
+    expect replies.count(reply => reply.contains("no: your address has founded enough")) == 1
   })
 }
 
