@@ -1,7 +1,7 @@
 # Notes
 
 ## Open questions
-- **What may a newcomer be told?** Someone who hasn't joined is at no star, so no distance applies to them. They can't pick a star or probe one, and names needn't be unique, so neither gives anything away. But they are told when no star is free, which says that every star has been settled by now, and when their address has founded its share. The alternative is to let them wait, unanswered, until the light of the last founding has passed every star.
+- **What may a newcomer be told?** Someone who hasn't joined is at no star, so no distance applies to them. They can't pick a star or probe one, and names needn't be unique, so neither gives anything away. But they are told when no star is free, which says that every star has been settled by now, and when their address has founded its share.
 - **May one person hold two settlements?** Nothing can stop it, or stop two players from phoning each other. The rules below are about what the server tells each settlement, and not how quickly a busy server replies.
 - **Should an abandoned star be freed?** The brief doesn't say, so a settlement lasts for good, even if its key is lost, and a galaxy takes 48 players in all. A client that sends `join` and hangs up takes a star whose key nobody has, and so can a crash just after a join is saved. The alternative is to found a settlement only when its key is first used, or to free a star after long neglect.
 - **Should a returning player be told what they may have missed?** A line that's pushed to a connection that has silently died, as on a sleeping laptop, counts as shown. It's in `journal`, but nothing on their return says to look. The alternative is to repeat whatever was pushed since their last command, which would show some lines twice.
