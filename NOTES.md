@@ -1,12 +1,7 @@
 # Notes
 
 ## Open questions
-- **What may a newcomer be told?** Someone who hasn't joined is at no star, so no distance applies to them. They can't pick a star or probe one, and names needn't be unique, so neither gives anything away. But they are told when no star is free, which says that every star has been settled by now, and when their address has founded its share.
-- **May one person hold two settlements?** Nothing can stop it, or stop two players from phoning each other. The rules below are about what the server tells each settlement, and not how quickly a busy server replies.
-- **Should an abandoned star be freed?** The brief doesn't say, so a settlement lasts for good, even if its key is lost, and a galaxy takes 48 players in all. A client that sends `join` and hangs up takes a star whose key nobody has, and so can a crash just after a join is saved. The alternative is to found a settlement only when its key is first used, or to free a star after long neglect.
 - **Should a returning player be told what they may have missed?** A line that's pushed to a connection that has silently died, as on a sleeping laptop, counts as shown. It's in `journal`, but nothing on their return says to look. The alternative is to repeat whatever was pushed since their last command, which would show some lines twice.
-- **Should the limit on joins outlast a restart, and see through a tunnel?** It does neither, so everyone who comes through one tunnel shares eight settlements a day. Outlasting a restart would mean saving players' addresses.
-- **May journals fill the disk?** They're kept for good, and time stops once the disk is full. One player who sends the longest messages as often as allowed, in a full galaxy, writes about half a gigabyte of text a day. The alternative is to drop old greetings.
 
 ## Rules that must always hold
 1. Nothing that I'm shown, whether a report, a refusal or a score, depends on an event whose light hasn't reached my star.
@@ -20,8 +15,12 @@
 ## Other rules
 - A year's letters arrive as it begins. Then comes the harvest, then lapses and standing instructions, oldest offer first, and then what owners do. A star's light for a year shows it as that year ended.
 - Time stands still while the server is down or can't save. A new galaxy opens in year 400.
+- Journals are kept for good, and time stops while the disk is full.
+- A newcomer is at no star, and may be told that every star is settled, or that their address has founded its share. They can't pick a star, and names needn't be unique.
+- One person may hold two settlements. The rules above are about what the server tells each settlement, and not how quickly a busy server replies.
+- A settlement lasts for good, even if its key is lost or never used, so a galaxy takes 48 players in all.
 - A message goes to a star, not to a player. Whoever has settled there by then hears it. At an empty star it goes unheard, and a ship turns round and reports that by light.
-- An entry's line is pushed to each of its owner's connections, or on their return. After a crash the last lines may be shown again, under the same numbers. If a connection had silently died, they're in `journal`. Journals are kept for good.
+- An entry's line is pushed to each of its owner's connections, or on their return. After a crash the last lines may be shown again, under the same numbers. If a connection had silently died, they're in `journal`.
 - A settlement sends five greetings, offers or broadcasts a year, and broadcasts are five years apart. Answers are free. It has three ships at first, and up to 20 standing instructions. A name has up to 24 characters, a message 400, and a lot a million goods.
 - Teaching an invention doesn't lose it. An offer can't be withdrawn, and an invention that's paid goes by light, even for a ship's cargo.
 - A standing instruction that can't be afforded yet is tried again each year, until the offer lapses. A later `standing decline` that applies ends the wait.
@@ -30,5 +29,5 @@
 - A chart draws the latest 12 letters. One that leaves in the year that another arrives hasn't crossed it.
 - An old colony's government lasts 60 to 140 years, and answers one star's greeting a year. Its successor answers any that are still waiting. It also writes once to the last three stars that were answered, and may send them a ship.
 - If a journal can't be read from the disk, `journal` and `chart` are refused. If a new entry can't, the connection is closed, after the reply to any command. A command that itself meets a damaged file does nothing, and its connection is reset.
-- Only a join that founds a settlement, or may have, counts toward its address's limit. A restart forgets the counts.
+- Only a join that founds a settlement, or may have, counts toward its address's limit. The limit needn't outlast a restart or see through a tunnel.
 - Before signing in, a wrong key, a refused join, a line that isn't a command or five minutes' silence closes the connection. A line of over 2,048 bytes always does.

@@ -7,6 +7,11 @@ A trading galaxy where news travels no faster than light. It's a TCP server, and
 
 The galaxy is saved in `--data DIR` (data by default). `--year 5s` sets how long a year takes, and `--joins-per-day 8` how many settlements one address may found in any 24 hours. Connections aren't encrypted, so use a tunnel on a network that you don't trust.
 
+Before you run a server for others, know that:
+- **Stars are never freed.** A settlement lasts for good, even if its key is never used. A client that sends `join` and hangs up takes one of the 48 stars.
+- **The limit on joins is easy to get round, or to hit.** A restart forgets the counts, and everyone who comes through one tunnel shares one address's limit.
+- **Journals can fill the disk.** They're kept for good, and time stops while the disk is full. One player who sends the longest messages as often as allowed, in a full galaxy, writes about half a gigabyte of text a day.
+
 ## Playing
 `join NAME` founds a settlement at a random free star, and gives you a key. `resume KEY` brings you back. `help` lists the commands.
 
