@@ -63,6 +63,35 @@ fn Player.resume(self) -> (Player, Text) {
   (Player { ..self, connection }, send(connection, "resume {@key}"))
 }
 
+const player_stars = Star.all.filter(star => not government.old_colonies.has(star))
+
+// Settles newcomers at `stars` in that order, and then at the first free star in the table.
+shared type LoadedDice { stars: List<Star> }
+
+LoadedDice is Random {
+  fn below(self, free_stars: Int) -> Int {
+    joined = player_stars.size - free_stars
+    next = @stars.get(joined) else return 0
+    player_stars.filter(star => not @stars[..joined].has(star)).find(next) else 0
+  }
+
+  forward bytes
+}
+
+fn with_players_at(stars: [Star], year: Duration, scenario: fn()) {
+  settings: List<Text> = [
+    "--listen",
+    "127.0.0.1:8090",
+    "--joins-per-day",
+    "99",
+    "--year",
+    "{year.seconds()}s",
+  ]
+  with Random = LoadedDice { stars } {
+    scenarios.run(main, settings: settings.map(setting => setting[..]), scenario)
+  }
+}
+
 // ## Joining and returning
 
 test "newcomers who join at once get different stars" {
@@ -281,19 +310,6 @@ test "when only old colonies and players are left, a newcomer is turned away" {
 
 // ## Nothing outruns light
 
-// Lets a test say where newcomers settle: at the first free star in the table, or at the last.
-shared type LoadedDice { picks_last: Bool = false }
-
-LoadedDice is Random {
-  fn below(self, n: Int) -> Int {
-    if @picks_last { max(n - 1, 0) } else { 0 }
-  }
-
-  forward bytes
-}
-
-fn LoadedDice.pick_last(edit self, picks_last: Bool) { @picks_last = picks_last }
-
 // Strangers are only there in one of the two runs, but their turn takes as long in both.
 fn strangers_turn(has_strangers: Bool, act: fn()) {
   ends = Clock.now() + 10s
@@ -305,58 +321,54 @@ fn strangers_turn(has_strangers: Bool, act: fn()) {
 // at Achernar, and Bo at Adhara, 8 light-years away. Vega and Tarazed are 9 from her.
 fn what_ann_hears(has_strangers: Bool) -> (List<Text>, Text) {
   var heard = List<Text>(), afterward = ""
-  settings = ["--listen", "127.0.0.1:8090", "--joins-per-day", "99", "--year", "1m"]
-  with Random = LoadedDice {} {
-    scenarios.run(main, settings: settings, () => {
-      Random.pick_last(true)
-      strangers_turn(has_strangers, () => {
-        for stranger in [join("Cy"), join("Di")] {
-          _ = stranger.send("broadcast Secret")
-          _ = stranger.send("ship achernar 5 {stranger.star.good.name} for 1 ice")
-        }
-      })
-
-      Random.pick_last(false)
-      welcome = send("Ann", "help\njoin Ann")
-      ann = Player {
-        connection: "Ann",
-        star: :achernar,
-        key: between(welcome, "back: resume ", "\n"),
+  strangers: List<Star> = if has_strangers { [:vega, :tarazed] } else { [] }
+  with_players_at(strangers + [Star.achernar, Star.adhara], 1m, () => {
+    strangers_turn(has_strangers, () => {
+      for stranger in [join("Cy"), join("Di")] {
+        _ = stranger.send("broadcast Secret")
+        _ = stranger.send("ship achernar 5 {stranger.star.good.name} for 1 ice")
       }
-
-      heard.push(welcome.replace(ann.key, "KEY"))
-      _ = join("Bo").send("greet achernar Hello")
-      for line in ["greet vega Hi", "ship tarazed 5 ice for 1 spice", "accept 3", "hlep"] {
-        heard.push(ann.send(line))
-      }
-
-      for _ in 401..=408 {
-        wait(1m)
-        heard.push(ann.listen())
-      }
-
-      // In her last year of quiet, strangers take every star that's left.
-      strangers_turn(has_strangers, () => {
-        for i in 0..44 { _ = join("Stranger {i}") }
-        expect send("late", "join Late").ends_with("no: every star is settled\n")
-      })
-
-      heard.push(send("guess", "resume {"0".repeat(32)}"))
-      (again, welcome_back) = ann.resume()
-      heard.append([welcome_back, ann.listen()])
-      for line in ["telescope", "scores", "journal", "chart vega", "chart vega 409"] {
-        heard.push(again.send(line))
-      }
-
-      send_sigterm()
-      heard.push(again.listen())
-      start([])
-      (restarted, welcome_again) = again.resume()
-      heard.append([welcome_again, restarted.send("")])
-      wait(1m)
-      afterward = restarted.listen()
     })
-  }
+
+    welcome = send("Ann", "help\njoin Ann")
+    ann = Player {
+      connection: "Ann",
+      star: :achernar,
+      key: between(welcome, "back: resume ", "\n"),
+    }
+
+    heard.push(welcome.replace(ann.key, "KEY"))
+    _ = join("Bo").send("greet achernar Hello")
+    for line in ["greet vega Hi", "ship tarazed 5 ice for 1 spice", "accept 3", "hlep"] {
+      heard.push(ann.send(line))
+    }
+
+    for _ in 401..=408 {
+      wait(1m)
+      heard.push(ann.listen())
+    }
+
+    // In her last year of quiet, strangers take every star that's left.
+    strangers_turn(has_strangers, () => {
+      for i in 0..44 { _ = join("Stranger {i}") }
+      expect send("late", "join Late").ends_with("no: every star is settled\n")
+    })
+
+    heard.push(send("guess", "resume {"0".repeat(32)}"))
+    (again, welcome_back) = ann.resume()
+    heard.append([welcome_back, ann.listen()])
+    for line in ["telescope", "scores", "journal", "chart vega", "chart vega 409"] {
+      heard.push(again.send(line))
+    }
+
+    send_sigterm()
+    heard.push(again.listen())
+    start([])
+    (restarted, welcome_again) = again.resume()
+    heard.append([welcome_again, restarted.send("")])
+    wait(1m)
+    afterward = restarted.listen()
+  })
 
   (heard, afterward)
 }
