@@ -308,6 +308,95 @@ test "when only old colonies and players are left, a newcomer is turned away" {
   })
 }
 
+// ## What I may have missed
+
+// Bo is 4 light-years from Ann, and a year takes a minute.
+fn with_ann_and_bo(scenario: fn(Player, Player)) {
+  with_players_at([:achernar, :hamal], 1m, () => scenario(join("Ann"), join("Bo")))
+}
+
+// Returns what comes between "Welcome back" and the status.
+fn notice_in(welcome: Str) -> Text {
+  between(welcome, "Welcome back to Achernar.\n", "settlement ")
+}
+
+fn pushed_in(text: Str) -> List<Int> {
+  text.lines().filter_map(line => (try line.strip_prefix("#")).cut(' ').0.to_int())
+}
+
+const notice_of_three =
+  "Entries 1 to 3 were sent since you last typed a line. If you missed them, see `journal 1`.\n"
+
+// Ann greets Bo, and types nothing more while his greeting and his ship arrive.
+fn doze_through_three_entries(ann: Player, bo: Player) {
+  _ = ann.send("greet hamal Hello")
+  _ = bo.send("greet achernar Hello")
+  _ = bo.send("ship achernar 5 ore for 5 ice")
+  wait(13m)
+}
+
+test "I'm told of the entries that were pushed since I last typed, until I type again" {
+  with_ann_and_bo((ann, bo) => {
+    doze_through_three_entries(ann, bo)
+    (second, welcome) = ann.resume()
+    expect notice_in(welcome) == notice_of_three and pushed_in(welcome) == []
+    expect pushed_in(ann.listen()) == [2, 3]
+
+    close(ann.connection)
+    close(second.connection)
+    (third, welcome_again) = second.resume()
+    expect welcome_again == welcome
+
+    _ = third.send("")
+    close(third.connection)
+    expect notice_in(third.resume().1) == ""
+  })
+}
+
+test "an entry that waited for me is pushed once, and then pointed out" {
+  with_ann_and_bo((ann, bo) => {
+    _ = ann.send("greet hamal Hello")
+    _ = ann.send("quit")
+    _ = bo.send("greet achernar Hello")
+    wait(5m)
+    (second, welcome) = ann.resume()
+    expect notice_in(welcome) == "" and pushed_in(welcome) == [2]
+
+    close(second.connection)
+    (_, welcome_again) = second.resume()
+    expect notice_in(welcome_again)
+      == "Entry 2 was sent since you last typed a line. If you missed it, see `journal 2`.\n"
+    expect pushed_in(welcome_again) == []
+  })
+}
+
+test "the notice outlasts a restart" {
+  with_ann_and_bo((ann, bo) => {
+    doze_through_three_entries(ann, bo)
+    match each("signal", "kill", "power") {
+      "signal" => send_sigterm()
+      "kill" => kill()
+      else => power_loss()
+    }
+
+    start([])
+    (_, welcome) = ann.resume()
+    expect notice_in(welcome) == notice_of_three and pushed_in(welcome) == []
+  })
+}
+
+test "any line confirms an entry, on any connection that was sent it" {
+  line = each("hlep", "", "quit", "status", "build", "resume 0", "x".repeat(3_000))
+  with_ann_and_bo((ann, bo) => {
+    (second, _) = ann.resume()
+    _ = bo.send("greet achernar Hello")
+    wait(5m)
+    expect pushed_in(ann.listen()) == [1] and pushed_in(second.listen()) == [1]
+    _ = second.send(line)
+    expect notice_in(second.resume().1) == ""
+  })
+}
+
 // ## Nothing outruns light
 
 // Strangers are only there in one of the two runs, but their turn takes as long in both.
