@@ -397,6 +397,129 @@ test "any line confirms an entry, on any connection that was sent it" {
   })
 }
 
+// The rule as README.md gives it, with a set of entries for each thing that it mentions.
+type Inbox {
+  pushed: Set<Int> = Set(),
+  unconfirmed: Set<Int> = Set(),
+  sent_to: Map<Text, Set<Int>> = Map(),  // Each open connection's entries, pushed or in a notice.
+}
+
+fn Inbox.hear(edit self, connection: Str, text: Str) {
+  for number in pushed_in(text) {
+    @sent_to.get_or_insert(connection, Set()).add(number)
+    if @pushed.add(number) { @unconfirmed.add(number) }
+  }
+}
+
+// The lines go together, so none of them was typed after what another one brings.
+fn Inbox.type_lines(edit self, connection: Str, lines: [Str]) {
+  @unconfirmed = @unconfirmed.difference(@sent_to.get(connection) else panic("it's closed"))
+  @hear(connection, send(connection, lines.join("\n")))
+  if lines.has("quit") { @sent_to.swap_remove(connection) }
+}
+
+fn Inbox.come_back(edit self, connection: Str, key: Str, lines: [Str]) {
+  welcome = send(connection, "resume {key}" + lines.map(line => "\n{line}").join(""))
+  missed = @unconfirmed.keys().sorted()
+  expect notice_in(welcome) == match missed {
+    [] => ""
+    [only] =>
+      "Entry {only} was sent since you last typed a line. If you missed it, see `journal {only}`.\n"
+    else => "Entries {missed[0]} to {missed[0] + missed.size - 1} were sent since you last typed "
+      + "a line. If you missed them, see `journal {missed[0]}`.\n"
+  }
+
+  expect not @pushed.has_any(Set.of(pushed_in(welcome)))
+  @sent_to[connection] = Set.of(missed)
+  @hear(connection, welcome)
+  if lines.has("quit") { @sent_to.swap_remove(connection) }
+}
+
+fn random_lines(edit dice: random.Rng, count: Int) -> List<Str> {
+  choices: List<Str> = ["", "hlep", "status", "build", "greet vega Hi", "greet sol Hi", "quit"]
+  var lines = List<Str>()
+  while lines.size < count and not lines.has("quit") {
+    lines.push(choices[dice.below(choices.size)])
+  }
+
+  lines
+}
+
+test "however I come and go, the notice has just the entries that I haven't confirmed" {
+  set_time_limit(120s)
+  var dice = random.new(u64(each(0..8))), inbox = Inbox {}
+
+  // Years are long, so that nothing arrives but in the step that waits for one.
+  with_players_at([:achernar, :hamal], 1h, () => {
+    ann = join("Ann")
+    var bo = join("Bo")
+    inbox.sent_to[ann.connection] = Set()
+    for step in 0..100 {
+      open = dice.choice(inbox.sent_to.keys())
+      match (dice.below(16), open) {
+        (0..=3, some(connection)) => {
+          count = dice.between(1, 3)
+          inbox.type_lines(connection, random_lines(edit dice, count))
+        }
+        (4..=6, some(connection)) => {
+          close(connection)
+          inbox.sent_to.swap_remove(connection)
+        }
+        (7..=11, _) => {
+          for _ in 0..dice.below(3) { _ = bo.send("greet achernar Hello") }
+          wait(1h, jumps: 1)
+        }
+        (12, _) => {
+          send_sigterm()
+          start([])
+          inbox.sent_to.clear()
+          bo = bo.resume().0
+        }
+        else => {
+          count = dice.below(3)
+          inbox.come_back("Ann {step}", ann.key, random_lines(edit dice, count))
+        }
+      }
+
+      for connection in inbox.sent_to.keys() {
+        inbox.hear(connection, Player { ..ann, connection }.listen())
+      }
+    }
+
+    // No entry was passed over.
+    inbox.come_back("Ann at last", ann.key, [])
+    latest = pushed_in(send("Ann at last", "journal")).last() else panic("the journal is empty")
+    expect inbox.pushed.keys().sorted() == List.filled_by(latest, i => i + 1)
+  })
+}
+
+fn covered_by(notice: Str) -> List<Int> {
+  numbers = notice.words().filter_map(word => word.to_int())
+  first = numbers.first() else return []
+  List.filled_by(numbers[numbers.size - 1] - first + 1, i => first + i)
+}
+
+test "whatever fails, an entry that I haven't confirmed is pointed out or pushed again" {
+  set_time_limit(120s)
+  with_players_at([:achernar, :hamal], 5s, () => {
+    (ann, bo) = (join("Ann"), join("Bo"))
+    _ = ann.send("greet hamal Hello")
+    _ = bo.send("greet achernar Hello")
+    close(bo.connection)
+    wait(15s)
+    simulate(() => {
+      _ = ann.send("greet hamal Again")  // This confirms her first entry, at most.
+      wait(5s)
+    })
+
+    wait(30s)
+    (returned, welcome) = ann.resume()
+    told = covered_by(notice_in(welcome)) + pushed_in(welcome)
+    journal = pushed_in(returned.send("journal"))
+    expect journal.size >= 2 and (told == journal or told == journal[1..])
+  })
+}
+
 // ## Nothing outruns light
 
 // Strangers are only there in one of the two runs, but their turn takes as long in both.
