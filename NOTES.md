@@ -1,7 +1,7 @@
 # Notes
 
 ## Open questions
-- **Should a returning player be told what they may have missed?** A line that's pushed to a connection that has silently died, as on a sleeping laptop, counts as shown. It's in `journal`, but nothing on their return says to look. The alternative is to repeat whatever was pushed since their last command, which would show some lines twice.
+None.
 
 ## Rules that must always hold
 1. Nothing that I'm shown, whether a report, a refusal or a score, depends on an event whose light hasn't reached my star.
@@ -11,6 +11,8 @@
 5. My telescope shows each star exactly as it was when the light left.
 6. My chart says that two messages crossed exactly when each left before the other arrived.
 7. Nobody can look through my telescope or act for my settlement without my key.
+8. Every entry in my journal is pushed to a connection that I later type on, or is pushed or pointed out when I return.
+9. The notice on my return tells me nothing but the numbers of my own journal's entries.
 
 ## Other rules
 - A year's letters arrive as it begins. Then comes the harvest, then lapses and standing instructions, oldest offer first, and then what owners do. A star's light for a year shows it as that year ended.
@@ -20,7 +22,8 @@
 - One person may hold two settlements. The rules above are about what the server tells each settlement, and not how quickly a busy server replies.
 - A settlement lasts for good, even if its key is lost or never used, so a galaxy takes 48 players in all.
 - A message goes to a star, not to a player. Whoever has settled there by then hears it. At an empty star it goes unheard, and a ship turns round and reports that by light.
-- An entry's line is pushed to each of its owner's connections, or on their return. After a crash the last lines may be shown again, under the same numbers. If a connection had silently died, they're in `journal`.
+- An entry's line is pushed to each of its owner's connections, or on their return. After a crash the last lines may be shown again, under the same numbers.
+- A line confirms only what had been sent when it reached the server, so one that's piped in with `resume` confirms nothing. A line that's too long confirms like any other. A push or a confirmation that can't be saved still counts until the server stops.
 - A settlement sends five greetings, offers or broadcasts a year, and broadcasts are five years apart. Answers are free. It has three ships at first, and up to 20 standing instructions. A name has up to 24 characters, a message 400, and a lot a million goods.
 - Teaching an invention doesn't lose it. An offer can't be withdrawn, and an invention that's paid goes by light, even for a ship's cargo.
 - A standing instruction that can't be afforded yet is tried again each year, until the offer lapses. A later `standing decline` that applies ends the wait.

@@ -39,13 +39,20 @@ Greetings, offers of inventions and all answers go by light. Goods go by ship, a
 
 A reply's last line begins with `ok` or `no:`. Journal entries begin with `#`, and are sent as they happen.
 
+### What you may have missed
+An entry is unconfirmed from when it's first pushed until you send a line on a connection that has already been sent that entry, or a notice that covers it. Any line will do, even an empty one, a typo or `quit`, but the `resume` that signs you in confirms nothing. If any entries are unconfirmed when you return, one notice comes straight after "Welcome back":
+
+    Entries 1 to 3 were sent since you last typed a line. If you missed them, see `journal 1`.
+
+Those entries aren't pushed again. Entries that were never pushed are pushed on your return, and aren't in the notice. This outlasts a restart. After a crash, the notice may cover entries that you had confirmed, but each unconfirmed one is covered or pushed again. If a confirmation can't be saved, your line is still answered. In a galaxy that was saved before there were notices, entries that had been pushed count as confirmed.
+
 ## What's proved
 The proofs take the store's word for how its tables behave, and are about calls that don't panic.
 
 **No early news** (src/locality.stet, `talk.attend`, and the limits in package.stet)
 - Take any two galaxies that agree on the year and on one star's settlement, government and journal. A command there gets the same reply or refusal in both, has the same effect and sends the same letters. So does that star's yearly turn, given the same arrivals.
 - If the same light is reaching that star too, each query gets the same reply. That leaves out `journal`, and `chart` for a year that has come, since they read the disk.
-- Once a connection has a star, it asks only for that star's settlement, journal and telescope, and acts only there. That covers `journal`, `chart` and pushed lines. Before then, it reaches the galaxy only through `join` and `resume`. The limits cover the galaxy's methods and tables, but wouldn't cover a plain field that's made public, such as its count of letters.
+- Once a connection has a star, it asks only for that star's settlement, journal and telescope, and acts only there. That covers `journal`, `chart`, pushed lines and the notice. Before then, it reaches the galaxy only through `join` and `resume`. The limits cover the galaxy's methods and tables, but wouldn't cover a plain field that's made public, such as its count of letters.
 - A command changes no settlement but its own, adds only to its own journal, and sends only letters from its own star. If it's refused, it changes nothing. A new year does nothing to a settlement or its journal but that star's own turn.
 - Each of those is about one step. That they add up to no early news over many years is only tested.
 
@@ -88,6 +95,7 @@ This and the delivery of letters rely on the tables being in order. That's prove
 - That what `join` and `resume` say gives nothing away, apart from the refusal when no star is free (see NOTES.md). The real server is run with and without distant strangers, and has to send a player the same bytes on joining, on returning and in pushed lines.
 - That no detour is quicker than the straight line, for every three stars.
 - That each letter arrives exactly once through simulated crashes and disk faults, and on the built server with every star settled.
+- That the notice has just the unconfirmed entries. The real server is checked against a model over random comings and goings, and through simulated crashes and disk faults.
 - That the built server's replies say what was done when its journals are damaged.
 - That the chart has the right letters and crossings, against a plain model.
 - Reading commands, that a command isn't refused without cause, the limits on joins, the economy, learning an invention from an accepted offer, the old colonies and the wording of reports.

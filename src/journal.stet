@@ -9,6 +9,15 @@ pub type Entry = sent(from: Star, year: Year, dispatch: Dispatch) | received(Let
 // Each journal counts from 1 by itself. A count for the whole galaxy would reveal distant events.
 pub data Numbered { number: Int, entry: Entry }
 
+// The numbers of the latest entry that has been pushed to one of the owner's connections, and of
+// the latest that they've confirmed. A connection is told of entries in order, so there are no
+// gaps.
+pub data Progress { shown: Int, confirmed: Int }
+
+pub fn Progress.furthest(self, other: Progress) -> Progress {
+  Progress { shown: max(@shown, other.shown), confirmed: max(@confirmed, other.confirmed) }
+}
+
 // An entry, seen as a letter to or from one other star.
 pub data Passage { number: Int, letter: Letter }
 
@@ -31,6 +40,7 @@ pub type Journals {
   entries: store.Table<(Text, Int), Entry, store.OnDisk, EntryIndexes> = store.Table(),
   sizes: store.Table<Text, Int> = store.Table(),
   last_shown: store.Table<Text, Int> = store.Table(),
+  last_confirmed: store.Table<Text, Int> = store.Table(),
 }
 
 pub Journals is store.Tables
@@ -62,6 +72,7 @@ pub spec fn Journals.counts_in(self, was: Journals, arrivals: [Letter]) -> Bool 
 // No entry was changed or lost, and no journal but `star`'s gained any.
 pub spec fn Journals.only_grew_at(self, was: Journals, star: Star) -> Bool {
   identical(@last_shown, was.last_shown)
+    and identical(@last_confirmed, was.last_confirmed)
     and @size(star) >= was.size(star)
     and (every other: Star { other == star or @size(other) == was.size(other) })
     and every key: (Text, Int) {
@@ -180,11 +191,34 @@ fn passages(rows: [((Text, Int), Entry)], star: Star, other: Star) -> List<Passa
   })
 }
 
-// The number of the latest entry that has been sent to one of the owner's connections.
-pub fn Journals.shown(self, star: Star) -> Int { @last_shown.get(star.name) else 0 }
+pub fn Journals.progress(self, star: Star) -> Progress {
+  shown = @last_shown.get(star.name) else 0
 
-pub fn Journals.mark_shown(edit self, star: Star, number: Int) {
-  if number > @shown(star) { @last_shown.put(star.name, number) }
+  // In a galaxy that was saved before there were confirmations, all that was shown is confirmed.
+  Progress { shown, confirmed: @last_confirmed.get(star.name) else shown }
+}
+
+// Neither number ever goes back, since an owner's connections may report out of order.
+pub fn Journals.advance(edit self, star: Star, to: Progress) {
+  spec was = (old self).progress(star)
+
+  claim @progress(star).shown == max(was.shown, to.shown)
+  claim @progress(star).confirmed == max(was.confirmed, to.confirmed)
+  claim every other: Star {
+    other == star or @progress(other) == (old self).progress(other)
+  } by {
+    stars.names_differ()
+  }
+
+  claim identical(self, Journals {
+    ..old self,
+    last_shown: @last_shown,
+    last_confirmed: @last_confirmed,
+  })
+
+  latest = @progress(star).furthest(to)
+  @last_shown.put(star.name, latest.shown)
+  @last_confirmed.put(star.name, latest.confirmed)
 }
 
 // `year` is the year that a change ends in.

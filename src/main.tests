@@ -393,7 +393,65 @@ test "any line confirms an entry, on any connection that was sent it" {
     wait(5m)
     expect pushed_in(ann.listen()) == [1] and pushed_in(second.listen()) == [1]
     _ = second.send(line)
+    if each(false, true) {
+      send_sigterm()
+      start([])
+    }
+
     expect notice_in(second.resume().1) == ""
+  })
+}
+
+test "a line that I typed before an entry was pushed doesn't confirm it" {
+  with_ann_and_bo((ann, _) => {
+    set_disk_fault(:slow(5s))
+    for line in ["greet hamal Hello", "status", "quit"] { expect ann.send(line) == "" }
+    set_disk_fault(:ok)
+    wait(20s)
+    expect pushed_in(ann.listen()) == [1]
+    expect covered_by(notice_in(ann.resume().1)) == [1]
+  })
+}
+
+test "the notice has an entry whose push is still being saved when I return or the server stops" {
+  with_ann_and_bo((ann, bo) => {
+    _ = bo.send("greet achernar Hello")
+    set_disk_fault(:slow(800ms))
+    expect pushed_in(write_bytes(ann.connection, "", 5m).bytes().utf8_lossy()) == [1]
+    if each(false, true) {
+      send_sigterm()
+      set_disk_fault(:ok)
+      start([])
+    }
+
+    (_, welcome) = ann.resume()
+    expect covered_by(notice_in(welcome)) == [1] and pushed_in(welcome) == []
+  })
+}
+
+test "if a confirmation can't be saved, my line is answered all the same" {
+  (line, reply) = each(
+    ("", "ok, year 400\n"),
+    ("hlep", "no: that isn't a command; try `help`\n"),
+    ("accept 1", "no: no offer with that number is waiting; try `offers`\n"),
+    ("quit", "bye\n"),
+  )
+  with_ann_and_bo((ann, _) => {
+    _ = ann.send("greet hamal Hello")
+    set_disk_fault(if each(false, true) { :full } else { :error })
+    expect ann.send(line) == reply
+    expect notice_in(ann.resume().1) == ""
+  })
+}
+
+test "I can return and look around while the disk has stalled" {
+  with_ann_and_bo((ann, bo) => {
+    _ = ann.send("greet hamal Hello")
+    set_disk_fault(:slow(10m))
+    expect bo.send("rename Stuck") == ""
+    (returned, welcome) = ann.resume()
+    expect covered_by(notice_in(welcome)) == [1]
+    expect returned.send("offers") == "No offers are waiting.\nok, year 400\n"
   })
 }
 

@@ -7,6 +7,8 @@ import ./settlement { Command }
 import ./stars { Star, Year }
 import ./words { Name, Words, max_name_size, max_words_size }
 
+pub const max_line_size = 2_048
+
 // What a client can ask before it has a settlement.
 pub type Entrance = join(Name) | resume(key: Text) | help | quit | blank
 

@@ -2,7 +2,7 @@
 import unicode
 import ./goods { Effect, Good, Invention }
 import ./instructions { Instruction, Term }
-import ./journal { Numbered }
+import ./journal { Numbered, Progress }
 import ./letters { Content }
 import ./offers { Lot, Offer, Verdict }
 import ./settlement { Settlement }
@@ -134,6 +134,19 @@ pub fn scores(sightings: [Sighting]) -> Text {
 
 pub fn entries(page: [Numbered]) -> Text {
   page.map(numbered => "#{numbered.number} {describe_entry(numbered)}\n").join("")
+}
+
+// Points out the entries that were pushed and haven't been confirmed, if there are any.
+pub fn notice(progress: Progress) -> Text {
+  (first, last) = (progress.confirmed + 1, progress.shown)
+  if first > last { return "" }
+  if first == last {
+    return "Entry {first} was sent since you last typed a line. "
+      + "If you missed it, see `journal {first}`.\n"
+  }
+
+  "Entries {first} to {last} were sent since you last typed a line. "
+    + "If you missed them, see `journal {first}`.\n"
 }
 
 // What's sent is only ever "due", since the sender can't know whether anyone heard it.

@@ -6,16 +6,13 @@ import server/listener
 import server/rules
 import server/saved_state
 import server/store
+import ./feeds { Feed, Latest }
 import ./galaxy { Galaxy, database }
 import ./journal { Journals }
 import ./lobby { Denial, Owner }
 import ./play
-import ./protocol { Query }
-import ./reports
+import ./protocol { Query, max_line_size }
 import ./settlement { Command }
-
-const max_line_size = 2_048
-const entries_per_write = 100
 
 pub const options: listener.Options = listener.Options {
   idle_timeout: 5m,
@@ -27,6 +24,7 @@ pub const options: listener.Options = listener.Options {
 pub fn handle_connection(edit connection: listener.Connection, joins_per_day: Int) {
   // Nothing of the galaxy is read until a client has a star, except to find it one.
   claim never uses saved_state.Store except [lobby.join, lobby.resume, attend]
+  claim never uses Latest except [attend]
   claim never uses Galaxy.free_stars except [lobby.join]
 
   // Only the code that tried a change may say whether it was made.
@@ -101,8 +99,9 @@ fn attend(edit connection: listener.Connection, owner: Owner) {
   claim before Journals.page(_, star, _, _) { star == owner.star }
   claim before Journals.latest_with(_, star, _, _, _) { star == owner.star }
   claim before Journals.all_with(_, star, _, _, _) { star == owner.star }
-  claim before Journals.shown(_, star) { star == owner.star }
-  claim before Journals.mark_shown(_, star, _) { star == owner.star }
+  claim before Journals.progress(_, star) { star == owner.star }
+  claim before Journals.advance(_, star, _) { star == owner.star }
+  claim before Latest.advance(star, _) { star == owner.star }
   claim never uses lobby.join
   claim never uses lobby.resume
 
@@ -115,53 +114,60 @@ fn attend(edit connection: listener.Connection, owner: Owner) {
 
   connection.idle_timeout = forever  // A player may only listen.
   connection.read_timeout = 5m
+  var feed = feeds.open(edit connection, owner.star)
   connection.send(ask(owner, :status))
-  star = owner.star
-  var shown = database.state().journals.shown(star)
   loop {
-    show_news(edit connection, owner, edit shown)
-    news = database.watch(galaxy => galaxy.journals.size(star) > shown)
-    connection.mark_idle()
-    line = connection.read_line_or(max_line_size, news.key, () => news.is_due()) else continue
-    request = protocol.parse(line.utf8_lossy()) catch mistake {
-      connection.send("no: {mistake.message}\n")
-      continue
+    feed.show_news(edit connection)
+
+    // A line's confirmation is saved after its reply, so trouble with the disk can't change that.
+    outcome = answer_next_line(edit connection, owner, edit feed) catch failure {
+      feed.save()
+      fail failure
     }
 
-    match request {
-      :query(query) => connection.send(ask(owner, query))
-      :command(command) => {
-        reply = carry_out(owner, command)
-
-        // This has what the command sent. If it can't be read, it's tried again after the reply.
-        show_news(edit connection, owner, edit shown) catch error.Error(_) {}
-        connection.send(reply)
-      }
-      :quit => return connection.send("bye\n")
-    }
+    if outcome is not :news_came { feed.save() }
+    if outcome is :quit { return }
   }
 }
 
-// Sends the journal's entries after the one numbered `shown`, and moves that on to the last.
-fn show_news(edit connection: listener.Connection, owner: Owner, edit shown: Int) {
-  star = owner.star
-  while shown < database.state().journals.size(star) {
-    page = store.read_state(
-      database.state(),
-      galaxy => galaxy.journals.page(star, shown + 1, entries_per_write),
-    )
-    connection.send(reports.entries(page))
-    shown += page.size
+type Outcome = answered | quit | news_came
 
-    // Sending comes first, so a failure here can repeat an entry's line but can't hide one.
-    connection.flush()
-    database.change(
-      rules.no_caller(),
-      (galaxy, _) => galaxy.mark_shown(star, shown),
-    ) catch failure {
-      Log.line("can't save how much of a journal was shown: {failure}")
+fn answer_next_line(
+  edit connection: listener.Connection,
+  owner: Owner,
+  edit feed: Feed,
+) -> Outcome {
+  (star, shown) = (owner.star, feed.shown)
+  news = database.watch(galaxy => galaxy.journals.size(star) > shown)
+  connection.mark_idle()
+  typed = connection.read_line_or(max_line_size, news.key, () => news.is_due()) catch :too_long {
+    feed.confirm()
+    fail listener.EndReason.too_long
+  }
+
+  line = typed else return :news_came
+  feed.confirm()
+  request = protocol.parse(line.utf8_lossy()) catch mistake {
+    connection.send("no: {mistake.message}\n")
+    return :answered
+  }
+
+  match request {
+    :query(query) => connection.send(ask(owner, query))
+    :command(command) => {
+      reply = carry_out(owner, command)
+
+      // This has what the command sent. If it can't be read, it's tried again after the reply.
+      feed.show_news(edit connection) catch error.Error(_) {}
+      connection.send(reply)
+    }
+    :quit => {
+      connection.send("bye\n")
+      return :quit
     }
   }
+
+  :answered
 }
 
 fn ask(owner: Owner, query: Query) -> Text {

@@ -1,0 +1,100 @@
+// Pushes a journal's entries to a connection, and keeps track of which its owner has confirmed.
+import server/listener
+import server/rules
+import server/store
+import ./galaxy { database }
+import ./journal { Progress }
+import ./protocol { max_line_size }
+import ./reports
+import ./stars { Star }
+
+const entries_per_write = 100
+
+// One connection's place in its star's journal.
+pub type Feed {
+  pub readonly star: Star,
+  pub readonly shown: Int,  // The latest entry that it has been told of, by a push or the notice.
+  // For each line that's waiting to be read, what `shown` was when it came.
+  typed_ahead: Deque<Int> = Deque(),
+}
+
+// Sends the notice, if any entries are unconfirmed.
+pub fn open(edit connection: listener.Connection, star: Star) -> Feed {
+  progress = Latest.advance(star, database.state().journals.progress(star))
+  var feed = Feed { star, shown: progress.confirmed }
+  feed.send(edit connection, reports.notice(progress), progress.shown)
+  feed
+}
+
+// Sends the entries that this connection hasn't been told of.
+pub fn Feed.show_news(edit self, edit connection: listener.Connection) {
+  while @shown < database.state().journals.size(@star) {
+    (star, first) = (@star, @shown + 1)
+    page = store.read_state(
+      database.state(),
+      galaxy => galaxy.journals.page(star, first, entries_per_write),
+    )
+
+    // Sending comes first, so a failure here can repeat an entry's line but can't hide one.
+    @send(edit connection, reports.entries(page), @shown + page.size)
+    _ = Latest.advance(star, Progress { shown: @shown, confirmed: 0 })
+    @save()
+  }
+}
+
+// Sends `text`, which tells of the entries up to the one numbered `last`.
+fn Feed.send(edit self, edit connection: listener.Connection, text: Str, last: Int) {
+  // A line that has come already was typed too soon to confirm these.
+  for _ in @typed_ahead.size..count_waiting_lines(edit connection) {
+    @typed_ahead.push_back(@shown)
+  }
+
+  connection.send(text)
+  connection.flush()
+  @shown = last
+}
+
+fn count_waiting_lines(edit connection: listener.Connection) -> Int {
+  while connection.buffered_size() <= max_line_size and Net.peek(connection.socket) is :has_input {
+    connection.fill_buffer() catch _ { break }  // The next read will meet the same end.
+  }
+
+  input = connection.buffered()
+  unfinished = input.cut_last('\n').1 else input
+  input.count(byte => byte == '\n') + if unfinished.size > max_line_size { 1 } else { 0 }
+}
+
+// Call this once for each line that's read.
+pub fn Feed.confirm(edit self) {
+  number = @typed_ahead.pop_front() else @shown
+  _ = Latest.advance(@star, Progress { shown: number, confirmed: number })
+}
+
+// If this fails, the next call tries again.
+pub fn Feed.save(self) {
+  star = @star
+  saved = database.state().journals.progress(star)
+  latest = Latest.advance(star, saved)
+  if latest == saved { return }
+
+  // This records what has already happened, so a shutdown mustn't cancel it.
+  as_cleanup(
+    () => database.change(rules.no_caller(), (galaxy, _) => galaxy.advance(star, latest))
+  ) catch failure {
+    Log.line("can't save how much of a journal was shown: {failure}")
+  }
+}
+
+// Each star's progress, with what hasn't been saved yet, since a player may be back before it is.
+pub type Tracker { by_star: Map<Star, Progress> = Map() }
+
+pub shared port Latest = Tracker { advance }
+
+default Latest = Tracker {}
+
+// Returns the star's progress, which is now at least `to`.
+pub fn Tracker.advance(edit self, star: Star, to: Progress) -> Progress {
+  latest = to.furthest(@by_star.get(star) else to)
+  @by_star[star] = latest
+  latest
+}

@@ -1,0 +1,51 @@
+#!/usr/bin/env python3
+# Checks the notice on real sockets and a real disk, with a player who's quicker than its saves.
+import re, socket, sys
+
+sys.dont_write_bytecode = True
+from playing import Client, port, start
+
+
+def notice(client):
+    return re.search(r"Welcome back to \w+\.\n(.*?)settlement ", client.welcome, re.S)[1]
+
+
+def notice_of(number):
+    return (f"Entry {number} was sent since you last typed a line. "
+            f"If you missed it, see `journal {number}`.\n")
+
+
+def pipe(text):
+    """Sends all of its lines and ends its input before reading, as `nc -N` would."""
+    with socket.create_connection(("127.0.0.1", port), timeout=60) as pipe:
+        pipe.sendall(text.encode())
+        pipe.shutdown(socket.SHUT_WR)
+        return pipe.makefile(encoding="utf-8").read()
+
+
+server = start("24h")
+try:
+    for player in range(10):
+        client = Client(f"join Player {player}")
+        resume = re.search(r"resume \w{32}", client.welcome)[0]
+        for number in range(1, 5):
+            # She's back as soon as the entry has reached her, while its push is being saved.
+            client.socket.sendall(b"greet sol Hello\n")
+            assert client.read().startswith(f"#{number} ")
+            if player == 0:
+                server.terminate()
+                assert server.wait(timeout=20) == 0, "the server didn't stop cleanly"
+                server = start("24h")
+
+            client = Client(resume)
+            assert notice(client) == notice_of(number), client.welcome
+            assert client.ask("") == ["ok, year 400\n"]
+            client = Client(resume)
+            assert notice(client) == "", client.welcome
+
+        # Piped lines are all answered, and are typed too soon to confirm what they bring.
+        replies = pipe(f"{resume}\ngreet sol Hello\n" + "\n" * 1_000)
+        assert replies.count("ok, year 400\n") == 1_002 and replies.count("\n#5 ") == 1
+        assert notice(Client(resume)) == notice_of(5)
+finally:
+    server.kill()
