@@ -52,7 +52,8 @@ The proofs take the store's word for how its tables behave, and are about calls 
 **No early news** (src/locality.stet, `talk.attend`, and the limits in package.stet)
 - Take any two galaxies that agree on the year and on one star's settlement, government and journal. A command there gets the same reply or refusal in both, has the same effect and sends the same letters. So does that star's yearly turn, given the same arrivals.
 - If the same light is reaching that star too, each query gets the same reply. That leaves out `journal`, and `chart` for a year that has come, since they read the disk.
-- Once a connection has a star, it asks only for that star's settlement, journal and telescope, and acts only there. That covers `journal`, `chart`, pushed lines and the notice. Before then, it reaches the galaxy only through `join` and `resume`. The limits cover the galaxy's methods and tables, but wouldn't cover a plain field that's made public, such as its count of letters.
+- Once a connection has a star, it asks only for that star's settlement, journal and telescope, and acts only there. That covers `journal`, `chart`, pushed lines and the notice. Before then, it reaches the galaxy only through `join` and `resume`. The limits cover the galaxy's methods and tables, but not a plain field that's made public, such as its count of letters.
+- Such a connection is sent the replies to its queries and commands just as they were worked out, with nothing added. Apart from those, it's sent only journal entries, the notice, and words about a typo, an outage or leaving. That a public field doesn't decide which of those are sent, or get into them, is only tested.
 - A command changes no settlement but its own, adds only to its own journal, and sends only letters from its own star. If it's refused, it changes nothing. A new year does nothing to a settlement or its journal but that star's own turn.
 - Each of those is about one step. That they add up to no early news over many years is only tested.
 
@@ -92,7 +93,8 @@ This and the delivery of letters rely on the tables being in order. That's prove
 
 ## What's only tested
 - That no early news builds up over the years, as it might through the order of letters that arrive together. Pairs of random games have to give the same reports and refusals until the light of their differences arrives, at distances of up to 39 light-years. They try every kind of request.
-- That what `join` and `resume` say gives nothing away, apart from the refusal when no star is free (see NOTES.md). The real server is run with and without distant strangers, and has to send a player the same bytes on joining, on returning and in pushed lines.
+- That the real server's replies give nothing away. A player types every kind of request, and meets every refusal but that of an unreadable journal, in a game with distant strangers and in one without. She has to be sent the same bytes in both.
+- That what `join` and `resume` say gives nothing away, apart from the two refusals that NOTES.md allows a newcomer. The real server is run with and without distant strangers, and has to send a player the same bytes on joining, on returning and in pushed lines.
 - That no detour is quicker than the straight line, for every three stars.
 - That each letter arrives exactly once through simulated crashes and disk faults, and on the built server with every star settled.
 - That the notice has just the unconfirmed entries. The real server is checked against a model over random comings and goings, and through simulated crashes and disk faults.

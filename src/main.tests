@@ -6,6 +6,8 @@ import server/scenarios {
   write_bytes, write_bytes_until,
 }
 import ./government
+import ./protocol
+import ./refusal { Refusal }
 import ./stars { Star, distance, max_distance }
 
 with scenarios
@@ -652,4 +654,198 @@ test "on joining, on returning and in pushed lines, I'm told nothing of distant 
   expect alone.0.count(text => text.contains("from Adhara (sent 400)")) == 2
   expect alone.0.last() == "ok, year 408\n"
   expect alone.1 == "" and watched.1.count("says \"Secret\"") == 2
+}
+
+fn offers_in_year_400(has_stranger: Bool) -> Text {
+  var reply = ""
+  with_players_at([:achernar, :vega], 1m, () => {
+    ann = join("Ann")
+    if has_stranger {
+      expect join("Cy").send("broadcast Secret").ends_with("ok, year 400\n")
+    }
+
+    reply = ann.send("offers")
+  })
+
+  reply
+}
+
+test "a stranger's broadcast doesn't change the reply to `offers`" {
+  expect offers_in_year_400(each(false, true)) == "No offers are waiting.\nok, year 400\n"
+}
+
+// A line, and some of the reply that it should get.
+type Exchange = (Str, Str)
+
+// These change nothing, so Ann types them every year.
+const looks: List<Exchange> = [
+  ("", "ok, "),
+  ("help", "ok, "),
+  ("status", "ok, "),
+  ("inventions", "ok, "),
+  ("telescope", "ok, "),
+  ("telescope vega", "ok, "),
+  ("telescope achernar", "ok, "),
+  ("scores", "ok, "),
+  ("chart hamal", "ok, "),
+  ("chart vega 400", "ok, "),
+  ("offers", "ok, "),
+  ("standing", "ok, "),
+  ("journal", "ok, "),
+  ("journal 2", "ok, "),
+  ("chart vega 999", "no: year 999 hasn't come yet"),
+  ("hlep", "no: that isn't a command"),
+  ("invent fire", "no: there's no such invention"),
+  ("telescope pluto", "no: there's no such star"),
+  ("accept it", "no: that needs a number"),
+  ("rename", "no: a name has"),
+  ("greet vega", "no: a message has"),
+  ("offer vega", "no: try `offer"),
+  ("ship vega 1 ice", "no: try `ship"),
+  ("ship vega for", "no: each side of a trade"),
+  ("ship vega 1 tea for 1 ore", "no: the goods are"),
+  ("ship vega 0 ice for 1 ore", "no: an amount is"),
+  ("standing accept", "no: try `standing"),
+  ("standing decline from", "no: `from STAR` comes last"),
+  ("standing accept any for any keep 1", "no: `keep` takes"),
+]
+
+// She types these in her last year, when five of her neighbors' ships are waiting.
+const deeds: List<Exchange> = [
+  ("build", "which you don't have"),
+  ("accept 1", "ok, "),
+  ("accept 2", "no: you don't have 999 ice"),
+  ("decline 3", "ok, "),
+  ("accept 4", "ok, "),
+  ("accept 5", "ok, "),
+  ("accept 6", "no: no offer with that number"),
+  ("decline 99", "no: no offer with that number"),
+  ("build", "ok, "),
+  ("invent robotics", "is only invented at ore stars"),
+  ("invent ramjets", "which you don't have"),
+  ("invent cryonics", "ok, "),
+  ("invent cryonics", "no: you already know"),
+  ("rename Annville", "ok, "),
+  ("greet achernar Hi", "no: that's your own star"),
+  ("offer vega fusion for alchemy", "no: you don't have fusion"),
+  ("offer vega cryonics for alchemy", "ok, "),
+  ("broadcast Hi", "ok, "),
+  ("broadcast Hi", "no: you can broadcast again"),
+  ("greet vega Hi", "ok, "),
+  ("greet sol Hi", "ok, "),
+  ("greet hamal Hi", "ok, "),
+  ("greet vega Hi", "no: the transmitter"),
+  ("ship vega 999 ice for 1 ore", "no: you don't have 999 ice"),
+  ("ship vega 1 ice for 1 ore", "ok, "),
+  ("ship sol cryonics for 1 ore", "ok, "),
+  ("ship hamal 1 ice for fusion", "ok, "),
+  ("ship vega 1 ice for 1 ore", "no: all of your ships are away"),
+  ("standing cancel 1", "no: no instruction has that number"),
+  ("standing accept any for any", "ok, "),
+  ("standing cancel 1", "ok, "),
+]
+  + List.filled(20, ("standing decline from vega", "ok, "))
+  + [("standing decline", "no: you have too many instructions")]
+
+const farewell: Exchange = ("quit", "bye")
+
+// Returns a request's case with no arguments, such as "query observe".
+fn kind_of(request: protocol.Request) -> Text {
+  "{request}".split_in(ascii_set(":()")).filter(word => word != "").first_items(2).join(" ")
+}
+
+expect kind_of(:query(:observe(:vega))) == "query observe"
+
+test "Ann's lines have every kind of request" (request: protocol.Request) {
+  expect (looks + deeds + [farewell]).any(((line, reply)) => {
+    typed = protocol.parse(line) catch _ { return false }
+    kind_of(typed) == kind_of(request) and reply is "ok, " | "bye"
+  })
+}
+
+test "Ann's lines meet every kind of refusal" (refusal: Refusal) {
+  expect deeds.any(
+    ((_, reply)) => "no: {refusal}".contains(reply) or match refusal {
+      :foreign_invention(_) => reply.contains("is only invented at")
+      :cannot_pay(_) => reply.starts_with("no: you don't have")
+      else => false
+    }
+  )
+}
+
+// These have the three goods that Achernar lacks, and are 4 or 5 light-years from it.
+const neighbors: List<Star> = [:hamal, :procyon, :polaris]
+
+// Returns all that Ann is sent in years 400 to 415, and then what she's pushed in 416. Strangers
+// settle each other star as soon as it's too late for its light to reach her by 415.
+fn all_that_ann_is_told(has_strangers: Bool) -> (List<Text>, Text) {
+  var heard = List<Text>(), afterward = ""
+  strange_stars = player_stars
+    .filter(star => star != :achernar and not neighbors.has(star))
+    .sorted_by(star => -distance(:achernar, star))
+  with_players_at([Star.achernar] + neighbors + strange_stars, 1h, () => {
+    opened = Clock.now()
+    var ann = join("Ann"), strangers = List<Player>()
+    for neighbor in neighbors.map(star => join(star.name)) {
+      for price in if neighbor.star is :hamal { [1, 999, 1][..] } else { [1][..] } {
+        _ = neighbor.send("ship achernar 10 {neighbor.star.good.name} for {price} ice")
+      }
+    }
+
+    for year in 400..=415 {
+      for star in strange_stars[strangers.size..] {
+        if not has_strangers or year + distance(star, :achernar) <= 415 { break }
+        stranger = join(star.name)
+        _ = stranger.send(
+          "broadcast Secret\ngreet achernar Secret\nship achernar 5 {star.good.name} for 1 ice\n"
+            + "standing accept any for any\nrename Secret"
+        )
+        strangers.push(stranger)
+      }
+
+      for (line, expected) in if year < 415 {
+        looks + [farewell]
+      } else {
+        deeds + looks + [farewell]
+      } {
+        reply = ann.send(line)
+        expect reply.contains(expected)
+        heard.push(reply)
+      }
+
+      (returned, welcome) = ann.resume()
+      ann = returned
+      if year < 415 {
+        wait(opened + 1h * (year - 399) + 1s - Clock.now(), jumps: 1)
+      }
+
+      heard.append([welcome, ann.listen()])
+    }
+
+    // These refusals come from the server, and not from her settlement.
+    set_disk_fault(:full)
+    heard.push(ann.send("rename Unsaved"))
+    set_disk_fault(:ok)
+    heard.push(ann.send("x".repeat(3_000)))
+    for line in ["join", "status", "resume 0", "quit"] {
+      heard.push(send("newcomer's {line}", line))
+    }
+
+    (returned, welcome) = ann.resume()
+    heard.push(welcome)
+    wait(1h, jumps: 1)
+    afterward = returned.listen()
+  })
+
+  (heard, afterward)
+}
+
+test "no reply or refusal of any kind tells me of strangers whose light is on its way" {
+  set_time_limit(120s)
+  (alone, watched) = (all_that_ann_is_told(false), all_that_ann_is_told(true))
+  for at, reply in alone.0 { expect reply == watched.0[at] }
+
+  expect alone.0.has("no: the server can't do that now, and nothing was changed\n")
+  expect alone.0.has("bye: that line is too long\n")
+  expect alone.1 == "" and watched.1.contains("Secret")
 }

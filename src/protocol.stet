@@ -73,7 +73,7 @@ pub const help = """
   """
 
 // Returns none for a line that isn't a command at all.
-pub fn parse_entrance(line: Str) -> Entrance? {
+pub fn parse_entrance(line: Str) -> Entrance? uses nothing {
   (verb, rest) = first_word(line)
   match verb.lower_ascii() {
     "join" => :join(name(rest))
@@ -85,7 +85,7 @@ pub fn parse_entrance(line: Str) -> Entrance? {
   }
 }
 
-pub fn parse(line: Str) -> Request {
+pub fn parse(line: Str) -> Request uses nothing {
   lowered = line.lower_ascii()
   parts = lowered.words().list()
   match parts {

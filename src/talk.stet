@@ -11,7 +11,8 @@ import ./galaxy { Galaxy, database }
 import ./journal { Journals }
 import ./lobby { Denial, Owner }
 import ./play
-import ./protocol { Query, max_line_size }
+import ./protocol { Mistake, Query, max_line_size }
+import ./reports
 import ./settlement { Command }
 
 pub const options: listener.Options = listener.Options {
@@ -43,7 +44,7 @@ fn admit(edit connection: listener.Connection, joins_per_day: Int) -> Owner? {
     connection.mark_idle()
     line = connection.read_line(max_line_size).utf8_lossy()
     entrance = protocol.parse_entrance(line) catch mistake {
-      connection.send("no: {mistake.message}\n")
+      connection.send(describe_mistake(mistake))
       continue
     }
 
@@ -105,6 +106,9 @@ fn attend(edit connection: listener.Connection, owner: Owner) {
   claim never uses lobby.join
   claim never uses lobby.resume
 
+  // Nothing is added to a reply, a push or the notice, and nothing else is sent.
+  claim before listener.Connection.send(_, text) { is_for_player(text) }
+
   // Whatever the store does next, a command's reply is sent unless the connection has ended.
   claim after carry_out(_, _) returned reply {
     listener.Connection.send(_, reply) called
@@ -130,6 +134,15 @@ fn attend(edit connection: listener.Connection, owner: Owner) {
   }
 }
 
+spec fn is_for_player(text: [u8]) -> Bool {
+  (any ask(_, _) returned reply { text == reply.bytes })
+    or (any carry_out(_, _) returned reply { text == reply.bytes })
+    or (any describe_mistake(_) returned reply { text == reply.bytes })
+    or (any reports.entries(_) returned lines { text == lines.bytes })
+    or (any reports.notice(_) returned line { text == line.bytes })
+    or text == "bye\n".bytes
+}
+
 type Outcome = answered | quit | news_came
 
 fn answer_next_line(
@@ -148,7 +161,7 @@ fn answer_next_line(
   line = typed else return :news_came
   feed.confirm()
   request = protocol.parse(line.utf8_lossy()) catch mistake {
-    connection.send("no: {mistake.message}\n")
+    connection.send(describe_mistake(mistake))
     return :answered
   }
 
@@ -170,15 +183,34 @@ fn answer_next_line(
   :answered
 }
 
+fn describe_mistake(mistake: Mistake) -> Text uses nothing { "no: {mistake.message}\n" }
+
 fn ask(owner: Owner, query: Query) -> Text {
+  // The reply is just `play.answer`'s, which locality.stet proves is local, unless the read fails.
+  claim (any store.read_state<Galaxy, Text>(_, _) returned report { result == report })
+    or (store.read_state failed and result == "no: the server can't read your journal now\n")
+
   star = owner.star
-  store.read_state(database.state(), galaxy => play.answer(galaxy, star, query)) catch failure {
+  store.read_state(database.state(), galaxy => {
+    claim any play.answer(_, whose, asked) returned report {
+      whose == star and asked == query and result == report
+    }
+
+    play.answer(galaxy, star, query)
+  }) catch failure {
     "no: {describe_failed_read(failure)}\n"
   }
 }
 
 // Returns once the command's effects are on disk.
 fn carry_out(owner: Owner, command: Command) -> Text {
+  // The reply is just `play.carry_out`'s, unless the store fails.
+  claim (any play.carry_out(_, whose, done) returned reply {
+    whose == owner.star and done == command and result == reply
+  })
+    or (saved_state.Database.change failed
+      and any describe_outage(_) returned reply { result == reply })
+
   star = owner.star
   database.change(
     rules.no_caller(),
@@ -188,13 +220,13 @@ fn carry_out(owner: Owner, command: Command) -> Text {
   }
 }
 
-fn describe_failed_read(failure: error.Error) -> Str {
+fn describe_failed_read(failure: error.Error) -> Str uses Log {
   Log.line("can't read a journal: {failure}")
   "the server can't read your journal now"
 }
 
 // `failure` has to be that of the change that the reply is about.
-fn describe_outage(failure: error.Error) -> Text {
+fn describe_outage(failure: error.Error) -> Text uses Log {
   Log.line("the store failed: {failure}")
   if failure.had_no_effect() {
     return "no: the server can't do that now, and nothing was changed\n"
