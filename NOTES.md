@@ -13,6 +13,7 @@ None.
 7. Nobody can look through my telescope or act for my settlement without my key.
 8. Every entry in my journal is pushed to a connection that I later type on, or is pushed or pointed out when I return.
 9. The notice on my return tells me nothing but the numbers of my own journal's entries.
+10. A command is refused only for a reason that these notes or `help` give.
 
 ## Other rules
 - A year's letters arrive as it begins. Then comes the harvest, then lapses and standing instructions, oldest offer first, and then what owners do. A star's light for a year shows it as that year ended.
@@ -24,7 +25,14 @@ None.
 - A message goes to a star, not to a player. Whoever has settled there by then hears it. At an empty star it goes unheard, and a ship turns round and reports that by light.
 - An entry's line is pushed to each of its owner's connections, or on their return. After a crash the last lines may be shown again, under the same numbers.
 - A line confirms only what had been sent when it reached the server, so one that's piped in with `resume` confirms nothing. A line that's too long confirms like any other. A push or a confirmation that can't be saved still counts until the server stops.
-- A settlement sends five greetings, offers or broadcasts a year, and broadcasts are five years apart. Answers are free. It has three ships at first, and up to 20 standing instructions. A name has up to 24 characters, a message 400, and a lot a million goods.
+- A settlement sends five greetings, offers or broadcasts a year, and broadcasts are five years apart. Answers and ships don't count toward those. It has three ships at first, and up to 20 standing instructions. A name has up to 24 characters, a message 400, and a lot a million goods.
+- A command is refused if it would go over those limits, or if:
+  - it sends to its own star
+  - it spends, offers, ships or pays what the settlement doesn't have
+  - it invents what's known already, or belongs to another good
+  - it names an offer that isn't waiting, or an instruction that isn't there
+  - it isn't written as `help` shows, has an amount under 1, or has a name or a message that's empty or unprintable
+  - the server can't save
 - Teaching an invention doesn't lose it. An offer can't be withdrawn, and an invention that's paid goes by light, even for a ship's cargo.
 - A standing instruction that can't be afforded yet is tried again each year, until the offer lapses. A later `standing decline` that applies ends the wait.
 - A full store stops the harvest, but never turns away a ship's goods.

@@ -83,6 +83,8 @@ This and the delivery of letters rely on the tables being in order. That's prove
 
 **Replies**
 - Once a command has been carried out or refused, its reply is sent unless the connection fails, even if the journal then can't be read. That the reply's words are true is only tested.
+- Once a line has been read as a command, it gets `ok`, its settlement's refusal or word that the server couldn't save. A settlement refuses only for a reason that NOTES.md gives for that command, and that's true of it.
+- Only greetings, offers and broadcasts count toward the year's five messages, and that count starts again each year. A broadcast puts off the next for five years, and only a ship takes a place in the fleet. That a returning ship frees its place is only tested.
 
 **The chart**
 - Two letters in opposite directions count as crossed exactly if they were in flight together. Finding and drawing them is only tested.
@@ -100,4 +102,5 @@ This and the delivery of letters rely on the tables being in order. That's prove
 - That the notice has just the unconfirmed entries. The real server is checked against a model over random comings and goings, and through simulated crashes and disk faults.
 - That the built server's replies say what was done when its journals are damaged.
 - That the chart has the right letters and crossings, against a plain model.
-- Reading commands, that a command isn't refused without cause, the limits on joins, the economy, learning an invention from an accepted offer, the old colonies and the wording of reports.
+- That a line which `help` allows is read as a command, and that the store turns none away while its disk works. In long random games, the real server has to refuse just what a model of NOTES.md does.
+- The limits on joins, the economy, learning an invention from an accepted offer, the old colonies and the wording of reports.

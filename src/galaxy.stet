@@ -141,6 +141,7 @@ pub fn Galaxy.obey(edit self, star: Star, command: Command) {
   // It adds only to its own star's journal, and sends only letters from that star.
   claim @only_sent_from(Galaxy { ..old self, settlements: @settlements }, star)
   claim if fails { identical(self, old self) }
+  claim if fails refusal { (old self).home(star).has_cause(command, refusal) }
 
   // What it does and what it sends depend only on that settlement.
   claim if succeeds {

@@ -1,7 +1,7 @@
 // Long games of random commands, checked against the rules in NOTES.md.
 import sha256
 import ./goods { Good, Invention }
-import ./helpers { enter, enter_all, pass_years, reply_to, settle, settled }
+import ./helpers { enter, enter_all, pass_years, pick, reply_to, settle, settled }
 import ./offers { Lot, Offer }
 import ./protocol
 
@@ -9,10 +9,6 @@ import ./protocol
 // left empty.
 const players: List<Star> = [:bellatrix, :electra, :naos, :dubhe, :rasalhague]
 const destinations: List<Star> = players + [Star.sol, Star.izar]
-
-fn pick<T: Copy>(edit dice: random.Rng, choices: [T]) -> T {
-  dice.choice(choices) else panic("there's nothing to choose from")
-}
 
 // Returns a line that often succeeds. It depends on nothing but the dice and the star.
 fn random_line(edit dice: random.Rng, star: Star, others: [Star] = destinations) -> Text {

@@ -1,9 +1,14 @@
 // Plays a galaxy with no server.
+import random
 import sha256
 import ./galaxy { Galaxy }
 import ./play
 import ./protocol
 import ./stars { Star }
+
+pub fn pick<T: Copy>(edit dice: random.Rng, choices: [T]) -> T {
+  dice.choice(choices) else panic("there's nothing to choose from")
+}
 
 // Each settlement is named after its star, as in "New Sol".
 pub fn settle(edit galaxy: Galaxy, star: Star) {

@@ -34,6 +34,14 @@ pub fn answer(galaxy: Galaxy, star: Star, query: Query) -> Text {
 }
 
 pub fn carry_out(edit galaxy: Galaxy, star: Star, command: Command) -> Text {
+  // The command is put to the settlement, and the only refusal is that settlement's own.
+  claim (any Galaxy.obey(_, whose, done) returned _ {
+    whose == star and done == command and result == "ok, year {galaxy.year}\n"
+  })
+    or any Galaxy.obey(_, whose, done) failed refusal {
+      whose == star and done == command and result == "no: {refusal}\n"
+    }
+
   galaxy.obey(star, command) catch refusal { return "no: {refusal}\n" }
   "ok, year {galaxy.year}\n"
 }

@@ -68,6 +68,10 @@ pub type Command =
 pub fn Settlement.obey(edit self, command: Command) -> List<Dispatch> {
   claim if fails { identical(self, old self) }
 
+  // It's refused only with cause, and only what NOTES.md counts is counted toward a limit.
+  claim if fails refusal { (old self).has_cause(command, refusal) }
+  claim if succeeds { @has_counted(old self, command) }
+
   // Goods are spent only on inventions and cities, and no command makes any.
   claim if succeeds and command is not :invent(_) | :build { @balances(old self, result) }
   claim if succeeds and command is :invent(_) | :build {
@@ -123,6 +127,49 @@ pub fn Settlement.obey(edit self, command: Command) -> List<Dispatch> {
   []
 }
 
+// Whether `refusal` is true of this settlement, and is a reason that NOTES.md gives for refusing
+// `command`. The numbers are from there too, so that a slip in a constant can't excuse itself.
+pub spec fn Settlement.has_cause(self, command: Command, refusal: Refusal) -> Bool {
+  match (command, refusal) {
+    (:invent(wanted), :already_known(named)) => named == wanted and @inventions.has(wanted)
+    (:invent(wanted), :foreign_invention(named)) => named == wanted and wanted.good != @star.good
+    (:invent(wanted), :short_of(good, needed)) =>
+      good == wanted.good and needed == wanted.cost and @stock.amount(good) < needed
+    (:build, :short_of(good, needed)) => needed == 10 * @cities and @stock.amount(good) < needed
+    (:greet(to, _), :own_star) => to == @star
+    (:offer(to, _, _) | :ship(to, _, _), :own_star) => to == @star
+    (:greet(_, _) | :offer(_, _, _), :transmitter_spent) => @transmissions >= 5
+    (:greet(none, _), :broadcast_too_soon(years)) => years == @broadcast_wait and years > 0
+    (:offer(_, gives, _), :cannot_pay(lot)) => lot == :invention(gives) and @lacks(lot)
+    (:ship(_, gives, _), :cannot_pay(lot)) => lot == gives and @lacks(lot)
+    (:ship(_, _, _), :no_ship) =>
+      @ships_away >= 3 + 2 * @inventions.count(it => it.effect is :fleet)
+    (:accept(number) | :decline(number), :no_such_offer) => every waiting in @pending {
+      waiting.number != number
+    }
+    (:accept(number), :cannot_pay(lot)) => @lacks(lot)
+      and any waiting in @pending { waiting.number == number and waiting.offer.wants == lot }
+    (:instruct(_), :too_many_instructions) => @instructions.size >= 20
+    (:cancel_instruction(number), :no_such_instruction) => number < 1 or number > @instructions.size
+    else => false
+  }
+}
+
+spec fn Settlement.lacks(self, lot: Lot) -> Bool {
+  match lot {
+    :invention(invention) => not @inventions.has(invention)
+    :goods(quantity, good) => @stock.amount(good) < quantity
+  }
+}
+
+spec fn Settlement.has_counted(self, was: Settlement, command: Command) -> Bool {
+  transmitted = if command is :greet(_, _) | :offer(_, _, _) { 1 } else { 0 }
+  launched = if command is :ship(_, _, _) { 1 } else { 0 }
+  @transmissions == was.transmissions + transmitted
+    and @ships_away == was.ships_away + launched
+    and @broadcast_wait == if command is :greet(none, _) { 5 } else { was.broadcast_wait }
+}
+
 spec fn is_offer(outgoing: [Dispatch], to: Star, gives: Lot, wants: Lot, ship: Pace?) -> Bool {
   outgoing is [sent]
     and sent.to == to
@@ -149,6 +196,9 @@ pub fn Settlement.begin_year(edit self, year: Year) -> List<Dispatch> {
     and identical(home, self)
     and identical(sent, result)
   claim identical(@instructions, old @instructions) and keeps_to(@instructions, result)
+
+  // Each year brings a fresh transmitter, and the next broadcast a year nearer.
+  claim @transmissions == 0 and @broadcast_wait == max(old @broadcast_wait - 1, 0)
 
   // Apart from the harvest, goods are neither made nor lost.
   claim every good: Good {
