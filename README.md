@@ -84,7 +84,7 @@ This and the delivery of letters rely on the tables being in order. That's prove
 **Replies**
 - Once a command has been carried out or refused, its reply is sent unless the connection fails, even if the journal then can't be read. That the reply's words are true is only tested.
 - Once a line has been read as a command, it gets `ok`, its settlement's refusal or word that the server couldn't save. A settlement refuses only for a reason that NOTES.md gives for that command, and that's true of it.
-- Only greetings, offers and broadcasts count toward the year's five messages, and that count starts again each year. A broadcast puts off the next for five years, and only a ship takes a place in the fleet. That a returning ship frees its place is only tested.
+- Only greetings, offers and broadcasts count toward the year's five messages, and that count starts again each year. A broadcast puts off the next for five years, and a place in the fleet is taken only by a ship, until it comes home.
 
 **The chart**
 - Two letters in opposite directions count as crossed exactly if they were in flight together. Finding and drawing them is only tested.

@@ -199,6 +199,7 @@ pub fn Settlement.begin_year(edit self, year: Year) -> List<Dispatch> {
 
   // Each year brings a fresh transmitter, and the next broadcast a year nearer.
   claim @transmissions == 0 and @broadcast_wait == max(old @broadcast_wait - 1, 0)
+  claim @ships_away == old @ships_away
 
   // Apart from the harvest, goods are neither made nor lost.
   claim every good: Good {

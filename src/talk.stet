@@ -108,6 +108,13 @@ fn attend(edit connection: listener.Connection, owner: Owner) {
 
   // Nothing is added to a reply, a push or the notice, and nothing else is sent.
   claim before listener.Connection.send(_, text) { is_for_player(text) }
+  claim never uses network.io except [
+    listener.Connection.send,
+    listener.Connection.flush,
+    listener.Connection.read_line_or,
+    listener.Connection.fill_buffer,
+    Net.peek,
+  ]
 
   // Whatever the store does next, a command's reply is sent unless the connection has ended.
   claim after carry_out(_, _) returned reply {
@@ -150,6 +157,9 @@ fn answer_next_line(
   owner: Owner,
   edit feed: Feed,
 ) -> Outcome {
+  // No command is turned away here.
+  claim after protocol.parse(_) returned :command(command) { carry_out(_, command) called }
+
   (star, shown) = (owner.star, feed.shown)
   news = database.watch(galaxy => galaxy.journals.size(star) > shown)
   connection.mark_idle()

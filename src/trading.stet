@@ -77,6 +77,10 @@ pub fn Settlement.receive(edit self, number: Int, letter: Letter) {
     @holds(good) == (old self).holds(good) + letter.content.cargo(good)
   }
 
+  // A ship that comes home frees its place in the fleet, and no letter counts toward a limit.
+  claim @ships_away == old @ships_away - if letter.content is :homecoming(_, _) { 1 } else { 0 }
+  claim @transmissions == old @transmissions and @broadcast_wait == old @broadcast_wait
+
   // An offer joins the end of the queue, under its sender's name and on its sender's terms.
   claim identical(@instructions, old @instructions)
   claim if letter.content is :offer(offer) {
