@@ -14,9 +14,13 @@ None.
 8. Every entry in my journal is pushed to a connection that I later type on, or is pushed or pointed out when I return.
 9. The notice on my return tells me nothing but the numbers of my own journal's entries.
 10. A command is refused only for a reason that these notes or `help` give.
+11. My routes act only on what my settlement holds and on light that has reached it.
+12. A route never has two ships away, and ships only on my terms, within its `keep` and `until`.
+13. Routes and autobuild do only what I could have done by hand that year, at the same cost.
+14. No telescope shows my routes or autobuild, and a buyer can't tell a route's ship from any other.
 
 ## Other rules
-- A year's letters arrive as it begins. Then comes the harvest, then lapses and standing instructions, oldest offer first, and then what owners do. A star's light for a year shows it as that year ended.
+- A year's letters arrive as it begins. Then comes the harvest, then lapses and standing instructions, oldest offer first, then autobuild, then routes in number order, and then what owners do. A star's light for a year shows it as that year ended.
 - Time stands still while the server is down or can't save. A new galaxy opens in year 400.
 - Journals are kept for good, and time stops while the disk is full.
 - A newcomer is at no star, and may be told that every star is settled, or that their address has founded its share. They can't pick a star, and names needn't be unique.
@@ -25,16 +29,23 @@ None.
 - A message goes to a star, not to a player. Whoever has settled there by then hears it. At an empty star it goes unheard, and a ship turns round and reports that by light.
 - An entry's line is pushed to each of its owner's connections, or on their return. After a crash the last lines may be shown again, under the same numbers.
 - A line confirms only what had been sent when it reached the server, so one that's piped in with `resume` confirms nothing. A line that's too long confirms like any other. A push or a confirmation that can't be saved still counts until the server stops.
-- A settlement sends five greetings, offers or broadcasts a year, and broadcasts are five years apart. Answers and ships don't count toward those. It has three ships at first, and up to 20 standing instructions. A name has up to 24 characters, a message 400, and a lot a million goods.
+- A settlement sends five greetings, offers or broadcasts a year, and broadcasts are five years apart. Answers and ships don't count toward those. It has three ships at first, and up to 20 standing instructions and ten routes. A name has up to 24 characters, a message 400, and a lot a million goods.
 - A command is refused if it would go over those limits, or if:
-  - it sends to its own star
-  - it spends, offers, ships or pays what the settlement doesn't have
+  - it sends to its own star, or makes a route there
+  - it spends, offers, ships or pays what the settlement doesn't have, though making a route needs no stock
   - it invents what's known already, or belongs to another good
-  - it names an offer that isn't waiting, or an instruction that isn't there
+  - it names an offer that isn't waiting, or an instruction or a route that isn't there
+  - it makes a route with an invention, the same good on both sides, or a `keep` or `until` over a million
   - it isn't written as `help` shows, has an amount under 1, or has a name or a message that's empty or unprintable
   - the server can't save
 - Teaching an invention doesn't lose it. An offer can't be withdrawn, and an invention that's paid goes by light, even for a ship's cargo.
 - A standing instruction that can't be afforded yet is tried again each year, until the offer lapses. A later `standing decline` that applies ends the wait.
+- A route's `keep` comes before its `until`. Two routes may have the same terms.
+- A route waits for its own ship, even if another with the same terms comes home first. Its ship is unsold if it brings its cargo back, whether it was declined or lapsed.
+- A route that's cancelled and made again is a new one: it has no ship away, and remembers no unsold voyage.
+- `until` counts only what's in store, and not what ships are bringing. A route's `keep` holds back only that route.
+- An old colony can be a buyer, but has no routes or autobuild of its own.
+- Autobuild first builds in the year after it's turned on, and may spend what a route would have loaded. Its owner can still `build` by hand in the same year.
 - A full store stops the harvest, but never turns away a ship's goods.
 - A telescope shows a settlement's name, cities, inventions and instructions, but not its stock or any ship.
 - A chart draws the latest 12 letters. One that leaves in the year that another arrives hasn't crossed it.
