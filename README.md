@@ -39,6 +39,9 @@ Greetings, offers of inventions and all answers go by light. Goods go by ship, a
 
 A reply's last line begins with `ok` or `no:`. Journal entries begin with `#`, and are sent as they happen.
 
+### While you're away
+After `autobuild on`, your settlement builds one city, at the usual cost, in each year that it can afford one. No `keep` holds that back. `status` shows that it's on, and `autobuild off` ends it.
+
 ### What you may have missed
 An entry is unconfirmed from when it's first pushed until you send a line on a connection that has already been sent that entry, or a notice that covers it. Any line will do, even an empty one, a typo or `quit`, but the `resume` that signs you in confirms nothing. If any entries are unconfirmed when you return, one notice comes straight after "Welcome back":
 

@@ -23,6 +23,7 @@ fn random_line(edit dice: random.Rng, star: Star, others: [Star] = destinations)
     "rename Town {number}",
     "invent {mine}",
     "build",
+    "autobuild {if number > 20 { "on" } else { "off" }}",
     "offer {other.name} {mine} for {wanted}",
     "ship {other.name} {small} {own} for 3 {theirs}",
     "ship {other.name} {small} {own} for {wanted}",

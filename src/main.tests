@@ -701,6 +701,7 @@ const looks: List<Exchange> = [
   ("telescope pluto", "no: there's no such star"),
   ("accept it", "no: that needs a number"),
   ("rename", "no: a name has"),
+  ("autobuild maybe", "no: try `autobuild"),
   ("greet vega", "no: a message has"),
   ("offer vega", "no: try `offer"),
   ("ship vega 1 ice", "no: try `ship"),
@@ -723,6 +724,7 @@ const deeds: List<Exchange> = [
   ("accept 6", "no: no offer with that number"),
   ("decline 99", "no: no offer with that number"),
   ("build", "ok, "),
+  ("autobuild on", "ok, "),
   ("invent robotics", "is only invented at ore stars"),
   ("invent ramjets", "which you don't have"),
   ("invent cryonics", "ok, "),
@@ -916,7 +918,7 @@ fn Books.random_command(self, edit dice: random.Rng) -> (Text, Bool) {
     "accept any for 1 ice keep {dice.between(1, 1_000_000)}",
   ])
 
-  match dice.below(14) {
+  match dice.below(15) {
     0 => (
       "invent {invention.name}",
       invention.good is :ice and not @has(invention.name) and @has("{invention.cost} ice"),
@@ -934,6 +936,7 @@ fn Books.random_command(self, edit dice: random.Rng) -> (Text, Bool) {
     10 => ("decline {offer}", @offers.has(offer))
     // No offer comes from Castor, so these never answer one.
     11 | 12 => ("standing {terms} from castor", @instructions < 20)
+    13 => ("autobuild {pick(edit dice, ["on", "off", "off"])}", true)
     else => {
       number = dice.between(0, 22)
       ("standing cancel {number}", 1 <= number <= @instructions)

@@ -45,6 +45,7 @@ pub const help = """
     inventions                        what each invention does
     invent NAME                       pay for one of your own star's inventions
     build                             add a city, which takes some of every good
+    autobuild on, autobuild off       add one in each year that you can afford it
     rename NAME                       change your settlement's name
   Looking
     telescope [STAR]                  the stars as they were when the light left
@@ -96,6 +97,9 @@ pub fn parse(line: Str) -> Request uses nothing {
     ["inventions"] => :query(:inventions)
     ["invent", word] => :command(:invent(invention(word)))
     ["build"] => :command(:build)
+    ["autobuild", "on"] => :command(:autobuild(true))
+    ["autobuild", "off"] => :command(:autobuild(false))
+    ["autobuild", ..] => fail mistake("try `autobuild on` or `autobuild off`")
     ["rename", ..] => :command(:rename(name(first_word(line).1)))
     ["telescope"] => :query(:survey)
     ["telescope", word] => :query(:observe(star(word)))

@@ -24,19 +24,18 @@ fn list_inventions(inventions: [Invention]) -> Text {
 
 pub fn status(home: Settlement) -> Text {
   stock = Good.all.map(good => "{home.stock.amount(good)} {good.name}").join(", ")
-  unicode.format_table(
-    [
-      ["settlement", "{home.name} at {home.star.title()}"],
-      ["cities", "{home.cities}, and the next takes {home.city_cost()} of every good"],
-      ["harvest", "{home.yearly_harvest()} {home.star.good.name} a year, up to {home.storage()}"],
-      ["stock", stock],
-      ["inventions", list_inventions(home.inventions)],
-      ["ships", "{home.fleet() - home.ships_away} of {home.fleet()} at home"],
-      ["ships' pace", "{F64(home.pace()) / 2.0} years a light-year"],
-      ["offers", "{home.pending.size} waiting"],
-    ],
-    [],
-  )
+  var rows: List<Row> = [
+    ["settlement", "{home.name} at {home.star.title()}"],
+    ["cities", "{home.cities}, and the next takes {home.city_cost()} of every good"],
+    ["harvest", "{home.yearly_harvest()} {home.star.good.name} a year, up to {home.storage()}"],
+    ["stock", stock],
+    ["inventions", list_inventions(home.inventions)],
+    ["ships", "{home.fleet() - home.ships_away} of {home.fleet()} at home"],
+    ["ships' pace", "{F64(home.pace()) / 2.0} years a light-year"],
+    ["offers", "{home.pending.size} waiting"],
+  ]
+  if home.autobuilds { rows.push(["autobuild", "on"]) }
+  unicode.format_table(rows, [])
 }
 
 pub fn inventions(home: Settlement) -> Text {

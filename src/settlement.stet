@@ -1,5 +1,5 @@
 // One settlement. Nothing here can see the rest of the galaxy.
-part trading
+part trading, steward
 
 import server/store
 import ./goods { Effect, Good, Invention, Stock }
@@ -24,6 +24,7 @@ pub type Settlement {
   pub readonly instructions: List<Instruction> = [],
   pub readonly pending: List<Pending> = [],
   pub readonly ships_away: Size = 0,
+  pub readonly autobuilds: Bool = false,
   transmissions: Size = 0,   // So far this year.
   broadcast_wait: Size = 0,  // In years.
 }
@@ -55,6 +56,7 @@ pub fn Settlement.portrait(self) -> Portrait {
 pub type Command =
   | invent(Invention)
   | build
+  | autobuild(is_on: Bool)
   | rename(Name)
   | greet(to: Star?, words: Words)
   | offer(to: Star, gives: Invention, wants: Invention)
@@ -108,6 +110,7 @@ pub fn Settlement.obey(edit self, command: Command) -> List<Dispatch> {
   match command {
     :invent(invention) => @invent(invention)
     :build => @build()
+    :autobuild(is_on) => @autobuilds = is_on
     :rename(name) => @name = name
     :greet(to, words) => return [@transmit(to, :greeting(@name, words))]
     :offer(to, gives, wants) => return [@beam_offer(to, gives, wants)]

@@ -48,6 +48,11 @@ pub fn live(
   }
 
   var outgoing = home.begin_year(year)
-  if edit government is some(ruler) { outgoing.append(ruler.rule(edit home, year, arrivals)) }
+  if edit government is some(ruler) {
+    outgoing.append(ruler.rule(edit home, year, arrivals))
+  } else {
+    home.autobuild()
+  }
+
   Turn { home, government, outgoing }
 }
