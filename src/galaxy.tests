@@ -2,7 +2,7 @@
 import sha256
 import ./goods { Good, Invention }
 import ./helpers { enter, enter_all, pass_years, pick, reply_to, settle, settled }
-import ./offers { Lot, Offer }
+import ./offers { Lot, Offer, Ship }
 import ./protocol
 
 // These are 4 to 15 light-years apart. Sol is an old colony in a galaxy that has begun, and Izar is
@@ -104,7 +104,7 @@ test "two galaxies that differ at one star look alike from the others until its 
 fn Galaxy.endow(edit self, star: Star) {
   var home = @home(star)
   for good in Good.all {
-    gift = Offer { gives: :goods(60, good), wants: :goods(1, star.good), ship: 6 }
+    gift = Offer { gives: :goods(60, good), wants: :goods(1, star.good), ship: Ship { pace: 6 } }
     home.receive(0, Letter { from: :sol, to: star, left: @year, content: :offer(gift) })
     _ = home.obey(:accept(0))
   }
@@ -225,8 +225,8 @@ test "each star receives just what was sent to it, once and on time" {
         :sent(_, left, Dispatch { to: address, content }) = entry else continue
         if address is some(star) and star != to { continue }
         half_years = light_years(from, to) * match content {
-          :offer(offer) => offer.ship else 2
-          :homecoming(pace, _) => pace
+          :offer(offer) => offer.ship?.pace else 2
+          :homecoming(ship, _) => ship.pace
           else => 2
         }
 
@@ -268,6 +268,24 @@ test "every ship comes home, and each store holds just what its accepted trades 
       spent_on_cities = 5 * home.cities * (home.cities - 1)
       expect home.stock.amount(good) == balance - spent_on_cities
     }
+  }
+}
+
+test "a settlement's voyages are numbered in order, and each number comes home once" {
+  galaxy = finished_game(0)
+  for star in players {
+    var left = List<Int?>(), returned = List<Int?>()
+    for entry in galaxy.entries(star) {
+      match entry {
+        :sent(_, _, Dispatch { content: :offer(offer), .. }) if offer.ship is some(ship) =>
+          left.push(ship.voyage)
+        :received(Letter { content: :homecoming(ship, _), .. }) => returned.push(ship.voyage)
+        else => {}
+      }
+    }
+
+    expect left.size > 3 and left == List.filled_by(left.size, i => some(i + 1))
+    expect returned.size == left.size and left.all(voyage => returned.has(voyage))
   }
 }
 

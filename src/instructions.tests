@@ -1,10 +1,14 @@
+import ./offers { Ship }
+
 fn accepting(get: Term, pay: Term, keep: Size = 0) -> Instruction {
   Instruction { from: none, action: :accept(get, pay, keep) }
 }
 
 // Decides on a ship from Vega, at a settlement that has 50 grain and knows genetics.
 fn verdict(rules: [Instruction], gives: Lot, wants: Lot) -> Verdict? {
-  decide(rules, :vega, Offer { gives, wants, ship: 6 }, Stock { grain: 50 }, [:genetics])
+  decide(rules, :vega, Offer { gives, wants, ship: Ship { pace: 6 } }, Stock { grain: 50 }, [
+    :genetics,
+  ])
 }
 
 test "goods for goods is a rate, and the reserve is kept" {

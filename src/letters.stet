@@ -1,6 +1,6 @@
 // What travels between stars, and how long it takes.
 import ./goods { Good }
-import ./offers { Lot, Offer, Pace, Verdict }
+import ./offers { Lot, Offer, Pace, Ship, Verdict }
 import ./stars { Star, Year, distance }
 import ./words { Name, Words }
 
@@ -8,14 +8,14 @@ pub type Content =
   | greeting(signed: Name, words: Words)
   | offer(Offer)
   | answer(Offer, Verdict)  // This goes by light, even from a ship.
-  | homecoming(pace: Pace, load: Lot?)
+  | homecoming(ship: Ship, load: Lot?)
 
 // Returns none for what goes by light.
 pub fn Content.pace(self) -> Pace? {
   match self {
     :greeting(_, _) | :answer(_, _) => none
-    :offer(offer) => offer.ship
-    :homecoming(pace, _) => pace
+    :offer(offer) => offer.ship?.pace
+    :homecoming(ship, _) => ship.pace
   }
 }
 
@@ -113,13 +113,13 @@ pub fn replies(to: Star, offer: Offer, verdict: Verdict) -> List<Dispatch> {
   // The answer is the verdict, and nothing else goes but the ship.
   claim result.size == (if offer.ship is none { 1 } else { 2 })
   claim identical(result[0].content, :answer(offer, verdict))
-  claim if offer.ship is some(pace) { result[1].content is :homecoming(speed, _) and speed == pace }
+  claim if offer.ship is some(ship) { result[1].content is :homecoming(same, _) and same == ship }
 
   answer = Dispatch { to, content: :answer(offer, verdict) }
-  pace = offer.ship else return [answer]
+  ship = offer.ship else return [answer]
   lot = if verdict is :accepted { offer.wants } else { offer.gives }
   load: Lot? = if lot is :goods(_, _) { lot } else { none }
-  [answer, Dispatch { to, content: :homecoming(pace, load) }]
+  [answer, Dispatch { to, content: :homecoming(ship, load) }]
 }
 
 // What goes back from an empty star. Light goes by unheard, and a ship turns for home.

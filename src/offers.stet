@@ -12,6 +12,18 @@ pub type Lot = invention(Invention) | goods(Quantity, Good)
 // How many half-years a ship takes over a light-year. Light takes 2.
 pub type Pace = Int where 3 <= it <= 6
 
+// Each settlement numbers all of its ships' voyages, to tell which one has come home. The number is
+// never shown.
+pub type Voyage = Size
+
+pub data Ship { pace: Pace, voyage: Voyage? = none }
+
+// A ship that left before voyages had numbers was saved as just its pace.
+pub Ship is Bytes {
+  version = 2
+  fn upgrade(take old: Pace) -> Ship { Ship { pace: old } }
+}
+
 pub Lot is Bytes
 
 pub Lot is Shown {
@@ -29,7 +41,7 @@ pub spec fn Lot.amount(self, good: Good) -> Int {
 
 // `gives` travels with the offer, under seal. So whoever accepts is paid at once, and the sender
 // can't go back on it. An offer with no ship goes by light, which can't carry goods either way.
-pub data Offer { gives: Lot, wants: Lot, ship: Pace? = none }
+pub data Offer { gives: Lot, wants: Lot, ship: Ship? = none }
   where ship is not none or (gives is :invention(_) and wants is :invention(_))
 
 pub type Verdict = accepted | declined | lapsed | nobody_there

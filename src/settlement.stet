@@ -5,7 +5,7 @@ import server/store
 import ./goods { Effect, Good, Invention, Stock }
 import ./instructions { Instruction, decide }
 import ./letters { Content, Dispatch, Letter, cargo_in }
-import ./offers { Lot, Offer, Pace, Verdict, offer_years }
+import ./offers { Lot, Offer, Pace, Ship, Verdict, Voyage, offer_years }
 import ./refusal { Refusal }
 import ./stars { Star, Year }
 import ./words { Name, Words }
@@ -25,6 +25,7 @@ pub type Settlement {
   pub readonly pending: List<Pending> = [],
   pub readonly ships_away: Size = 0,
   pub readonly autobuilds: Bool = false,
+  last_voyage: Voyage = 0,
   transmissions: Size = 0,   // So far this year.
   broadcast_wait: Size = 0,  // In years.
 }
@@ -173,13 +174,13 @@ spec fn Settlement.has_counted(self, was: Settlement, command: Command) -> Bool 
     and @broadcast_wait == if command is :greet(none, _) { 5 } else { was.broadcast_wait }
 }
 
-spec fn is_offer(outgoing: [Dispatch], to: Star, gives: Lot, wants: Lot, ship: Pace?) -> Bool {
+spec fn is_offer(outgoing: [Dispatch], to: Star, gives: Lot, wants: Lot, pace: Pace?) -> Bool {
   outgoing is [sent]
     and sent.to == to
     and sent.content is :offer(offer)
     and offer.gives == gives
     and offer.wants == wants
-    and offer.ship == ship
+    and offer.ship?.pace == pace
 }
 
 // Call this after the year's letters have been received. Returns what to send.

@@ -67,7 +67,9 @@ fn Settlement.launch(edit self, to: Star, gives: Lot, wants: Lot) -> Dispatch {
   if @ships_away >= @fleet() { fail Refusal.no_ship }
   @pay(gives)
   @ships_away += 1
-  Dispatch { to, content: :offer(Offer { gives, wants, ship: @pace() }) }
+  @last_voyage += 1
+  ship = Ship { pace: @pace(), voyage: @last_voyage }
+  Dispatch { to, content: :offer(Offer { gives, wants, ship }) }
 }
 
 // `number` is the letter's entry in the journal.

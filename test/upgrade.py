@@ -1,0 +1,33 @@
+#!/usr/bin/env python3
+# Opens a galaxy that was saved before voyages had numbers. It's year 426 there, and Ann's three
+# ships are waiting at an old colony, coming home, and still on the way out.
+import os, sys, tarfile
+
+sys.dont_write_bytecode = True
+from playing import Client, start
+
+with tarfile.open(os.path.join(os.path.dirname(__file__), "old_galaxy.tar.xz")) as saved:
+    saved.extractall()
+
+server = start("50ms")
+try:
+    ann = Client("resume f003a8952565eae7e4261f0be3ba12c7")
+    assert "Welcome back to Sabik" in ann.welcome and "autobuild" not in ann.welcome, ann.welcome
+    while sum("your ship is home" in line for line in ann.pushed) < 3:
+        ann.read()
+
+    journal = ann.ask("journal")[:-1]
+    assert journal == [
+        "#1 year 400, to Alkaid (due 424): your ship will offer 1 spice for 999 ore\n",
+        "#2 year 400, to Albireo (due 424): your ship will offer 2 spice for 999 spice\n",
+        "#3 year 400, to Shaula (due 433): your ship will offer 3 spice for 999 spice\n",
+        "#4 year 432, from Albireo (sent 424): your offer of 2 spice for 999 spice found nobody there\n",
+        "#5 year 444, from Shaula (sent 433): your offer of 3 spice for 999 spice found nobody there\n",
+        "#6 year 448, from Albireo (sent 424): your ship is home with 2 spice\n",
+        "#7 year 462, from Alkaid (sent 454): your offer of 1 spice for 999 ore has lapsed\n",
+        "#8 year 466, from Shaula (sent 433): your ship is home with 3 spice\n",
+        "#9 year 478, from Alkaid (sent 454): your ship is home with 1 spice\n",
+    ], journal
+    assert "3 of 3 at home" in "".join(ann.ask("status"))
+finally:
+    server.kill()
