@@ -35,13 +35,17 @@ fn random_line(edit dice: random.Rng, star: Star, others: [Star] = destinations)
     "standing accept any for any",
     "standing decline from {other.name}",
     "standing cancel {small}",
+    "route {other.name} {small} {own} for 3 {theirs} until {number}",
+    "route any {small} {own} for 3 {theirs} keep {number}",
+    "route cancel {small}",
   ]
   pick(edit dice, lines)
 }
 
 fn everything_shown(edit galaxy: Galaxy, star: Star, others: [Star] = destinations) -> List<Text> {
   var lines: List<Text> = [
-    "", "help", "status", "inventions", "offers", "standing", "journal", "telescope", "scores",
+    "", "help", "status", "inventions", "offers", "standing", "routes", "journal", "telescope",
+    "scores",
   ]
   for first in [-1, 1, galaxy.journals.size(star), galaxy.journals.size(star) + 1] {
     lines.push("journal {first}")

@@ -65,7 +65,9 @@ pub fn decide(
     if rule.from is some(star) and star != sender { continue }
     :accept(get, pay, keep) = rule.action else return :declined
     is_news = not (offer.gives is :invention(invention) and known.has(invention))
-    if is_news and meets_terms(offer, get, pay) and can_spare(offer.wants, keep, stock, known) {
+    if is_news
+        and meets_terms(offer.gives, offer.wants, get, pay)
+        and can_spare(offer.wants, keep, stock, known) {
       return :accepted
     }
   }
@@ -73,10 +75,21 @@ pub fn decide(
   none
 }
 
+// Whether a settlement would accept goods for goods, supposing that it could spare the price.
+pub fn would_buy(instructions: [Instruction], sender: Star, gives: Lot, wants: Lot) -> Bool {
+  for rule in instructions {
+    if rule.from is some(star) and star != sender { continue }
+    :accept(get, pay, _) = rule.action else return false
+    if meets_terms(gives, wants, get, pay) { return true }
+  }
+
+  false
+}
+
 // Goods for goods is a rate, for any amount. Against an invention, an amount is a limit.
-fn meets_terms(offer: Offer, get: Term, pay: Term) -> Bool {
-  (got, get_at_least) = amounts(offer.gives, get) else return false
-  (paid, pay_at_most) = amounts(offer.wants, pay) else return false
+fn meets_terms(gives: Lot, wants: Lot, get: Term, pay: Term) -> Bool {
+  (got, get_at_least) = amounts(gives, get) else return false
+  (paid, pay_at_most) = amounts(wants, pay) else return false
   got * pay_at_most >= get_at_least * paid
 }
 

@@ -693,6 +693,7 @@ const looks: List<Exchange> = [
   ("chart vega 400", "ok, "),
   ("offers", "ok, "),
   ("standing", "ok, "),
+  ("routes", "ok, "),
   ("journal", "ok, "),
   ("journal 2", "ok, "),
   ("chart vega 999", "no: year 999 hasn't come yet"),
@@ -711,6 +712,10 @@ const looks: List<Exchange> = [
   ("standing accept", "no: try `standing"),
   ("standing decline from", "no: `from STAR` comes last"),
   ("standing accept any for any keep 1", "no: `keep` takes"),
+  ("route", "no: try `route"),
+  ("route any 5 ice for robotics", "no: a route can't trade an invention"),
+  ("route any 5 ice for 9 ice", "no: a route trades one good for another"),
+  ("route any 5 ice for 9 ore until 1 keep 1", "no: `keep` and `until`"),
 ]
 
 // She types these in her last year, when five of her neighbors' ships are waiting.
@@ -747,9 +752,15 @@ const deeds: List<Exchange> = [
   ("standing cancel 1", "no: no instruction has that number"),
   ("standing accept any for any", "ok, "),
   ("standing cancel 1", "ok, "),
+  ("route achernar 5 ice for 5 ore", "no: that's your own star"),
+  ("route cancel 1", "no: no route has that number"),
+  ("route vega 1 ice for 9 grain", "ok, "),
+  ("route cancel 1", "ok, "),
 ]
   + List.filled(20, ("standing decline from vega", "ok, "))
   + [("standing decline", "no: you have too many instructions")]
+  + List.filled(10, ("route any 1 ice for 9 ore", "ok, "))
+  + [("route any 1 ice for 9 ore", "no: you have too many routes")]
 
 const farewell: Exchange = ("quit", "bye")
 
@@ -802,7 +813,7 @@ fn all_that_ann_is_told(has_strangers: Bool) -> (List<Text>, Text) {
         stranger = join(star.name)
         _ = stranger.send(
           "broadcast Secret\ngreet achernar Secret\nship achernar 5 {star.good.name} for 1 ice\n"
-            + "standing accept any for any\nrename Secret"
+            + "standing accept any for any\nstanding accept 1 ice for 9 ore\nrename Secret"
         )
         strangers.push(stranger)
       }
@@ -875,6 +886,8 @@ type Books {
   broadcasts: List<Int> = [],  // of each that went to every star.
   ships_away: Int = 0,
   instructions: Int = 0,
+  routes: List<Int> = [],
+  routes_made: Int = 0,
   offers: Map<Int, (Text, Int)> = Map(),  // Each one's price, and the year that it lapses.
 }
 
@@ -918,7 +931,7 @@ fn Books.random_command(self, edit dice: random.Rng) -> (Text, Bool) {
     "accept any for 1 ice keep {dice.between(1, 1_000_000)}",
   ])
 
-  match dice.below(15) {
+  match dice.below(18) {
     0 => (
       "invent {invention.name}",
       invention.good is :ice and not @has(invention.name) and @has("{invention.cost} ice"),
@@ -937,6 +950,15 @@ fn Books.random_command(self, edit dice: random.Rng) -> (Text, Bool) {
     // No offer comes from Castor, so these never answer one.
     11 | 12 => ("standing {terms} from castor", @instructions < 20)
     13 => ("autobuild {pick(edit dice, ["on", "off", "off"])}", true)
+    // No cargo that Ann has fetches this much, so these never send a ship.
+    14 | 15 => (
+      "route {if to == "polaris" { "any" } else { to }} {cargo} for 1000000 grain",
+      to != "achernar" and cargo.has(' ') and not cargo.ends_with("grain") and @routes.size < 10,
+    )
+    16 => {
+      number = dice.between(0, @routes_made + 1)
+      ("route cancel {number}", @routes.has(number))
+    }
     else => {
       number = dice.between(0, 22)
       ("standing cancel {number}", 1 <= number <= @instructions)
@@ -955,6 +977,11 @@ fn Books.note_done(edit self, line: Str) {
     ["accept" | "decline", number] => @offers.retain((it, _) => "{it}" != number)
     ["standing", "cancel", _] => @instructions -= 1
     ["standing", ..] => @instructions += 1
+    ["route", "cancel", number] => @routes.retain(it => "{it}" != number)
+    ["route", ..] => {
+      @routes_made += 1
+      @routes.push(@routes_made)
+    }
     else => {}
   }
 }

@@ -3,6 +3,7 @@
 import ./goods { Good, Invention }
 import ./instructions { Instruction, Term }
 import ./offers { Lot, Quantity, max_quantity }
+import ./routes { Goods, Terms }
 import ./settlement { Command }
 import ./stars { Star, Year }
 import ./words { Name, Words, max_name_size, max_words_size }
@@ -23,6 +24,7 @@ pub type Query =
   | chart(other: Star, year: Year?)
   | offers
   | instructions
+  | routes
   | journal(first: Int?)
 
 pub type Request = query(Query) | command(Command) | quit
@@ -68,6 +70,13 @@ pub const help = """
     standing decline                  turn offers away
       ... from STAR                   limits any instruction to one star
     standing cancel NUMBER            remove one
+  Routes, which send ships for you (what you give comes first)
+    routes                            list them, and what each is doing
+    route STAR 30 ore for 20 ice      one ship at a time, while STAR is seen to buy
+    route any 30 ore for 20 ice       the same, to the nearest star that's seen to
+      ... keep 50                     unless it would leave you under 50 ore
+      ... until 100                   or you have 100 ice; this comes after `keep`
+    route cancel NUMBER               remove one
   Also: help, quit, and an empty line for the year.
   To begin, try `broadcast Is anyone out there?` and then `telescope`.
 
@@ -120,6 +129,9 @@ pub fn parse(line: Str) -> Request uses nothing {
     ["standing"] => :query(:instructions)
     ["standing", "cancel", word] => :command(:cancel_instruction(number(word)))
     ["standing", ..] => :command(:instruct(instruction(parts[1..])))
+    ["routes"] => :query(:routes)
+    ["route", "cancel", word] => :command(:cancel_route(number(word)))
+    ["route", ..] => :command(:route(route_terms(parts[1..])))
     ["chart", other] => :query(:chart(star(other), none))
     ["chart", other, year] => :query(:chart(star(other), number(year)))
     ["journal"] => :query(:journal(none))
@@ -153,6 +165,30 @@ fn instruction(parts: [Str]) -> Instruction {
 
 fn term(parts: [Str]) -> Term {
   if parts is ["any"] { :any_invention } else { :lot(lot(parts)) }
+}
+
+fn route_terms(parts: [Str]) -> Terms {
+  (rest, until) = split_at_word(parts, "until")
+  (trade, keep) = split_at_word(rest, "keep")
+  (opening, closing) = split_at_word(trade, "for")
+  ([place, ..], some(price)) =
+    (opening, closing) else fail mistake("try `route STAR 30 ore for 20 ice`, or `help`")
+  to: Star? = if place == "any" { none } else { star(place) }
+  (:goods(given, sold), :goods(wanted, bought)) =
+    (lot(opening[1..]), lot(price)) else fail mistake("a route can't trade an invention")
+  if sold == bought { fail mistake("a route trades one good for another") }
+  Terms {
+    to,
+    gives: Goods { quantity: given, good: sold },
+    wants: Goods { quantity: wanted, good: bought },
+    keep: route_limit(keep),
+    until: route_limit(until),
+  }
+}
+
+fn route_limit(parts: [Str]?) -> Quantity? {
+  [word] = (try parts) else fail mistake("`keep` and `until` each take an amount, in that order")
+  quantity(word)
 }
 
 // Returns the words before `marker`, and those after it if it's there.

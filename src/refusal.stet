@@ -10,6 +10,8 @@ pub type Refusal =
   | no_such_offer
   | no_such_instruction
   | too_many_instructions
+  | no_such_route
+  | too_many_routes
   | no_ship
   | own_star
   | transmitter_spent
@@ -26,6 +28,8 @@ pub Refusal is Shown {
       :no_such_offer => "no offer with that number is waiting; try `offers`"
       :no_such_instruction => "no instruction has that number; try `standing`"
       :too_many_instructions => "you have too many instructions; cancel one first"
+      :no_such_route => "no route has that number; try `routes`"
+      :too_many_routes => "you have too many routes; cancel one first"
       :no_ship => "all of your ships are away"
       :own_star => "that's your own star"
       :transmitter_spent => "the transmitter has to cool until next year"

@@ -5,6 +5,7 @@ import ./instructions { Instruction, Term }
 import ./journal { Numbered, Progress }
 import ./letters { Content }
 import ./offers { Lot, Offer, Verdict }
+import ./routes { Outlook, Terms }
 import ./settlement { Settlement }
 import ./sky { Sighting }
 import ./stars { Year }
@@ -84,6 +85,37 @@ fn describe_instruction(rule: Instruction) -> Text {
 
 fn describe_term(term: Term) -> Text {
   if term is :lot(lot) { "{lot}" } else { "any" }
+}
+
+// ## Routes
+
+pub fn routes(home: Settlement, sightings: [Sighting]) -> Text {
+  if home.routes.is_empty() { return "You have no routes.\n" }
+  var text = ""
+  for route in home.routes {
+    outlook = route.outlook(home, sightings)
+    text.add("{route.number}. {describe_route(route.terms)}: {describe_outlook(outlook)}\n")
+  }
+
+  text
+}
+
+// This is how it would be typed.
+fn describe_route(route: Terms) -> Text {
+  var text = "{route.to?.title() else "any"} {route.gives.lot()} for {route.wants.lot()}"
+  if route.keep is some(amount) { text.add(" keep {amount}") }
+  if route.until is some(amount) { text.add(" until {amount}") }
+  text
+}
+
+fn describe_outlook(outlook: Outlook) -> Text {
+  match outlook {
+    :has_enough => "has enough"
+    :no_buyer => "sees no buyer"
+    :no_cargo => "waits for cargo"
+    :no_ship => "waits for a ship"
+    :ready(_) => "ready"
+  }
 }
 
 // ## The telescope

@@ -7,6 +7,7 @@ import ./instructions { Instruction, decide }
 import ./letters { Content, Dispatch, Letter, cargo_in }
 import ./offers { Lot, Offer, Pace, Ship, Verdict, Voyage, offer_years }
 import ./refusal { Refusal }
+import ./routes { Route, Terms }
 import ./stars { Star, Year }
 import ./words { Name, Words }
 
@@ -14,6 +15,7 @@ const founding_stock = 30
 const transmissions_per_year = 5
 const years_between_broadcasts = 5  // Each one is copied into every journal, for good.
 const max_instructions = 20
+const max_routes = 10
 
 pub type Settlement {
   pub readonly star: Star,
@@ -25,6 +27,8 @@ pub type Settlement {
   pub readonly pending: List<Pending> = [],
   pub readonly ships_away: Size = 0,
   pub readonly autobuilds: Bool = false,
+  pub readonly routes: List<Route> = [],
+  routes_made: Size = 0,
   last_voyage: Voyage = 0,
   transmissions: Size = 0,   // So far this year.
   broadcast_wait: Size = 0,  // In years.
@@ -66,6 +70,8 @@ pub type Command =
   | decline(number: Int)
   | instruct(Instruction)
   | cancel_instruction(number: Int)
+  | route(Terms)
+  | cancel_route(number: Int)
 
 // Returns what to send.
 pub fn Settlement.obey(edit self, command: Command) -> List<Dispatch> {
@@ -126,6 +132,8 @@ pub fn Settlement.obey(edit self, command: Command) -> List<Dispatch> {
       if not (1 <= number <= @instructions.size) { fail Refusal.no_such_instruction }
       _ = @instructions.remove(number - 1)
     }
+    :route(terms) => @add_route(terms)
+    :cancel_route(number) => @cancel_route(number)
   }
 
   []
@@ -155,6 +163,9 @@ pub spec fn Settlement.has_cause(self, command: Command, refusal: Refusal) -> Bo
       and any waiting in @pending { waiting.number == number and waiting.offer.wants == lot }
     (:instruct(_), :too_many_instructions) => @instructions.size >= 20
     (:cancel_instruction(number), :no_such_instruction) => number < 1 or number > @instructions.size
+    (:route(terms), :own_star) => terms.to == @star
+    (:route(_), :too_many_routes) => @routes.size >= 10
+    (:cancel_route(number), :no_such_route) => every route in @routes { route.number != number }
     else => false
   }
 }
