@@ -40,7 +40,30 @@ Greetings, offers of inventions and all answers go by light. Goods go by ship, a
 A reply's last line begins with `ok` or `no:`. Journal entries begin with `#`, and are sent as they happen.
 
 ### While you're away
+A route sends ships for you, one at a time, to a star that your telescope shows buying. As with `ship`, what you give comes first.
+
+    route Atria 10 grain for 10 ore
+    route any 30 grain for 20 ice keep 50 until 100
+    routes
+    route cancel 1
+
+A buyer is another star whose standing instructions, as you see them this year, would accept those terms from you. Its stock can't be seen, so it may turn out unable to pay. A named route considers only its star, and `any` takes the nearest buyer, with ties in alphabetical order. Once a ship is home unsold, its route avoids that star for 50 years.
+
+Each year, after your standing instructions and autobuild, your routes are tried in number order. `routes` gives the first thing that holds each one back, or else `ready`:
+
+| `routes` says | When |
+|-|-|
+| `left for STAR in year Y` | This route's last ship isn't home. |
+| `has enough` | You have at least `until` of the good that it buys. |
+| `sees no buyer` | It has no buyer. |
+| `waits for cargo` | You lack the cargo, or loading it would leave under `keep`. |
+| `waits for a ship` | Your whole fleet is away. |
+
+You can have ten routes, each trading one good for another. Making one needs no stock, and sends nothing that year. Its ships are ordinary ships of your fleet, and cancelling it doesn't affect one that's under way.
+
 After `autobuild on`, your settlement builds one city, at the usual cost, in each year that it can afford one. No `keep` holds that back. `status` shows that it's on, and `autobuild off` ends it.
+
+No telescope shows your routes or autobuild, and a buyer can't tell a route's ship from any other.
 
 ### What you may have missed
 An entry is unconfirmed from when it's first pushed until you send a line on a connection that has already been sent that entry, or a notice that covers it. Any line will do, even an empty one, a typo or `quit`, but the `resume` that signs you in confirms nothing. If any entries are unconfirmed when you return, one notice comes straight after "Welcome back":

@@ -200,12 +200,16 @@ fn keeps_rules(before: Galaxy, after: Galaxy) -> Bool {
   tx.broken_rule is none
 }
 
-// Plays for 80 years, and then waits until nothing is on its way.
+// Plays for 80 years, cancels every route, and then waits until nothing is on its way.
 fn finished_game(seed: Int) -> Galaxy {
   var dice = random.new(u64(seed)), galaxy = settled(players)
   for year in 0..250 {
     if year < 80 {
       for star in players { _ = enter(edit galaxy, star, random_line(edit dice, star)) }
+    } else if year == 80 {
+      for star in players {
+        for route in galaxy.home(star).routes { galaxy.obey(star, :cancel_route(route.number)) }
+      }
     }
 
     before = copy galaxy

@@ -35,9 +35,14 @@ pub fn commands_are_local(edit a: Galaxy, edit b: Galaxy, star: Star, command: C
   play.carry_out(edit a, star, command) == play.carry_out(edit b, star, command)
 }
 
-// So does a year's turn, with its standing instructions, if the same letters arrive.
+// So does a year's turn, with its standing instructions, if the same letters arrive. If it has
+// routes, the same light has to be arriving too.
 pub fn turns_are_local(edit a: Galaxy, edit b: Galaxy, star: Star, arrivals: [Letter]) {
   proved require agree_at(a, b, star)
+  proved require if a.settlements.row(star.name) is some(home) and not home.routes.is_empty() {
+    look_alike(a, b, star)
+  }
+
   claim agree_at(a, b, star)
   claim sent_alike(a, old a, b, old b)
 

@@ -19,7 +19,7 @@ pub fn answer(galaxy: Galaxy, star: Star, query: Query) -> Text {
     :scores => reports.scores(galaxy.survey(star))
     :offers => reports.offers(galaxy.home(star))
     :instructions => reports.instructions(galaxy.home(star))
-    :routes => reports.routes(galaxy.home(star), galaxy.survey(star))
+    :routes => reports.routes(galaxy.home(star), galaxy.year, galaxy.survey(star))
     :chart(other, asked) => {
       year = asked else galaxy.year
       if year > galaxy.year { return "no: year {year} hasn't come yet\n" }

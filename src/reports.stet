@@ -89,11 +89,11 @@ fn describe_term(term: Term) -> Text {
 
 // ## Routes
 
-pub fn routes(home: Settlement, sightings: [Sighting]) -> Text {
+pub fn routes(home: Settlement, now: Year, sightings: [Sighting]) -> Text {
   if home.routes.is_empty() { return "You have no routes.\n" }
   var text = ""
   for route in home.routes {
-    outlook = route.outlook(home, sightings)
+    outlook = route.outlook(home, now, sightings)
     text.add("{route.number}. {describe_route(route.terms)}: {describe_outlook(outlook)}\n")
   }
 
@@ -110,6 +110,7 @@ fn describe_route(route: Terms) -> Text {
 
 fn describe_outlook(outlook: Outlook) -> Text {
   match outlook {
+    :away(departure) => "left for {departure.to.title()} in year {departure.year}"
     :has_enough => "has enough"
     :no_buyer => "sees no buyer"
     :no_cargo => "waits for cargo"

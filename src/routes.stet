@@ -2,10 +2,12 @@
 // nothing else.
 import ./goods { Good }
 import ./instructions
-import ./offers { Lot, Quantity }
+import ./offers { Lot, Quantity, Voyage }
 import ./settlement { Settlement }
 import ./sky { Sighting }
-import ./stars { Star }
+import ./stars { Star, Year }
+
+const years_shunned = 50  // How long a route avoids a star, once a ship is home unsold from it.
 
 pub data Goods { quantity: Quantity, good: Good }
 
@@ -15,28 +17,46 @@ pub fn Goods.lot(self) -> Lot { :goods(@quantity, @good) }
 pub data Terms { to: Star?, gives: Goods, wants: Goods, keep: Quantity?, until: Quantity? }
   where gives.good != wants.good
 
-pub data Route { number: Int, terms: Terms }
+pub data Departure { to: Star, year: Year, voyage: Voyage }
+
+pub data Route {
+  number: Int,
+  terms: Terms,
+  away: Departure? = none,
+  unsold: Map<Star, Year> = Map(),  // When its ship last came home unsold from each star.
+}
+
+// Call this for each ship that comes home, whether or not it's this route's.
+pub fn Route.note_homecoming(edit self, voyage: Voyage?, load: Lot?, year: Year) {
+  departure = @away else return
+  if voyage != departure.voyage { return }
+  if load == @terms.gives.lot() { @unsold[departure.to] = year }
+  @away = none
+}
 
 // The first reason that a route can't send a ship, or else where it would send one.
-pub type Outlook = has_enough | no_buyer | no_cargo | no_ship | ready(buyer: Star)
+pub type Outlook = away(Departure) | has_enough | no_buyer | no_cargo | no_ship | ready(buyer: Star)
 
-pub fn Route.outlook(self, home: Settlement, sightings: [Sighting]) -> Outlook {
+pub fn Route.outlook(self, home: Settlement, year: Year, sightings: [Sighting]) -> Outlook {
+  if @away is some(departure) { return :away(departure) }
   Terms { gives, wants, keep, until, .. } = @terms
   if until is some(enough) and home.stock.amount(wants.good) >= enough { return :has_enough }
-  buyer = @nearest_buyer(home.star, sightings) else return :no_buyer
+  buyer = @nearest_buyer(home.star, year, sightings) else return :no_buyer
   if home.stock.amount(gives.good) - gives.quantity < (keep else 0) { return :no_cargo }
   if home.ships_away >= home.fleet() { return :no_ship }
   :ready(buyer)
 }
 
 // A survey is in order of distance, but its ties aren't all alphabetical.
-fn Route.nearest_buyer(self, from: Star, sightings: [Sighting]) -> Star? {
-  buyers = sightings.filter_map(seen => if @is_buyer(from, seen) { some(seen.star) } else { none })
+fn Route.nearest_buyer(self, from: Star, year: Year, sightings: [Sighting]) -> Star? {
+  buyers =
+    sightings.filter_map(seen => if @is_buyer(from, year, seen) { some(seen.star) } else { none })
   buyers.min_by(star => (stars.distance(from, star), star.name))
 }
 
-fn Route.is_buyer(self, from: Star, seen: Sighting) -> Bool {
+fn Route.is_buyer(self, from: Star, year: Year, seen: Sighting) -> Bool {
   if seen.star == from or (@terms.to is some(named) and named != seen.star) { return false }
+  if @unsold.get(seen.star) is some(then) and year < then + years_shunned { return false }
   portrait = seen.portrait else return false
   instructions.would_buy(portrait.instructions, from, @terms.gives.lot(), @terms.wants.lot())
 }

@@ -7,7 +7,8 @@ import ./instructions { Instruction, decide }
 import ./letters { Content, Dispatch, Letter, cargo_in }
 import ./offers { Lot, Offer, Pace, Ship, Verdict, Voyage, offer_years }
 import ./refusal { Refusal }
-import ./routes { Route, Terms }
+import ./routes { Departure, Route, Terms }
+import ./sky { Sighting }
 import ./stars { Star, Year }
 import ./words { Name, Words }
 

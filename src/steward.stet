@@ -20,3 +20,26 @@ fn Settlement.cancel_route(edit self, number: Int) {
   at = @routes.find_where(route => route.number == number) else fail Refusal.no_such_route
   _ = @routes.remove(at)
 }
+
+// Tries the routes in number order, each with what the earlier ones left. Returns what to send.
+pub fn Settlement.run_routes(edit self, year: Year, sightings: [Sighting]) -> List<Dispatch> {
+  var outgoing = List<Dispatch>()
+  for at in 0..@routes.size {
+    if @run_route(at, year, sightings) is some(ship) { outgoing.push(ship) }
+  }
+
+  outgoing
+}
+
+fn Settlement.run_route(edit self, at: Size, year: Year, sightings: [Sighting]) -> Dispatch? {
+  require at < @routes.size
+
+  :ready(to) = @routes[at].outlook(self, year, sightings) else return none
+  terms = @routes[at].terms
+  ship = @launch(to, terms.gives.lot(), terms.wants.lot()) catch _ {
+    panic("a route is only ready if its ship can leave")
+  }
+
+  @routes[at].away = Departure { to, year, voyage: @last_voyage }
+  ship
+}

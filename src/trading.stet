@@ -107,9 +107,10 @@ pub fn Settlement.receive(edit self, number: Int, letter: Letter) {
     :answer(offer, verdict) => if verdict is :accepted and offer.wants is :invention(_) {
       @gain(offer.wants)
     }
-    :homecoming(_, load) => {
+    :homecoming(ship, load) => {
       @ships_away -= 1
       if load is some(lot) { @gain(lot) }
+      for edit route in @routes { route.note_homecoming(ship.voyage, load, letter.arrives()) }
     }
   }
 }

@@ -1,8 +1,10 @@
-// One settlement's year. Nothing here can see the rest of the galaxy.
+// One settlement's year. It's given the letters and the light that reach its star, and can see
+// nothing else of the galaxy.
 import ./goods { Good }
 import ./government { Government }
 import ./letters { Dispatch, Letter, cargo_in }
 import ./settlement { Settlement }
+import ./sky { Sighting }
 import ./stars { Year }
 
 pub data Turn { home: Settlement, government: Government?, outgoing: List<Dispatch> }
@@ -15,6 +17,7 @@ pub fn live(
   year: Year,
   journal_size: Int,
   arrivals: [Letter],
+  sightings: [Sighting],
 ) -> Turn {
   // While a player is away, nothing is done for them but by `begin_year`, and so no trade is
   // accepted on worse terms than they set.
@@ -52,6 +55,7 @@ pub fn live(
     outgoing.append(ruler.rule(edit home, year, arrivals))
   } else {
     home.autobuild()
+    outgoing.append(home.run_routes(year, sightings))
   }
 
   Turn { home, government, outgoing }

@@ -1,7 +1,7 @@
 // What's done in an owner's place each year, as players see it.
 import ./galaxy { Galaxy }
 import ./goods { Stock }
-import ./helpers { enter, enter_all, pass_years, report, settle }
+import ./helpers { enter, enter_all, pass_years, report, settle, settled }
 import ./stars { Star }
 
 const ann = Star.achernar   // Ice.
@@ -161,4 +161,176 @@ test "my own star is no buyer" {
   enter_all(edit galaxy, ann, [buy, "route any 5 ice for 20 ore"])
   pass_to(edit galaxy, 410)
   expect outlooks(galaxy) == ["sees no buyer"]
+}
+
+// ## Sending ships
+
+// Returns when and where Ann's ships have left for, as in "404 Hamal".
+fn departures(galaxy: Galaxy) -> List<Text> {
+  galaxy.journals.page(ann, 1, galaxy.journals.size(ann)).filter_map(it => match it.entry {
+    :sent(_, year, Dispatch { to: some(to), content: :offer(_) }) => some("{year} {to.title()}")
+    else => none
+  })
+}
+
+fn with_route_to_bob() -> Galaxy {
+  var galaxy = new_game()
+  enter_all(edit galaxy, bob, [buy])
+  enter_all(edit galaxy, ann, ["route hamal 5 ice for 20 ore until 40"])
+  galaxy
+}
+
+test "a route ships once it sees a buyer, and again as its ship comes home, until it has enough" {
+  var galaxy = with_route_to_bob()
+  for year in 400..=403 {
+    pass_to(edit galaxy, year)
+    expect report(galaxy, ann, "routes") == ["1. Hamal 5 ice for 20 ore until 40: sees no buyer"]
+  }
+
+  pass_to(edit galaxy, 404)
+  expect report(galaxy, ann, "journal")
+    == ["#1 year 404, to Hamal (due 416): your ship will offer 5 ice for 20 ore"]
+  expect outlooks(galaxy) == ["left for Hamal in year 404"]
+
+  pass_to(edit galaxy, 452)
+  expect galaxy.home(ann).stock == Stock { ore: 40, ice: 124 }
+    and outlooks(galaxy) == ["has enough"]
+  pass_to(edit galaxy, 460)
+  expect departures(galaxy) == ["404 Hamal", "428 Hamal"]
+}
+
+test "a route goes by old light, and waits for its ship even after hearing that it's unsold" {
+  var galaxy = with_route_to_bob()
+  pass_to(edit galaxy, 401)
+  enter_all(edit galaxy, bob, ["standing cancel 1"])
+  for year in 404..=457 {
+    pass_to(edit galaxy, year)
+    expect outlooks(galaxy) == ["left for Hamal in year 404"]
+  }
+
+  pass_to(edit galaxy, 458)
+  expect outlooks(galaxy) == ["sees no buyer"]
+  expect report(galaxy, ann, "journal 2") == [
+    "#2 year 450, from Hamal (sent 446): your offer of 5 ice for 20 ore has lapsed",
+    "#3 year 458, from Hamal (sent 446): your ship is home with 5 ice",
+  ]
+}
+
+test "a route doesn't take a ship that I sent by hand for its own" {
+  var galaxy = with_route_to_bob()
+  pass_to(edit galaxy, 402)
+  enter_all(edit galaxy, ann, ["ship hamal 5 ice for 20 ore"])
+  pass_to(edit galaxy, 426)
+  expect galaxy.home(ann).stock.ore == 20 and outlooks(galaxy) == ["left for Hamal in year 404"]
+  pass_to(edit galaxy, 428)
+  expect galaxy.home(ann).stock.ore == 40 and outlooks(galaxy) == ["has enough"]
+  expect departures(galaxy) == ["402 Hamal", "404 Hamal"]
+}
+
+test "when ships leave together on the same terms, each route goes by what became of its own" {
+  var galaxy = new_game()
+  enter_all(edit galaxy, bob, ["{buy} keep 1000"])
+  for _ in 0..2 {
+    enter_all(edit galaxy, ann, ["route hamal 5 ice for 20 ore"])
+  }
+
+  pass_to(edit galaxy, 404)
+  enter_all(edit galaxy, ann, ["ship hamal 5 ice for 20 ore"])
+  for (year, answer) in [(416, "decline 3"), (417, "accept 2"), (418, "decline 1")] {
+    pass_to(edit galaxy, year)
+    enter_all(edit galaxy, bob, [answer])
+  }
+
+  pass_to(edit galaxy, 429)
+  expect outlooks(galaxy) == ["left for Hamal in year 404", "left for Hamal in year 429"]
+  pass_to(edit galaxy, 430)
+  expect outlooks(galaxy) == ["sees no buyer", "left for Hamal in year 429"]
+}
+
+test "a route avoids a star for 50 years after its ship is home unsold" {
+  (place, voyages) = each(
+    ("any", "404 Hamal, 458 Rasalhague, 494 Rasalhague, 530 Hamal"),
+    ("Hamal", "404 Hamal, 508 Hamal"),
+  )
+  var galaxy = new_game()
+  enter_all(edit galaxy, bob, ["{buy} keep 1000"])
+  enter_all(edit galaxy, cy, [buy])
+  enter_all(edit galaxy, ann, ["route {place} 5 ice for 20 ore"])
+  pass_to(edit galaxy, 404)
+  expect report(galaxy, ann, "routes")
+    == ["1. {place} 5 ice for 20 ore: left for Hamal in year 404"]
+  pass_to(edit galaxy, 530)
+  expect departures(galaxy).join(", ") == voyages
+}
+
+test "an `any` route takes the nearest buyer, whose first instruction that applies decides" {
+  ban = "standing decline from achernar"
+  (lines, voyage) = each(
+    ([buy, ""], "404 Hamal"),
+    ([ban, buy], "404 Procyon"),
+    ([buy, ban], "404 Hamal"),
+    (["standing decline from vega", buy], "404 Hamal"),
+    (["standing accept 1 ice for 3 ore", buy], "404 Hamal"),
+  )
+  var galaxy = new_game()
+  enter_all(edit galaxy, bob, lines)
+  enter_all(edit galaxy, di, [buy])
+  enter_all(edit galaxy, ann, ["route any 5 ice for 20 ore"])
+  pass_to(edit galaxy, 404)
+  expect departures(galaxy) == [voyage]
+}
+
+test "a tie is alphabetical even with Sol, which the telescope lists first" {
+  var galaxy = settled([:bellatrix, :sol, :electra])
+  for star in [Star.sol, :electra] {
+    expect stars.distance(:bellatrix, star) == 4
+    enter_all(edit galaxy, star, ["standing accept 1 ore for 1 ice"])
+  }
+
+  enter_all(edit galaxy, :bellatrix, ["route any 5 ore for 5 ice"])
+  pass_years(edit galaxy, 4)
+  expect report(galaxy, :bellatrix, "routes")[0].ends_with("left for Electra in year 4")
+}
+
+test "routes share the stock and the fleet in number order, and a cancelled one's ship sails on" {
+  var galaxy = new_game()
+  line = "route hamal 5 ice for 20 ore"
+  enter_all(edit galaxy, bob, [buy])
+  enter_all(edit galaxy, ann, ["{line} keep 34", line, line, line, line])
+  pass_to(edit galaxy, 404)
+  expect galaxy.home(ann).stock.ice == 23
+  expect report(galaxy, ann, "routes") == [
+    "1. Hamal 5 ice for 20 ore keep 34: waits for cargo",
+    "2. Hamal 5 ice for 20 ore: left for Hamal in year 404",
+    "3. Hamal 5 ice for 20 ore: left for Hamal in year 404",
+    "4. Hamal 5 ice for 20 ore: left for Hamal in year 404",
+    "5. Hamal 5 ice for 20 ore: waits for a ship",
+  ]
+
+  pass_to(edit galaxy, 405)
+  enter_all(edit galaxy, ann, ["route cancel 2", line])
+  expect route_numbers(galaxy) == [1, 3, 4, 5, 6]
+  for year in 405..=428 {
+    pass_to(edit galaxy, year)
+    expect report(galaxy, bob, "telescope achernar")[1..]
+      == ["settlement  New Achernar", "cities      1", "inventions  none"]
+  }
+
+  expect galaxy.home(ann).stock.ore == 60
+  (left, waits) = ("left for Hamal in year 428", "waits for a ship")
+  expect outlooks(galaxy) == [left, left, left, waits, waits]
+}
+
+test "autobuild comes before routes, and no `keep` holds it back" {
+  var galaxy = with_supplies_coming()
+  enter_all(edit galaxy, bob, ["standing accept 1 grain for 1 ore"])
+  enter_all(edit galaxy, ann, [
+    "autobuild on",
+    "standing accept 1 ice for 1 ore keep 1000",
+    "route hamal 25 grain for 1 ore keep 5",
+    "route hamal 20 grain for 1 ore",
+  ])
+  pass_to(edit galaxy, 415)
+  expect galaxy.home(ann).cities == 2
+  expect outlooks(galaxy) == ["waits for cargo", "left for Hamal in year 415"]
 }

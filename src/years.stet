@@ -163,10 +163,12 @@ fn Galaxy.take_turn(edit self, star: Star, arrivals: [Letter]) {
       and @journals.counts_in(old @journals, arrivals)
   }
 
-  // What becomes of a settlement and what it sends depend only on what's at its star.
+  // What becomes of a settlement and what it sends depend only on what's at its star, and on what
+  // its telescope shows.
   claim if (old @settlements).row(star.name) is some(home) {
     ruler = (old @governments).row(star.name)
-    next = turn.live(home, ruler, @year, (old @journals).size(star), arrivals)
+    seen = (old self).survey_for_routes(star)
+    next = turn.live(home, ruler, @year, (old @journals).size(star), arrivals, seen)
     identical(@settlements.row(star.name), some(next.home))
       and identical(@governments.row(star.name), next.government)
       and @journals.has_sent(star, (old @journals).size(star) + arrivals.size, @year, next.outgoing)
@@ -180,11 +182,17 @@ fn Galaxy.take_turn(edit self, star: Star, arrivals: [Letter]) {
   }
 
   home = @settlements.get(star.name) else return @post_all(star, letters.unanswered(arrivals))
-  next = turn.live(home, @governments.get(star.name), @year, @journals.size(star), arrivals)
+  seen = @survey_for_routes(star)
+  next = turn.live(home, @governments.get(star.name), @year, @journals.size(star), arrivals, seen)
   @journals.record_arrivals(star, arrivals)
   @settlements.put(star.name, next.home)
   if next.government is some(government) { @governments.put(star.name, government) }
   @send_all(star, next.outgoing)
+}
+
+// A survey costs more than the rest of a turn, and only routes use it.
+fn Galaxy.survey_for_routes(self, star: Star) -> List<Sighting> {
+  if @home(star).routes.is_empty() { [] } else { @survey(star) }
 }
 
 spec fn Galaxy.is_settled(self, star: Star) -> Bool { @settlements.row(star.name) is not none }
