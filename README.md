@@ -63,7 +63,7 @@ You can have ten routes, each trading one good for another. Making one needs no 
 
 After `autobuild on`, your settlement builds one city, at the usual cost, in each year that it can afford one. No `keep` holds that back. `status` shows that it's on, and `autobuild off` ends it.
 
-No telescope shows your routes or autobuild, and a buyer can't tell a route's ship from any other.
+No telescope shows your routes or autobuild, and a buyer can't tell a route's ship from any other. Both work while you have no connection, and outlast restarts and crashes.
 
 ### What you may have missed
 An entry is unconfirmed from when it's first pushed until you send a line on a connection that has already been sent that entry, or a notice that covers it. Any line will do, even an empty one, a typo or `quit`, but the `resume` that signs you in confirms nothing. If any entries are unconfirmed when you return, one notice comes straight after "Welcome back":
