@@ -11,6 +11,7 @@ Before you run a server for others, know that:
 - **Stars are never freed.** A settlement lasts for good, even if its key is never used. A client that sends `join` and hangs up takes one of the 48 stars.
 - **The limit on joins is easy to get round, or to hit.** A restart forgets the counts, and everyone who comes through one tunnel shares one address's limit.
 - **Journals can fill the disk.** They're kept for good, and time stops while the disk is full. One player who sends the longest messages as often as allowed, in a full galaxy, writes about half a gigabyte of text a day.
+- **An upgrade is one-way.** This build opens an older build's galaxy, but not the other way round, so back it up first.
 
 ## Playing
 `join NAME` founds a settlement at a random free star, and gives you a key. `resume KEY` brings you back. `help` lists the commands.
@@ -76,7 +77,7 @@ Those entries aren't pushed again. Entries that were never pushed are pushed on 
 The proofs take the store's word for how its tables behave, and are about calls that don't panic.
 
 **No early news** (src/locality.stet, `talk.attend`, and the limits in package.stet)
-- Take any two galaxies that agree on the year and on one star's settlement, government and journal. A command there gets the same reply or refusal in both, has the same effect and sends the same letters. So does that star's yearly turn, given the same arrivals.
+- Take any two galaxies that agree on the year and on one star's settlement, government and journal. A command there gets the same reply or refusal in both, has the same effect and sends the same letters. So does that star's yearly turn, given the same arrivals and, if it has routes, the same light.
 - If the same light is reaching that star too, each query gets the same reply. That leaves out `journal`, and `chart` for a year that has come, since they read the disk.
 - Once a connection has a star, it asks only for that star's settlement, journal and telescope, and acts only there. That covers `journal`, `chart`, pushed lines and the notice. Before then, it reaches the galaxy only through `join` and `resume`. The limits cover the galaxy's methods and tables, but not a plain field that's made public, such as its count of letters.
 - Such a connection is sent the replies to its queries and commands just as they were worked out, with nothing added. Apart from those, it's sent only journal entries, the notice, and words about a typo, an outage or leaving. That a public field doesn't decide which of those are sent, or get into them, is only tested.
@@ -101,8 +102,15 @@ This and the delivery of letters rely on the tables being in order. That's prove
 - So a player's yearly turn never accepts worse terms than they set, and never changes their instructions.
 
 **Goods**
-- No command makes goods, and only inventing and building use them up. In a yearly turn, a player's goods change only by what ships bring and take, and by a harvest of their own star's good.
+- No command makes goods, and only inventing and building use them up. In a yearly turn, a player's goods change only by what ships bring and take, by a harvest of their own star's good, and by the cost of a city that's built.
 - A ship turns for home with the price if it was accepted, and otherwise with its cargo. An empty star sends each cargo that's offered there back to the star that it came from. The total over a whole game is only tested.
+
+**Routes and autobuild** (src/steward.stet and src/routes.stet)
+- A player's turn does standing instructions, then autobuild, and then tries each route once, in the order that they were made. Routes are given just their own settlement and what its telescope shows that year.
+- Autobuild adds one city exactly if it's on and the city can be afforded, at the usual cost, and changes nothing else.
+- A route sends one ship exactly if its last is home, its stock is under `until`, it can load without going under `keep`, the fleet has room and it sees a buyer. The ship has the route's terms, and no buyer is nearer. That ties are alphabetical, and which reason `routes` gives, are only tested.
+- Both act through the owner's own `build` and `ship` commands, so a route's ship is the one that `ship` would have sent.
+- Each ship leaves with its settlement's next voyage number, and turns for home with the same one. No letter frees a route but the homecoming with its number, and no command changes a route but by cancelling it. That those steps add up to never having two ships away is only tested.
 
 **Keys**
 - `join` saves the hash of the key that it hands out, and `resume` opens only the star that's saved under a key's hash. No change gives a key to a star that's already settled, or moves or drops one.
@@ -127,6 +135,8 @@ This and the delivery of letters rely on the tables being in order. That's prove
 - That each letter arrives exactly once through simulated crashes and disk faults, and on the built server with every star settled.
 - That the notice has just the unconfirmed entries. The real server is checked against a model over random comings and goings, and through simulated crashes and disk faults.
 - That the built server's replies say what was done when its journals are damaged.
+- That nobody can tell routes or autobuild from play by hand. In long random games, a model types `ship` and `build` in a second galaxy, and every player has to get the same journal, offers, telescope and charts in both.
+- That routes and autobuild outlast restarts, simulated crashes and disk faults, and that a galaxy from before routes opens with its ships under way.
 - That the chart has the right letters and crossings, against a plain model.
 - That a line which `help` allows is read as a command, and that the store turns none away while its disk works. In long random games, the real server has to refuse just what a model of NOTES.md does.
 - The limits on joins, the economy, learning an invention from an accepted offer, the old colonies and the wording of reports.

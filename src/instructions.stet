@@ -77,6 +77,8 @@ pub fn decide(
 
 // Whether a settlement would accept goods for goods, supposing that it could spare the price.
 pub fn would_buy(instructions: [Instruction], sender: Star, gives: Lot, wants: Lot) -> Bool {
+  claim result == welcome(instructions, sender, gives, wants)
+
   for rule in instructions {
     if rule.from is some(star) and star != sender { continue }
     :accept(get, pay, _) = rule.action else return false
@@ -115,7 +117,20 @@ fn can_spare(price: Lot, keep: Size, stock: Stock, known: [Invention]) -> Bool {
 
 // Whether one of the instructions allows these terms, given stores as large as any `keep` needs.
 pub spec fn permit(instructions: [Instruction], sender: Star, offer: Offer) -> Bool {
-  any rule in instructions { covers(rule, sender) and allows_terms(rule, offer) }
+  any rule in instructions {
+    covers(rule, sender) and allows_terms(rule, offer.gives, offer.wants)
+  }
+}
+
+// Whether one of the instructions allows these terms, and no earlier one turns the sender away.
+pub spec fn welcome(instructions: [Instruction], sender: Star, gives: Lot, wants: Lot) -> Bool {
+  any at, rule in instructions {
+    covers(rule, sender)
+      and allows_terms(rule, gives, wants)
+      and every earlier in instructions[..at] {
+        not (covers(earlier, sender) and earlier.action is :decline)
+      }
+  }
 }
 
 spec fn applies(
@@ -132,13 +147,13 @@ spec fn covers(rule: Instruction, sender: Star) -> Bool { rule.from is none or r
 
 spec fn allows(rule: Instruction, offer: Offer, stock: Stock) -> Bool {
   :accept(_, _, keep) = rule.action else return false
-  allows_terms(rule, offer)
+  allows_terms(rule, offer.gives, offer.wants)
     and if offer.wants is :goods(paid, good) { stock.amount(good) - paid >= keep }
 }
 
-spec fn allows_terms(rule: Instruction, offer: Offer) -> Bool {
+spec fn allows_terms(rule: Instruction, gives: Lot, wants: Lot) -> Bool {
   :accept(get, pay, _) = rule.action else return false
-  match (offer.gives, offer.wants) {
+  match (gives, wants) {
     (:invention(got), :invention(paid)) => names(get, got) and names(pay, paid)
     (:goods(got, good), :invention(paid)) =>
       names(pay, paid) and get is :lot(:goods(least, kind)) and kind == good and got >= least

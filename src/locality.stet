@@ -46,6 +46,12 @@ pub fn turns_are_local(edit a: Galaxy, edit b: Galaxy, star: Star, arrivals: [Le
   claim agree_at(a, b, star)
   claim sent_alike(a, old a, b, old b)
 
+  if a.settlements.has(star.name) {
+    // This step shows the prover that the two turns are given the same sightings.
+    surveys = (a.survey_for_routes(star), b.survey_for_routes(star))
+    prove identical(surveys.0, surveys.1)
+  }
+
   a.take_turn(star, arrivals)
   b.take_turn(star, arrivals)
 }
@@ -70,7 +76,7 @@ pub fn queries_are_local(a: Galaxy, b: Galaxy, star: Star, query: Query) -> Bool
   proved require not reads_journal(query, a.year)
   claim result
 
-  if query is :survey | :scores {
+  if query is :survey | :scores | :routes {
     // This step shows the prover that the two surveys are the same list.
     surveys = (a.survey(star), b.survey(star))
     prove identical(surveys.0, surveys.1)

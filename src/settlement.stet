@@ -81,6 +81,7 @@ pub fn Settlement.obey(edit self, command: Command) -> List<Dispatch> {
   // It's refused only with cause, and only what NOTES.md counts is counted toward a limit.
   claim if fails refusal { (old self).has_cause(command, refusal) }
   claim if succeeds { @has_counted(old self, command) }
+  claim if succeeds { @has_arranged(old self, command) }
 
   // Goods are spent only on inventions and cities, and no command makes any.
   claim if succeeds and command is not :invent(_) | :build { @balances(old self, result) }
@@ -100,7 +101,8 @@ pub fn Settlement.obey(edit self, command: Command) -> List<Dispatch> {
     match command {
       :greet(to, words) => identical(result, [Dispatch { to, content: :greeting(@name, words) }])
       :offer(to, gives, wants) => is_offer(result, to, :invention(gives), :invention(wants), none)
-      :ship(to, gives, wants) => is_offer(result, to, gives, wants, @pace())
+      :ship(to, gives, wants) =>
+        is_offer(result, to, gives, wants, Ship { pace: @pace(), voyage: @last_voyage })
       :accept(_) | :decline(_) => true
       else => result.is_empty()
     }
@@ -183,16 +185,17 @@ spec fn Settlement.has_counted(self, was: Settlement, command: Command) -> Bool 
   launched = if command is :ship(_, _, _) { 1 } else { 0 }
   @transmissions == was.transmissions + transmitted
     and @ships_away == was.ships_away + launched
+    and @last_voyage == was.last_voyage + launched
     and @broadcast_wait == if command is :greet(none, _) { 5 } else { was.broadcast_wait }
 }
 
-spec fn is_offer(outgoing: [Dispatch], to: Star, gives: Lot, wants: Lot, pace: Pace?) -> Bool {
+spec fn is_offer(outgoing: [Dispatch], to: Star, gives: Lot, wants: Lot, ship: Ship?) -> Bool {
   outgoing is [sent]
     and sent.to == to
     and sent.content is :offer(offer)
     and offer.gives == gives
     and offer.wants == wants
-    and offer.ship?.pace == pace
+    and offer.ship == ship
 }
 
 // Call this after the year's letters have been received. Returns what to send.
@@ -216,6 +219,8 @@ pub fn Settlement.begin_year(edit self, year: Year) -> List<Dispatch> {
   // Each year brings a fresh transmitter, and the next broadcast a year nearer.
   claim @transmissions == 0 and @broadcast_wait == max(old @broadcast_wait - 1, 0)
   claim @ships_away == old @ships_away
+  claim @cities == old @cities and @last_voyage == old @last_voyage
+  claim identical(@routes, old @routes) and @autobuilds == old @autobuilds
 
   // Apart from the harvest, goods are neither made nor lost.
   claim every good: Good {

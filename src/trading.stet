@@ -59,7 +59,10 @@ fn Settlement.launch(edit self, to: Star, gives: Lot, wants: Lot) -> Dispatch {
     }
   }
 
-  claim if succeeds { is_offer([result], to, gives, wants, @pace()) }
+  claim if succeeds {
+    is_offer([result], to, gives, wants, Ship { pace: @pace(), voyage: @last_voyage })
+  }
+
   claim if fails { identical(self, old self) }
 
   if to == @star { fail Refusal.own_star }
@@ -82,6 +85,18 @@ pub fn Settlement.receive(edit self, number: Int, letter: Letter) {
   // A ship that comes home frees its place in the fleet, and no letter counts toward a limit.
   claim @ships_away == old @ships_away - if letter.content is :homecoming(_, _) { 1 } else { 0 }
   claim @transmissions == old @transmissions and @broadcast_wait == old @broadcast_wait
+
+  // No letter but its own ship's homecoming changes a route.
+  claim @last_voyage == old @last_voyage and @routes.size == old @routes.size
+  claim every at, route in old @routes {
+    if letter.content is :homecoming(ship, _)
+        and route.away is some(left)
+        and ship.voyage == left.voyage {
+      identical(@routes[at], Route { ..route, away: none, unsold: @routes[at].unsold })
+    } else {
+      identical(@routes[at], route)
+    }
+  }
 
   // An offer joins the end of the queue, under its sender's name and on its sender's terms.
   claim identical(@instructions, old @instructions)

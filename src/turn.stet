@@ -19,12 +19,23 @@ pub fn live(
   arrivals: [Letter],
   sightings: [Sighting],
 ) -> Turn {
-  // While a player is away, nothing is done for them but by `begin_year`, and so no trade is
-  // accepted on worse terms than they set.
+  // While a player is away, nothing is done for them but by `begin_year`, autobuild and their
+  // routes, in that order, and so no trade is accepted on worse terms than they set.
+  claim before Settlement.autobuild(builder) {
+    last Settlement.begin_year(after, year) returned _ and identical(after, builder)
+  }
+
+  claim before Settlement.run_routes(trader, _, seen) {
+    last Settlement.autobuild(after) returned _
+      and identical(after, trader)
+      and identical(seen, sightings)
+  }
+
   claim if old government is none {
-    last Settlement.begin_year(after, year) returned sent
+    last Settlement.begin_year(_, year) returned answers
+      and last Settlement.run_routes(after, year, _) returned ships
       and identical(after, result.home)
-      and identical(sent, result.outgoing)
+      and identical(answers + ships, result.outgoing)
   }
 
   claim if old government is none {
@@ -32,12 +43,17 @@ pub fn live(
       and settlement.keeps_to(old home.instructions, result.outgoing)
   }
 
-  // Nor do they gain or lose any goods but their own star's harvest, except by ship.
+  // Nor do they gain or lose any goods but their own star's harvest, except by ship or to pay
+  // for a city.
   claim if old government is none {
     every good: Good {
       brought = arrivals.sum(letter => letter.content.cargo(good))
-      gained =
-        result.home.holds(good) + cargo_in(result.outgoing, good) - (old home).holds(good) - brought
+      spent = if result.home.cities > old home.cities { 10 * old home.cities } else { 0 }
+      gained = result.home.holds(good)
+        + cargo_in(result.outgoing, good)
+        - (old home).holds(good)
+        - brought
+        + spent
       gained == 0 or (gained > 0 and good == old home.star.good)
     }
   }
