@@ -1,7 +1,7 @@
 # Notes
 
 ## Open questions
-None.
+- **Is it all right that `ships` says `homebound` later than its ticket asks?** The ticket has it from the year that a ship turns for home, but that would tell me of a sale, a refusal or an empty star before the light could, against rule 1. So the line stays `awaiting an answer` until the answer reaches me. A ship that's sold at Hamal in 412, 4 light-years away, is `homebound` from 416. All of the ticket's cases hold either way.
 
 ## Rules that must always hold
 1. Nothing that I'm shown, whether a report, a refusal or a score, depends on an event whose light hasn't reached my star.
@@ -18,6 +18,8 @@ None.
 12. A route never has two ships away, and ships only on my terms, within its `keep` and `until`.
 13. Routes and autobuild do only what I could have done by hand that year, at the same cost.
 14. No telescope shows my routes or autobuild, and a buyer can't tell a route's ship from any other.
+15. `ships` accounts for exactly the ships that `status` counts as away, each once.
+16. A ship that's listed as homebound comes home in that year, with that load.
 
 ## Other rules
 - A year's letters arrive as it begins. Then comes the harvest, then lapses and standing instructions, oldest offer first, then autobuild, then routes in number order, and then what owners do. A star's light for a year shows it as that year ended.
@@ -46,6 +48,7 @@ None.
 - `until` counts only what's in store, and not what ships are bringing. A route's `keep` holds back only that route.
 - An old colony can be a buyer, but has no routes or autobuild of its own.
 - Autobuild first builds in the year after it's turned on, and may spend what a route would have loaded. Its owner can still `build` by hand in the same year.
+- Ships that were away when a galaxy was upgraded to have `ships` are only counted, until each comes home. If no others are away, `Not listed: N` is the whole list.
 - A full store stops the harvest, but never turns away a ship's goods.
 - A telescope shows a settlement's name, cities, inventions and instructions, but not its stock or any ship.
 - A chart draws the latest 12 letters. One that leaves in the year that another arrives hasn't crossed it.
