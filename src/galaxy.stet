@@ -145,21 +145,21 @@ pub fn Galaxy.obey(edit self, star: Star, command: Command) {
 
   // What it does and what it sends depend only on that settlement.
   claim if succeeds {
-    (home, outgoing) = obeyed((old self).home(star), command)
+    (home, outgoing) = obeyed((old self).home(star), command, @year)
     identical(@settlements.row(star.name), some(home))
       and @journals.has_sent(star, (old @journals).size(star), @year, outgoing)
       and @space.has_gained(old @space, star, @year, outgoing)
   }
 
   var home = @home(star)
-  outgoing = home.obey(command)
+  outgoing = home.obey(command, @year)
   @settlements.put(star.name, home)
   @send_all(star, outgoing)
 }
 
 // For the claim above: a command's effect on a settlement with no galaxy around it.
-fn obeyed(take home: Settlement, command: Command) -> (Settlement, List<Dispatch>) {
-  outgoing = home.obey(command)
+fn obeyed(take home: Settlement, command: Command, year: Year) -> (Settlement, List<Dispatch>) {
+  outgoing = home.obey(command, year)
   (home, outgoing)
 }
 

@@ -110,7 +110,7 @@ fn Galaxy.endow(edit self, star: Star) {
   for good in Good.all {
     gift = Offer { gives: :goods(60, good), wants: :goods(1, star.good), ship: Ship { pace: 6 } }
     home.receive(0, Letter { from: :sol, to: star, left: @year, content: :offer(gift) })
-    _ = home.obey(:accept(0))
+    _ = home.obey(:accept(0), @year)
   }
 
   @settlements.put(star.name, home)
@@ -263,7 +263,7 @@ test "every ship comes home, and each store holds just what its accepted trades 
   )
   for star in players {
     home = galaxy.home(star)
-    expect home.ships_away == 0 and home.pending.is_empty()
+    expect home.ships_away() == 0 and home.pending.is_empty()
     for good in Good.all.filter(foreign => foreign != star.good) {
       balance = galaxy.entries(star).sum(entry => match entry {
         :sent(_, _, Dispatch { content: :answer(offer, :accepted), .. }) =>

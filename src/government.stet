@@ -72,7 +72,7 @@ pub fn Government.rule(
   // It's refused as a player would be, and then does without.
   var outgoing = List<Dispatch>()
   for plan in plans {
-    outgoing.append(home.obey(plan) catch _ { continue })
+    outgoing.append(home.obey(plan, year) catch _ { continue })
   }
 
   outgoing

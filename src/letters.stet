@@ -117,9 +117,7 @@ pub fn replies(to: Star, offer: Offer, verdict: Verdict) -> List<Dispatch> {
 
   answer = Dispatch { to, content: :answer(offer, verdict) }
   ship = offer.ship else return [answer]
-  lot = if verdict is :accepted { offer.wants } else { offer.gives }
-  load: Lot? = if lot is :goods(_, _) { lot } else { none }
-  [answer, Dispatch { to, content: :homecoming(ship, load) }]
+  [answer, Dispatch { to, content: :homecoming(ship, offer.return_load(verdict)) }]
 }
 
 // What goes back from an empty star. Light goes by unheard, and a ship turns for home.

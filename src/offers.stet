@@ -45,3 +45,9 @@ pub data Offer { gives: Lot, wants: Lot, ship: Ship? = none }
   where ship is not none or (gives is :invention(_) and wants is :invention(_))
 
 pub type Verdict = accepted | declined | lapsed | nobody_there
+
+// What the offer's ship takes home. An invention is never aboard, since it goes by light.
+pub fn Offer.return_load(self, verdict: Verdict) -> Lot? {
+  lot = if verdict is :accepted { @wants } else { @gives }
+  if lot is :goods(_, _) { lot } else { none }
+}

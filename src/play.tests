@@ -193,7 +193,7 @@ test "a ship brings its cargo back from an empty star, or one that never answers
   enter_all(edit galaxy, :sol, ["ship bellatrix 20 grain for 15 ore"])
   pass_years(edit galaxy, years)
   expect latest_entry(galaxy, :sol).ends_with("your ship is home with 20 grain")
-  expect galaxy.home(:sol).stock.grain == 30 + 2 * years and galaxy.home(:sol).ships_away == 0
+  expect galaxy.home(:sol).stock.grain == 30 + 2 * years and galaxy.home(:sol).ships_away() == 0
 }
 
 test "an invention that's bought with goods comes home by light" {
@@ -202,7 +202,7 @@ test "an invention that's bought with goods comes home by light" {
   pass_years(edit galaxy, 12)
   enter_all(edit galaxy, :bellatrix, ["accept 2"])
   pass_years(edit galaxy, 4)
-  expect galaxy.home(:sol).inventions.has(:robotics) and galaxy.home(:sol).ships_away == 1
+  expect galaxy.home(:sol).inventions.has(:robotics) and galaxy.home(:sol).ships_away() == 1
 }
 
 test "a ship needs its cargo, and a place in the fleet" {

@@ -31,7 +31,7 @@ pub fn status(home: Settlement) -> Text {
     ["harvest", "{home.yearly_harvest()} {home.star.good.name} a year, up to {home.storage()}"],
     ["stock", stock],
     ["inventions", list_inventions(home.inventions)],
-    ["ships", "{home.fleet() - home.ships_away} of {home.fleet()} at home"],
+    ["ships", "{home.fleet() - home.ships_away()} of {home.fleet()} at home"],
     ["ships' pace", "{F64(home.pace()) / 2.0} years a light-year"],
     ["offers", "{home.pending.size} waiting"],
   ]

@@ -56,7 +56,7 @@ pub fn Route.outlook(self, home: Settlement, year: Year, sightings: [Sighting]) 
   if until is some(enough) and home.stock.amount(wants.good) >= enough { return :has_enough }
   buyer = @nearest_buyer(home.star, year, sightings) else return :no_buyer
   if home.stock.amount(gives.good) - gives.quantity < (keep else 0) { return :no_cargo }
-  if home.ships_away >= home.fleet() { return :no_ship }
+  if home.ships_away() >= home.fleet() { return :no_ship }
   :ready(buyer)
 }
 
@@ -85,7 +85,7 @@ pub spec fn Route.can_load(self, home: Settlement) -> Bool {
   @away is none
     and (if @terms.until is some(until) { home.stock.amount(@terms.wants.good) < until })
     and home.stock.amount(@terms.gives.good) >= @terms.gives.quantity + (@terms.keep else 0)
-    and home.ships_away < 3 + 2 * home.inventions.count(it => it.effect is :fleet)
+    and home.ships_away() < 3 + 2 * home.inventions.count(it => it.effect is :fleet)
 }
 
 pub spec fn Route.sees_a_buyer(self, from: Star, year: Year, sightings: [Sighting]) -> Bool {

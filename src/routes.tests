@@ -59,7 +59,7 @@ fn Plan.consider(self, galaxy: Galaxy, star: Star) -> (Text, Star?) {
     .sorted_by(other => stars.distance(star, other))
   if buyers.is_empty() { return ("sees no buyer", none) }
   if home.stock.amount(@cargo.1) < @cargo.0 + (@keep else 0) { return ("waits for cargo", none) }
-  if home.ships_away == home.fleet() { return ("waits for a ship", none) }
+  if home.ships_away() == home.fleet() { return ("waits for a ship", none) }
   ("ready", buyers[0])
 }
 

@@ -10,6 +10,7 @@ import ./refusal { Refusal }
 import ./routes { Departure, Route, Terms }
 import ./sky { Sighting }
 import ./stars { Star, Year }
+import ./trips { Trip }
 import ./words { Name, Words }
 
 const founding_stock = 30
@@ -26,7 +27,8 @@ pub type Settlement {
   pub readonly inventions: List<Invention> = [],
   pub readonly instructions: List<Instruction> = [],
   pub readonly pending: List<Pending> = [],
-  pub readonly ships_away: Size = 0,
+  pub readonly trips: List<Trip> = [],    // In the order that they left.
+  pub readonly unlisted_ships: Size = 0,  // Those still away that left before trips were kept.
   pub readonly autobuilds: Bool = false,
   pub readonly routes: List<Route> = [],
   routes_made: Size = 0,
@@ -35,7 +37,8 @@ pub type Settlement {
   broadcast_wait: Size = 0,  // In years.
 }
 
-pub Settlement is store.Row
+// Earlier programs only counted the ships that were away.
+pub Settlement is store.Row { unlisted_ships as "ships_away" }
 
 pub fn Settlement.new(star: Star, name: Name) -> Settlement {
   var stock = Stock {}
@@ -75,7 +78,7 @@ pub type Command =
   | cancel_route(number: Int)
 
 // Returns what to send.
-pub fn Settlement.obey(edit self, command: Command) -> List<Dispatch> {
+pub fn Settlement.obey(edit self, command: Command, year: Year) -> List<Dispatch> {
   claim if fails { identical(self, old self) }
 
   // It's refused only with cause, and only what NOTES.md counts is counted toward a limit.
@@ -124,7 +127,7 @@ pub fn Settlement.obey(edit self, command: Command) -> List<Dispatch> {
     :rename(name) => @name = name
     :greet(to, words) => return [@transmit(to, :greeting(@name, words))]
     :offer(to, gives, wants) => return [@beam_offer(to, gives, wants)]
-    :ship(to, gives, wants) => return [@launch(to, gives, wants)]
+    :ship(to, gives, wants) => return [@launch(to, gives, wants, year)]
     :accept(number) => return @answer_by_hand(number, :accepted)
     :decline(number) => return @answer_by_hand(number, :declined)
     :instruct(instruction) => {
@@ -158,7 +161,7 @@ pub spec fn Settlement.has_cause(self, command: Command, refusal: Refusal) -> Bo
     (:offer(_, gives, _), :cannot_pay(lot)) => lot == :invention(gives) and @lacks(lot)
     (:ship(_, gives, _), :cannot_pay(lot)) => lot == gives and @lacks(lot)
     (:ship(_, _, _), :no_ship) =>
-      @ships_away >= 3 + 2 * @inventions.count(it => it.effect is :fleet)
+      @ships_away() >= 3 + 2 * @inventions.count(it => it.effect is :fleet)
     (:accept(number) | :decline(number), :no_such_offer) => every waiting in @pending {
       waiting.number != number
     }
@@ -184,7 +187,7 @@ spec fn Settlement.has_counted(self, was: Settlement, command: Command) -> Bool 
   transmitted = if command is :greet(_, _) | :offer(_, _, _) { 1 } else { 0 }
   launched = if command is :ship(_, _, _) { 1 } else { 0 }
   @transmissions == was.transmissions + transmitted
-    and @ships_away == was.ships_away + launched
+    and @ships_away() == was.ships_away() + launched
     and @last_voyage == was.last_voyage + launched
     and @broadcast_wait == if command is :greet(none, _) { 5 } else { was.broadcast_wait }
 }
@@ -218,7 +221,7 @@ pub fn Settlement.begin_year(edit self, year: Year) -> List<Dispatch> {
 
   // Each year brings a fresh transmitter, and the next broadcast a year nearer.
   claim @transmissions == 0 and @broadcast_wait == max(old @broadcast_wait - 1, 0)
-  claim @ships_away == old @ships_away
+  claim @ships_away() == (old self).ships_away()
   claim @cities == old @cities and @last_voyage == old @last_voyage
   claim identical(@routes, old @routes) and @autobuilds == old @autobuilds
 
@@ -257,6 +260,8 @@ pub fn Settlement.yearly_harvest(self) -> Size { @cities * (2 + @level(:harvest)
 pub fn Settlement.storage(self) -> Size { 200 * (@cities + @level(:storage)) }
 
 pub fn Settlement.fleet(self) -> Size { 3 + 2 * @level(:fleet) }
+
+pub fn Settlement.ships_away(self) -> Size { @trips.size + @unlisted_ships }
 
 pub fn Settlement.pace(self) -> Pace {
   Pace.of(6 - @level(:drive)) else panic("there are three drives, and none is learned twice")

@@ -1,7 +1,7 @@
 // What a settlement does each year in its owner's place, by giving the commands that they would.
 part of settlement
 
-pub fn Settlement.autobuild(edit self) {
+pub fn Settlement.autobuild(edit self, year: Year) {
   spec cost = 10 * old @cities
 
   // It builds one city just if it's on and can afford to, at the usual cost, and does nothing else.
@@ -16,7 +16,7 @@ pub fn Settlement.autobuild(edit self) {
   claim never uses Settlement.build except [Settlement.obey]
 
   if @autobuilds {
-    _ = @obey(:build) catch _ {}  // It can't afford a city this year.
+    _ = @obey(:build, year) catch _ {}  // It can't afford a city this year.
   }
 }
 
@@ -70,11 +70,11 @@ spec fn Settlement.has_only_shipped(self, was: Settlement, outgoing: [Dispatch])
   identical(self, Settlement {
     ..was,
     stock: @stock,
-    ships_away: @ships_away,
+    trips: @trips,
     last_voyage: @last_voyage,
     routes: @routes,
   })
-    and @ships_away == was.ships_away + outgoing.size
+    and @ships_away() == was.ships_away() + outgoing.size
     and @balances(was, outgoing)
     and (every dispatch in outgoing { dispatch.content is :offer(_) })
     and @routes.size == was.routes.size
@@ -113,18 +113,18 @@ fn Settlement.run_route(edit self, at: Size, year: Year, sightings: [Sighting]) 
   }
 
   // Apart from its own note, all that it does is what a command does.
-  claim before Settlement.obey(home, command) {
-    identical(home, old self) and command is :ship(_, _, _)
+  claim before Settlement.obey(home, command, now) {
+    identical(home, old self) and now == year and command is :ship(_, _, _)
   }
 
   claim result.is_empty()
-    or (last Settlement.obey(home, _) returned sent
+    or (last Settlement.obey(home, _, _) returned sent
       and identical(sent, result)
       and identical(self, Settlement { ..home, routes: @routes }))
 
   :ready(to) = @routes[at].outlook(self, year, sightings) else return []
   terms = @routes[at].terms
-  outgoing = @obey(:ship(to, terms.gives.lot(), terms.wants.lot())) catch _ {
+  outgoing = @obey(:ship(to, terms.gives.lot(), terms.wants.lot()), year) catch _ {
     panic("a route is only ready if its ship can leave")
   }
 

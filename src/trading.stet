@@ -51,7 +51,7 @@ fn Settlement.beam_offer(edit self, to: Star, gives: Invention, wants: Invention
   @transmit(to, :offer(Offer { gives: :invention(gives), wants: :invention(wants) }))
 }
 
-fn Settlement.launch(edit self, to: Star, gives: Lot, wants: Lot) -> Dispatch {
+fn Settlement.launch(edit self, to: Star, gives: Lot, wants: Lot, year: Year) -> Dispatch {
   // A ship leaves with just what's taken from the stores.
   claim if succeeds {
     every good: Good {
@@ -67,12 +67,14 @@ fn Settlement.launch(edit self, to: Star, gives: Lot, wants: Lot) -> Dispatch {
 
   if to == @star { fail Refusal.own_star }
   if not @can_pay(gives) { fail Refusal.cannot_pay(gives) }
-  if @ships_away >= @fleet() { fail Refusal.no_ship }
+  if @ships_away() >= @fleet() { fail Refusal.no_ship }
   @pay(gives)
-  @ships_away += 1
   @last_voyage += 1
   ship = Ship { pace: @pace(), voyage: @last_voyage }
-  Dispatch { to, content: :offer(Offer { gives, wants, ship }) }
+  dispatch = Dispatch { to, content: :offer(Offer { gives, wants, ship }) }
+  lands = dispatch.letter(@star, to, year).arrives()
+  @trips.push(Trip { to, gives, wants, left: year, lands, voyage: @last_voyage })
+  dispatch
 }
 
 // `number` is the letter's entry in the journal.
@@ -83,7 +85,8 @@ pub fn Settlement.receive(edit self, number: Int, letter: Letter) {
   }
 
   // A ship that comes home frees its place in the fleet, and no letter counts toward a limit.
-  claim @ships_away == old @ships_away - if letter.content is :homecoming(_, _) { 1 } else { 0 }
+  claim @ships_away()
+    == (old self).ships_away() - if letter.content is :homecoming(_, _) { 1 } else { 0 }
   claim @transmissions == old @transmissions and @broadcast_wait == old @broadcast_wait
 
   // No letter but its own ship's homecoming changes a route.
@@ -119,14 +122,23 @@ pub fn Settlement.receive(edit self, number: Int, letter: Letter) {
       lapses: letter.arrives() + offer_years,
       offer,
     })
-    :answer(offer, verdict) => if verdict is :accepted and offer.wants is :invention(_) {
-      @gain(offer.wants)
+    :answer(offer, verdict) => {
+      if verdict is :accepted and offer.wants is :invention(_) { @gain(offer.wants) }
+      for edit trip in @trips { trip.note_answer(letter) }
     }
     :homecoming(ship, load) => {
-      @ships_away -= 1
+      @end_trip(ship.voyage)
       if load is some(lot) { @gain(lot) }
       for edit route in @routes { route.note_homecoming(ship.voyage, load, letter.arrives()) }
     }
+  }
+}
+
+fn Settlement.end_trip(edit self, voyage: Voyage?) {
+  if @trips.find_where(trip => voyage == trip.voyage) is some(at) {
+    _ = @trips.remove(at)
+  } else {
+    @unlisted_ships -= 1
   }
 }
 

@@ -21,12 +21,12 @@ pub fn live(
 ) -> Turn {
   // While a player is away, nothing is done for them but by `begin_year`, autobuild and their
   // routes, in that order, and so no trade is accepted on worse terms than they set.
-  claim before Settlement.autobuild(builder) {
+  claim before Settlement.autobuild(builder, _) {
     last Settlement.begin_year(after, year) returned _ and identical(after, builder)
   }
 
   claim before Settlement.run_routes(trader, _, seen) {
-    last Settlement.autobuild(after) returned _
+    last Settlement.autobuild(after, _) returned _
       and identical(after, trader)
       and identical(seen, sightings)
   }
@@ -70,7 +70,7 @@ pub fn live(
   if edit government is some(ruler) {
     outgoing.append(ruler.rule(edit home, year, arrivals))
   } else {
-    home.autobuild()
+    home.autobuild(year)
     outgoing.append(home.run_routes(year, sightings))
   }
 
