@@ -40,6 +40,20 @@ Greetings, offers of inventions and all answers go by light. Goods go by ship, a
 
 A reply's last line begins with `ok` or `no:`. Journal entries begin with `#`, and are sent as they happen.
 
+### Where your ships are
+`ships` lists each of your ships that's away, in the order that they left, whether you or a route sent it:
+
+    Hamal 5 ice for 20 ore, left 400: homebound with 20 ore, due 424
+    Polaris 10 ice for 10 grain, left 420: outbound, due 435
+
+| The line ends | When |
+|-|-|
+| `outbound, due YEAR` | It hasn't reached the star. YEAR is when it will. |
+| `awaiting an answer` | It has reached the star, and no answer has reached you. |
+| `homebound with LOAD, due YEAR` | You've heard that it has turned for home, sold or unsold. YEAR is when it will be home. |
+
+The answer comes by light, so a ship that's `awaiting an answer` may already have turned. It keeps the pace that it left with, and is off the list from the year that it comes home. Ships that left before the server had this command are counted in a last line, such as `Not listed: 2`.
+
 ### While you're away
 A route sends ships for you, one at a time, to a star that your telescope shows buying. As with `ship`, what you give comes first.
 

@@ -45,7 +45,7 @@ fn random_line(edit dice: random.Rng, star: Star, others: [Star] = destinations)
 fn everything_shown(edit galaxy: Galaxy, star: Star, others: [Star] = destinations) -> List<Text> {
   var lines: List<Text> = [
     "", "help", "status", "inventions", "offers", "standing", "routes", "journal", "telescope",
-    "scores",
+    "scores", "ships",
   ]
   for first in [-1, 1, galaxy.journals.size(star), galaxy.journals.size(star) + 1] {
     lines.push("journal {first}")

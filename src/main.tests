@@ -760,6 +760,7 @@ const looks: List<Exchange> = [
   ("scores", "ok, "),
   ("chart hamal", "ok, "),
   ("chart vega 400", "ok, "),
+  ("ships", "ok, "),
   ("offers", "ok, "),
   ("standing", "ok, "),
   ("routes", "ok, "),

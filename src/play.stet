@@ -17,6 +17,7 @@ pub fn answer(galaxy: Galaxy, star: Star, query: Query) -> Text {
     :survey => reports.survey(galaxy.survey(star), galaxy.year)
     :observe(other) => reports.close_up(galaxy.observe(star, other), galaxy.year)
     :scores => reports.scores(galaxy.survey(star))
+    :ships => reports.ships(galaxy.home(star), galaxy.year)
     :offers => reports.offers(galaxy.home(star))
     :instructions => reports.instructions(galaxy.home(star))
     :routes => reports.routes(galaxy.home(star), galaxy.year, galaxy.survey(star))

@@ -22,6 +22,7 @@ pub type Query =
   | observe(Star)
   | scores
   | chart(other: Star, year: Year?)
+  | ships
   | offers
   | instructions
   | routes
@@ -60,6 +61,7 @@ pub const help = """
   Trading (what you give comes first)
     offer STAR robotics for genetics  swap inventions at the speed of light
     ship STAR 20 ore for 10 ice       send a ship; either side may be an invention
+    ships                             your ships that are away, as last heard of
     offers                            the offers that wait for your answer
     accept NUMBER, decline NUMBER     answer one
   Standing instructions, which answer for you (what you get comes first)
@@ -123,6 +125,7 @@ pub fn parse(line: Str) -> Request uses nothing {
       price = wants else fail mistake("try `ship STAR 20 ore for 10 ice`")
       :command(:ship(star(to), lot(gives), lot(price)))
     }
+    ["ships"] => :query(:ships)
     ["offers"] => :query(:offers)
     ["accept", word] => :command(:accept(number(word)))
     ["decline", word] => :command(:decline(number(word)))

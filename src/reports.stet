@@ -9,6 +9,7 @@ import ./routes { Outlook, Terms }
 import ./settlement { Settlement }
 import ./sky { Sighting }
 import ./stars { Year }
+import ./trips { Trip }
 
 type Row = List<Text>
 
@@ -85,6 +86,25 @@ fn describe_instruction(rule: Instruction) -> Text {
 
 fn describe_term(term: Term) -> Text {
   if term is :lot(lot) { "{lot}" } else { "any" }
+}
+
+// ## Ships
+
+pub fn ships(home: Settlement, now: Year) -> Text {
+  if home.ships_away() == 0 { return "All your ships are at home.\n" }
+  var lines = home.trips.map(trip => describe_trip(trip, now))
+  if home.unlisted_ships > 0 { lines.push("Not listed: {home.unlisted_ships}\n") }
+  lines.join("")
+}
+
+fn describe_trip(trip: Trip, now: Year) -> Text {
+  stage: Text = match trip.homeward {
+    some(back) => "homebound {describe_load(back.load)}, due {back.due}"
+    none if now < trip.lands => "outbound, due {trip.lands}"
+    none => "awaiting an answer"
+  }
+
+  "{trip.to.title()} {trip.gives} for {trip.wants}, left {trip.left}: {stage}\n"
 }
 
 // ## Routes
