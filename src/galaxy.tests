@@ -1,7 +1,7 @@
 // Long games of random commands, checked against the rules in NOTES.md.
 import sha256
 import ./goods { Good, Invention }
-import ./helpers { enter, enter_all, pass_years, pick, reply_to, settle, settled }
+import ./helpers { enter, enter_all, pass_years, pick, reply_to, report, settle, settled }
 import ./offers { Lot, Offer, Ship }
 import ./protocol
 
@@ -294,6 +294,84 @@ test "a settlement's voyages are numbered in order, and each number comes home o
 
     expect left.size > 3 and left == List.filled_by(left.size, i => some(i + 1))
     expect returned.size == left.size and left.all(voyage => returned.has(voyage))
+  }
+}
+
+// ## The list of ships
+
+// A whole voyage, as two journals tell it once it's over.
+data Logbook { heading: Text, left: Year, landed: Year, heard: Year, home: Year, load: Text }
+
+fn Galaxy.received(self, star: Star) -> List<Letter> {
+  @entries(star).filter_map(entry => if entry is :received(letter) { some(letter) } else { none })
+}
+
+fn Galaxy.logbooks(self, star: Star) -> List<Logbook> {
+  var books = List<Logbook>()
+  news = @received(star)
+  for entry in @entries(star) {
+    :sent(_, left, Dispatch { to: some(to), content: :offer(offer) }) = entry else continue
+    ship = offer.ship else continue
+    answer = news.first_where(it => it.content is :answer(same, _) and same == offer)
+      else panic("no answer came")
+    arrival = news.first_where(it => it.content is :homecoming(same, _) and same == ship)
+      else panic("the ship never came home")
+    books.push(Logbook {
+      heading: "{to.title()} {offer.gives} for {offer.wants}, left {left}",
+      left,
+      landed: left + (light_years(star, to) * ship.pace + 1) / 2,
+      heard: answer.left + light_years(star, to),
+      home: arrival.arrives(),
+      load: if arrival.content is :homecoming(_, some(lot)) { "{lot}" } else { "an empty hold" },
+    })
+  }
+
+  books
+}
+
+fn Logbook.line(self, year: Year) -> Text? {
+  if year < @left or year >= @home { return none }
+  if year < @landed { return "{@heading}: outbound, due {@landed}" }
+  if year < @heard { return "{@heading}: awaiting an answer" }
+  "{@heading}: homebound with {@load}, due {@home}"
+}
+
+test "with hindsight, each year's list had just the ships that were away, and came true" {
+  set_time_limit(120s)
+  var dice = random.new(u64(each(0..6))), galaxy = settled(players)
+  var lists = List<(Star, Year, List<Text>)>()
+  for year in 0..300 {
+    for star in players {
+      if year < 150 {
+        waiting = pick(edit dice, galaxy.home(star).pending.map(it => it.number) + [0])
+        for line in [
+          random_line(edit dice, star),
+          "{pick(edit dice, ["accept", "decline", "hlep", "hlep", "hlep"])} {waiting}",
+          "invent {pick(edit dice, ["ramjets", "lightsails", "shipyards", "astrogation"])}",
+        ] {
+          _ = enter(edit galaxy, star, line)
+        }
+      } else {
+        for route in galaxy.home(star).routes { galaxy.obey(star, :cancel_route(route.number)) }
+      }
+
+      list = report(galaxy, star, "ships").filter(line => line != "All your ships are at home.")
+      fleet = galaxy.home(star).fleet()
+      expect report(galaxy, star, "status")
+        .has("ships        {fleet - list.size} of {fleet} at home")
+      lists.push((star, year, list))
+    }
+
+    pass_years(edit galaxy, 1)
+  }
+
+  expect players.any(star => galaxy.home(star).pace() < 6)
+  for star in players {
+    books = galaxy.logbooks(star)
+    expect books.size > 3
+    for (whose, year, list) in lists {
+      if whose == star { expect list == books.filter_map(book => book.line(year)) }
+    }
   }
 }
 

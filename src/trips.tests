@@ -144,3 +144,24 @@ test "`ships` takes no star, and doesn't list a ship that was refused" {
   expect_list(edit galaxy, 400, [at_home])
   expect enter(edit galaxy, ann, "help").contains("\n  ships  ")
 }
+
+test "whatever becomes of my ship, the list is the same until the light of it arrives" {
+  var quiet = new_game()
+  enter_all(edit quiet, ann, ["ship procyon 5 ice for 20 spice"])
+  var other = copy quiet
+  pass_to(edit quiet, 411)
+  pass_to(edit other, 411)
+
+  // It finds a host who does nothing, or else one who answers, or nobody.
+  settle(edit quiet, :procyon)
+  if each(none, some("standing accept 1 ice for 4 spice"), some("standing decline")) is some(line) {
+    settle(edit other, :procyon)
+    enter_all(edit other, :procyon, [line])
+  }
+
+  for year in 412..=416 {
+    pass_to(edit quiet, year)
+    pass_to(edit other, year)
+    expect (report(quiet, ann, "ships") == report(other, ann, "ships")) == (year < 416)
+  }
+}
