@@ -13,6 +13,9 @@ server = start("50ms")
 try:
     ann = Client("resume f003a8952565eae7e4261f0be3ba12c7")
     assert "Welcome back to Sabik" in ann.welcome and "autobuild" not in ann.welcome, ann.welcome
+    *lines, ok = ann.ask("ships")
+    away = sum(int(ok.split()[-1]) < home for home in [448, 466, 478])
+    assert (f"Not listed: {away}\n" if away else "All your ships are at home.\n") in lines, lines
     while sum("your ship is home" in line for line in ann.pushed) < 3:
         ann.read()
 
@@ -29,5 +32,6 @@ try:
         "#9 year 478, from Alkaid (sent 454): your ship is home with 1 spice\n",
     ], journal
     assert "3 of 3 at home" in "".join(ann.ask("status"))
+    assert ann.ask("ships")[:-1] == ["All your ships are at home.\n"]
 finally:
     server.kill()
