@@ -126,6 +126,12 @@ This and the delivery of letters rely on the tables being in order. That's prove
 - Both act through the owner's own `build` and `ship` commands, so a route's ship is the one that `ship` would have sent.
 - Each ship leaves with its settlement's next voyage number, and turns for home with the same one. No letter frees a route but the homecoming with its number, and no command changes a route but by cancelling it. That those steps add up to never having two ships away is only tested.
 
+**The list of ships** (src/trips.stet, `Settlement.obey` and `Settlement.receive`)
+- A ship that leaves goes at the end of its settlement's list, with its star, its terms and the years that it leaves and lands. No other command changes the list. `status` counts that same list, and any ships from before there was one.
+- No letter changes what's listed of a ship but the answer with its voyage number, which makes it homebound, and the homecoming with that number, which takes just it off.
+- The load and the year that are noted are those of the ship that's sent home with that answer, and that year is after the answer arrives.
+- Each of those is about one step. That they add up over a whole game, and the lines that `ships` makes of the list, are only tested.
+
 **Keys**
 - `join` saves the hash of the key that it hands out, and `resume` opens only the star that's saved under a key's hash. No change gives a key to a star that's already settled, or moves or drops one.
 
@@ -151,6 +157,7 @@ This and the delivery of letters rely on the tables being in order. That's prove
 - That the built server's replies say what was done when its journals are damaged.
 - That nobody can tell routes or autobuild from play by hand. In long random games, a model types `ship` and `build` in a second galaxy, and every player has to get the same journal, offers, telescope and charts in both.
 - That routes and autobuild outlast restarts, simulated crashes and disk faults, and that a galaxy from before routes opens with its ships under way.
+- That `ships` has each ship that's away once, and comes true. In long random games, each year's list is checked against `status`, and against the journal once every ship is home. It also has to outlast restarts, simulated crashes and failed writes, and count the ships in galaxies that two earlier builds saved.
 - That the chart has the right letters and crossings, against a plain model.
 - That a line which `help` allows is read as a command, and that the store turns none away while its disk works. In long random games, the real server has to refuse just what a model of NOTES.md does.
 - The limits on joins, the economy, learning an invention from an accepted offer, the old colonies and the wording of reports.

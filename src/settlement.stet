@@ -85,6 +85,7 @@ pub fn Settlement.obey(edit self, command: Command, year: Year) -> List<Dispatch
   claim if fails refusal { (old self).has_cause(command, refusal) }
   claim if succeeds { @has_counted(old self, command) }
   claim if succeeds { @has_arranged(old self, command) }
+  claim if succeeds { @has_listed(old self, command, year) }
 
   // Goods are spent only on inventions and cities, and no command makes any.
   claim if succeeds and command is not :invent(_) | :build { @balances(old self, result) }
@@ -192,6 +193,19 @@ spec fn Settlement.has_counted(self, was: Settlement, command: Command) -> Bool 
     and @broadcast_wait == if command is :greet(none, _) { 5 } else { was.broadcast_wait }
 }
 
+// A ship that leaves goes at the end of the list, and no command changes the list otherwise.
+spec fn Settlement.has_listed(self, was: Settlement, command: Command, year: Year) -> Bool {
+  @unlisted_ships == was.unlisted_ships
+    and if command is :ship(to, gives, wants) {
+      @trips.last() is some(trip)
+        and identical(@trips, was.trips + [trip])
+        and trip == Trip { to, gives, wants, left: year, lands: trip.lands, voyage: @last_voyage }
+        and trip.lands == year + (stars.distance(@star, to) * @pace() + 1) / 2
+    } else {
+      identical(@trips, was.trips)
+    }
+}
+
 spec fn is_offer(outgoing: [Dispatch], to: Star, gives: Lot, wants: Lot, ship: Ship?) -> Bool {
   outgoing is [sent]
     and sent.to == to
@@ -221,7 +235,7 @@ pub fn Settlement.begin_year(edit self, year: Year) -> List<Dispatch> {
 
   // Each year brings a fresh transmitter, and the next broadcast a year nearer.
   claim @transmissions == 0 and @broadcast_wait == max(old @broadcast_wait - 1, 0)
-  claim @ships_away() == (old self).ships_away()
+  claim identical(@trips, old @trips) and @unlisted_ships == old @unlisted_ships
   claim @cities == old @cities and @last_voyage == old @last_voyage
   claim identical(@routes, old @routes) and @autobuilds == old @autobuilds
 

@@ -89,6 +89,15 @@ pub fn Settlement.receive(edit self, number: Int, letter: Letter) {
     == (old self).ships_away() - if letter.content is :homecoming(_, _) { 1 } else { 0 }
   claim @transmissions == old @transmissions and @broadcast_wait == old @broadcast_wait
 
+  // Only an answer or a homecoming changes the list of ships, and only for its own ship.
+  claim if letter.content is :homecoming(ship, _) {
+    @has_ended_trip(old self, ship.voyage)
+  } else {
+    @unlisted_ships == old @unlisted_ships
+      and @trips.size == old @trips.size
+      and every at, trip in old @trips { @trips[at].has_noted(trip, letter) }
+  }
+
   // No letter but its own ship's homecoming changes a route.
   claim @last_voyage == old @last_voyage and @routes.size == old @routes.size
   claim every at, route in old @routes {
@@ -139,6 +148,17 @@ fn Settlement.end_trip(edit self, voyage: Voyage?) {
     _ = @trips.remove(at)
   } else {
     @unlisted_ships -= 1
+  }
+}
+
+// Just the trip with that number has gone. If there was none, the ship was an unlisted one.
+spec fn Settlement.has_ended_trip(self, was: Settlement, voyage: Voyage?) -> Bool {
+  if every trip in was.trips { voyage != trip.voyage } {
+    identical(@trips, was.trips) and @unlisted_ships == was.unlisted_ships - 1
+  } else {
+    @unlisted_ships == was.unlisted_ships and any at, trip in was.trips {
+      voyage == trip.voyage and identical(@trips, was.trips[..at] + was.trips[at + 1..])
+    }
   }
 }
 
