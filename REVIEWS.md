@@ -26,9 +26,9 @@ The open question in NOTES.md still stands. I agree with the program's choice, s
 - **The largest loads:** 7,000 offers waiting at one star, 48 players sending the longest messages for 1,400 years, a return to 64,000 entries (1.5 s), and a chart across 39 light-years. Memory stayed under 200 MB.
 - **Odd lines:** extreme numbers, CRLF, tabs, invalid UTF-8, invisible names, lines of 2,048 and 2,049 bytes, a wrong key, HTTP, and a client that closes its sending side.
 - **The disk:** writes that fail and then recover, a log cut short, a second server on the same folder through a link, and an older build on this one's data.
-- **The proofs:** in a scratch copy, `stet prove` still passed with all eight of these slips at once. None is in the program, and I didn't run the tests on them.
+- **The proofs:** in a scratch copy, `stet prove` still passed with all eight of these slips at once. None is in the program. I ran the tests only on the second.
   - `standing accept` is read with its two sides swapped.
-  - `standing cancel` always removes the first instruction.
+  - `standing cancel` always removes the first instruction. Plain `stet test` passes with this too, so it needs a test. By hand, the real command removed the right one.
   - A broadcast is allowed a year after the last.
   - `status` leaves out unlisted ships.
   - A settlement ignores the answers that reach it.
