@@ -88,15 +88,19 @@ An entry is unconfirmed from when it's first pushed until you send a line on a c
 Those entries aren't pushed again. Entries that were never pushed are pushed on your return, and aren't in the notice. This outlasts a restart. After a crash, the notice may cover entries that you had confirmed, but each unconfirmed one is covered or pushed again. If a confirmation can't be saved, your line is still answered. In a galaxy that was saved before there were notices, entries that had been pushed count as confirmed.
 
 ## What's proved
-The proofs take the store's word for how its tables behave, and are about calls that don't panic.
+The proofs take the store's word for how its tables behave, and are about calls that don't panic. Each covers one step, such as a command, a letter or a star's yearly turn. Throughout, these are only tested:
+- That the steps add up over a whole game: no news comes early, no goods go missing, a route never has two ships away, and `ships` comes true.
+- That your line is read as you meant it, and that a reply's words and numbers are right.
+- That your settlement acts on every letter that reaches it. It's proved to keep any goods that they bring.
+- That an old colony or an empty star answers your ship and sends it home. An empty star is proved to send back any goods.
 
 **No early news** (src/locality.stet, `talk.attend`, and the limits in package.stet)
-- Take any two galaxies that agree on the year and on one star's settlement, government and journal. A command there gets the same reply or refusal in both, has the same effect and sends the same letters. So does that star's yearly turn, given the same arrivals and, if it has routes, the same light.
-- If the same light is reaching that star too, each query gets the same reply. That leaves out `journal`, and `chart` for a year that has come, since they read the disk.
-- Once a connection has a star, it asks only for that star's settlement, journal and telescope, and acts only there. That covers `journal`, `chart`, pushed lines and the notice. Before then, it reaches the galaxy only through `join` and `resume`. The limits cover the galaxy's methods and tables, but not a plain field that's made public, such as its count of letters.
-- Such a connection is sent the replies to its queries and commands just as they were worked out, with nothing added. Apart from those, it's sent only journal entries, the notice, and words about a typo, an outage or leaving. That a public field doesn't decide which of those are sent, or get into them, is only tested.
+- What a command does, sends and replies depends only on the year and on your own settlement and journal. A star's yearly turn also depends on the letters that arrive and, if it has routes, on the light that's reaching it.
+- A report depends only on the year, your own settlement and journal, and the light that's reaching you. For `journal` and `chart`, only the next rule is proved.
+- Once you've signed in, your connection reads only your star's settlement, journal and telescope, and acts only there. Before then, it can only `join` or `resume`.
+- Nothing is added to a reply. Apart from replies, you're sent only journal entries, the notice, and words about a typo, an outage or leaving.
+- Those last two rules wouldn't stop a programmer from making a field of the galaxy public, such as its count of letters, and leaking it outside a reply. Only tests look for that.
 - A command changes no settlement but its own, adds only to its own journal, and sends only letters from its own star. If it's refused, it changes nothing. A new year does nothing to a settlement or its journal but that star's own turn.
-- Each of those is about one step. That they add up to no early news over many years is only tested.
 
 **Letters**
 - A distance is the straight line, rounded up to whole light-years. A letter by light is due exactly that many years after it leaves, and goods are always later.
@@ -106,39 +110,38 @@ The proofs take the store's word for how its tables behave, and are about calls 
 
 **The telescope**
 - Each year's light shows each star's name, cities, inventions and instructions as that year ended, or that nobody lived there. Later years leave it unchanged until it has passed every star.
-- The telescope looks up another star's light from exactly as many years ago as it's distant.
+- The telescope looks up another star's light from exactly as many years ago as it's distant. That no star is left out of what you and your routes see is only tested.
 
-This and the delivery of letters rely on the tables being in order. That's proved of a new galaxy and of every change to one, and isn't checked when saved data is loaded.
+The telescope and the delivery of letters rely on light and letters being filed under the right years. That's proved of a new galaxy and of every change to one, and isn't checked when saved data is loaded.
 
 **Standing instructions**
-- They accept only terms that one of them allows for that sender, only if the settlement can pay and still has what it was to keep, and never for an invention that it knows. They decline only if one of them says to, and the first that applies decides.
+- They accept only terms that one of them allows for that sender, only if the settlement can pay and still has what it was to keep, and never to get an invention that it already knows. They decline only if one of them says to, and the first that applies decides.
 - Each year, every waiting offer lapses or is put to the settlement's own instructions, with its stock and inventions as they are at that moment. The verdict is what's carried out and sent. That the oldest offer goes first is only tested.
-- So a player's yearly turn never accepts worse terms than they set, and never changes their instructions.
+- So a player's yearly turn never accepts worse terms than they set, and never changes their instructions. That `standing` adds the instruction that you gave is only tested. That `standing cancel` removes the right one of several is neither proved nor tested.
 
 **Goods**
 - No command makes goods, and only inventing and building use them up. In a yearly turn, a player's goods change only by what ships bring and take, by a harvest of their own star's good, and by the cost of a city that's built.
-- A ship turns for home with the price if it was accepted, and otherwise with its cargo. An empty star sends each cargo that's offered there back to the star that it came from. The total over a whole game is only tested.
+- A ship turns for home with the goods that it asked for if its offer was accepted, and otherwise with its cargo.
 
 **Routes and autobuild** (src/steward.stet and src/routes.stet)
 - A player's turn does standing instructions, then autobuild, and then tries each route once, in the order that they were made. Routes are given just their own settlement and what its telescope shows that year.
 - Autobuild adds one city exactly if it's on and the city can be afforded, at the usual cost, and changes nothing else.
 - A route sends one ship exactly if its last is home, its stock is under `until`, it can load without going under `keep`, the fleet has room and it sees a buyer. The ship has the route's terms, and no buyer is nearer. That ties are alphabetical, and which reason `routes` gives, are only tested.
 - Both act through the owner's own `build` and `ship` commands, so a route's ship is the one that `ship` would have sent.
-- Each ship leaves with its settlement's next voyage number, and turns for home with the same one. No letter frees a route but the homecoming with its number, and no command changes a route but by cancelling it. That those steps add up to never having two ships away is only tested.
+- No letter frees a route to send again but its own ship's homecoming, and no command changes a route but by cancelling it.
 
 **The list of ships** (src/trips.stet, `Settlement.obey` and `Settlement.receive`)
-- A ship that leaves goes at the end of its settlement's list, with its star, its terms and the years that it leaves and lands. No other command changes the list. `status` counts that same list, and any ships from before there was one.
-- No letter changes what's listed of a ship but the answer with its voyage number, which makes it homebound, and the homecoming with that number, which takes just it off.
-- The load and the year that are noted are those of the ship that's sent home with that answer, and that year is after the answer arrives.
-- Each of those is about one step. That they add up over a whole game, and the lines that `ships` makes of the list, are only tested.
+- A ship that leaves goes at the end of its settlement's list, with its star, its terms and the years that it leaves and lands. No other command changes the list. That `ships` and `status` show the same ships as away is only tested.
+- No letter changes a ship's line but its own answer, which makes it homebound, and its own homecoming, which takes it off the list.
+- A homebound ship is listed with the load that it was sent home with and the year that it's due, which is later than its answer arrives.
 
 **Keys**
 - `join` saves the hash of the key that it hands out, and `resume` opens only the star that's saved under a key's hash. No change gives a key to a star that's already settled, or moves or drops one.
 
 **Replies**
-- Once a command has been carried out or refused, its reply is sent unless the connection fails, even if the journal then can't be read. That the reply's words are true is only tested.
-- Once a line has been read as a command, it gets `ok`, its settlement's refusal or word that the server couldn't save. A settlement refuses only for a reason that NOTES.md gives for that command, and that's true of it.
-- Only greetings, offers and broadcasts count toward the year's five messages, and that count starts again each year. A broadcast puts off the next for five years, and a place in the fleet is taken only by a ship, until it comes home.
+- Once a command has been carried out or refused, its reply is sent unless the connection fails, even if the journal then can't be read.
+- Once a line has been read as a command, it gets `ok`, its settlement's refusal or word that the server couldn't save. A settlement refuses only for a true reason that NOTES.md gives for that command.
+- Only greetings, offers and broadcasts count toward the year's five messages, and that count starts again each year. A broadcast puts off the next for five years, and a place in the fleet is taken only by a ship, until it comes home. That a command over one of those limits is refused is only tested.
 
 **The chart**
 - Two letters in opposite directions count as crossed exactly if they were in flight together. Finding and drawing them is only tested.
