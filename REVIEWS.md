@@ -1,5 +1,34 @@
 # Reviews
 
+## 2027-01-07, second review, of f6732ef
+One small bug, in an unusual kind of trade. I found no early news, lost letter or lost goods. The code hasn't changed since the review below, so its bug and its questions are still open.
+
+### Bug: `keep` holds back a trade that would leave more than the reserve
+It takes an instruction with the same good on both sides, which `standing` and `ship` both allow.
+1. Ann and Bob are at ice stars. Wait until Ann's store is full, at 200 ice.
+2. Ann types `standing accept 10 ice for 5 ice keep 200`.
+3. Bob types `ship STAR 10 ice for 5 ice`, naming her star.
+
+**The right answer** is that the offer is accepted as it arrives. `help` says that `keep 50` means "unless it would leave you under 50", and this trade would leave her 205 ice.
+
+**The program** leaves the offer waiting for 30 years, until it lapses, and the ship takes its cargo home. With `keep 196` it lapses too. With `keep 195` it's accepted, and she has 205 ice. No goods are lost.
+
+### For the owner to decide
+NOTES.md gives none of these three, and each could be what you want.
+- **Should a script's last line be dropped if it has no newline?** I sent `rename Cut` with no newline, and closed the sending side. Nothing was done, and there was no reply. That's safe for a line that was cut short, but only the missing `ok` tells the player.
+- **Should half a line end a signed-in connection?** I sent `sta` and nothing more. Five minutes later came `bye: you were silent for too long`. NOTES.md has that limit only before signing in. A player who sent nothing at all stayed connected.
+- **Should an instruction's `keep` stop at a million?** `standing accept 2 ice for 3 ore keep 1000001` gets `no: an amount is from 1 to 1000000`. Rule 10 allows only the refusals that are listed, and this limit is listed only for lots and routes.
+
+### What I tried
+All but the clock was on the built server.
+- **Reports against a model of my own:** up to 24 players for 2,500 years. It checked 80,000 telescope views, 5,500 surveys and their scores, 4,000 charts, and the list of instructions through 4,000 additions and cancellations. All matched.
+- **Old colonies:** in that game, they answered 4,000 greetings and sent 1,000 ships home. Each reign that I could time lasted 60 to 140 years.
+- **Time:** restarts with a different `--year`, a paused process and, in a simulation, a clock that's set forward an hour, or back by up to a year. Time neither stalled nor raced to catch up. A restart after a long stop begins one year at once, as a test expects.
+- **One player crowding the rest:** floods of commands and reports on 200 connections, 8,000 connections on one key, a full server, and a client that stops reading. Years kept their pace, and the slowest reply to another player took about a second. The client that was cut off got every entry on its return.
+- **The data folder:** copies made while busy, and a backup restored over it, all opened. Missing, cut or mismatched files were refused at the start. When it was removed or replaced in use, commands got `no:`. A folder with someone else's files was refused, and they were kept.
+- **Starting and stopping:** 40 signals around the first start, 25 stops amid eight players' commands, and a handover to a second server. At those stops, just the commands that got `ok` were saved.
+- **Joining and odd input:** 60 joins at once from three addresses, 300 wrong keys, joined emoji, Unicode spaces, direction marks, and the server's own output typed back to it.
+
 ## 2027-01-07, of 9a64af1
 One small bug, and two gaps for the owner to decide. I found no early news, lost letter or lost goods.
 
