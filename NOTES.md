@@ -1,7 +1,7 @@
 # Notes
 
 ## Open questions
-- **Is it all right that `ships` says `homebound` later than its ticket asks?** The ticket has it from the year that a ship turns for home, but that would tell me of a sale, a refusal or an empty star before the light could, against rule 1. So the line stays `awaiting an answer` until the answer reaches me. A ship that's sold at Hamal in 412, 4 light-years away, is `homebound` from 416. All of the ticket's cases hold either way.
+None.
 
 ## Rules that must always hold
 1. Nothing that I'm shown, whether a report, a refusal or a score, depends on an event whose light hasn't reached my star.
@@ -24,14 +24,14 @@
 ## Other rules
 - A year's letters arrive as it begins. Then comes the harvest, then lapses and standing instructions, oldest offer first, then autobuild, then routes in number order, and then what owners do. A star's light for a year shows it as that year ended.
 - Time stands still while the server is down or can't save. A new galaxy opens in year 400.
-- Journals are kept for good, and time stops while the disk is full.
+- Journals are kept for good, and time stops while the disk is full. Damaged journals may stop time for everyone.
 - A newcomer is at no star, and may be told that every star is settled, or that their address has founded its share. They can't pick a star, and names needn't be unique.
 - One person may hold two settlements. The rules above are about what the server tells each settlement, and not how quickly a busy server replies.
 - A settlement lasts for good, even if its key is lost or never used, so a galaxy takes 48 players in all.
 - A message goes to a star, not to a player. Whoever has settled there by then hears it. At an empty star it goes unheard, and a ship turns round and reports that by light.
 - An entry's line is pushed to each of its owner's connections, or on their return. After a crash the last lines may be shown again, under the same numbers.
 - A line confirms only what had been sent when it reached the server, so one that's piped in with `resume` confirms nothing. A line that's too long confirms like any other. A push or a confirmation that can't be saved still counts until the server stops.
-- A settlement sends five greetings, offers or broadcasts a year, and broadcasts are five years apart. Answers and ships don't count toward those. It has three ships at first, and up to 20 standing instructions and ten routes. A name has up to 24 characters, a message 400, and a lot a million goods.
+- A settlement sends five greetings, offers or broadcasts a year, and broadcasts are five years apart. Answers and ships don't count toward those. It has three ships at first, and up to 20 standing instructions and ten routes. A name has up to 24 characters, a message 400, and a lot a million goods. A standing instruction's `keep` is from 1 to a million.
 - A command is refused if it would go over those limits, or if:
   - it sends to its own star, or makes a route there
   - it spends, offers, ships or pays what the settlement doesn't have, though making a route needs no stock
@@ -48,6 +48,7 @@
 - `until` counts only what's in store, and not what ships are bringing. A route's `keep` holds back only that route.
 - An old colony can be a buyer, but has no routes or autobuild of its own.
 - Autobuild first builds in the year after it's turned on, and may spend what a route would have loaded. Its owner can still `build` by hand in the same year.
+- `ships` says `homebound` only once the answer has reached me, however long ago the ship turned.
 - Ships that were away when a galaxy was upgraded to have `ships` are only counted, until each comes home. If no others are away, `Not listed: N` is the whole list.
 - A full store stops the harvest, but never turns away a ship's goods.
 - A telescope shows a settlement's name, cities, inventions and instructions, but not its stock or any ship.
@@ -55,4 +56,4 @@
 - An old colony's government lasts 60 to 140 years, and answers one star's greeting a year. Its successor answers any that are still waiting. It also writes once to the last three stars that were answered, and may send them a ship.
 - If a journal can't be read from the disk, `journal` and `chart` are refused. If a new entry can't, the connection is closed, after the reply to any command. A command that itself meets a damaged file does nothing, and its connection is reset.
 - Only a join that founds a settlement, or may have, counts toward its address's limit. The limit needn't outlast a restart or see through a tunnel.
-- Before signing in, a wrong key, a refused join, a line that isn't a command or five minutes' silence closes the connection. A line of over 2,048 bytes always does.
+- Before signing in, a wrong key, a refused join, a line that isn't a command or five minutes' silence closes the connection. A line of over 2,048 bytes always does, and so does half a line and then five minutes' silence.

@@ -11,6 +11,10 @@ Before you run a server for others, know that:
 - **Stars are never freed.** A settlement lasts for good, even if its key is never used. A client that sends `join` and hangs up takes one of the 48 stars.
 - **The limit on joins is easy to get round, or to hit.** A restart forgets the counts, and everyone who comes through one tunnel shares one address's limit.
 - **Journals can fill the disk.** They're kept for good, and time stops while the disk is full. One player who sends the longest messages as often as allowed, in a full galaxy, writes about half a gigabyte of text a day.
+- **Damaged journals may stop time for everyone.** Players still get `ok`, but the year stands still, and the log says `"new year" is stuck`. A restart doesn't mend that, so keep copies of the data folder, made while the server is stopped. To recover:
+  1. Stop the server, and find the `.table` file that the log says is damaged.
+  2. Put a good copy of that file in the data folder's store/, and start the server. Nothing is lost.
+  3. If no copy has a file of that name, replace the whole data folder with your latest good copy, which loses all that has happened since. With no copy at all, begin a new galaxy in an empty folder.
 - **An upgrade is one-way.** This build opens an older build's galaxy, but not the other way round, so back it up first.
 
 ## Playing

@@ -142,6 +142,16 @@ test "a player's typo doesn't close the connection" {
   })
 }
 
+test "half a line and five minutes' silence close my connection, but silence alone doesn't" {
+  with_slow_server(() => {
+    (ann, bo) = (join("Ann"), join("Bo"))
+    expect write_bytes(ann.connection, "sta", 4m + 50s).bytes().is_empty()
+    wait(20s)
+    expect ann.listen() == "bye: you were silent for too long\n"
+    expect bo.send("") == "ok, year 400\n"
+  })
+}
+
 test "one address can't take every star" {
   with_server(() => {
     for i in 0..8 { _ = join("Player {i}") }

@@ -285,3 +285,11 @@ test "instructions are listed as they were typed, and a muddled one isn't guesse
 
   expect report(galaxy, :sol, "standing") == ["1. {rule}"]
 }
+
+test "an instruction's `keep` is from 1 to a million" {
+  var galaxy = settled([:sol])
+  line = "standing accept 2 ice for 3 ore keep"
+  expect enter(edit galaxy, :sol, "{line} {each(1, 1_000_000)}") == "ok, year 0\n"
+  expect enter(edit galaxy, :sol, "{line} {each(0, 1_000_001)}")
+    == "no: an amount is from 1 to 1000000\n"
+}
