@@ -1,4 +1,5 @@
 // These tests run the real main on a simulated network, disk and clock.
+import net
 import random
 import tasks
 import server/scenarios {
@@ -21,6 +22,22 @@ fn with_server(scenario: fn()) {
 // Sends a line on the named connection, which stays open, and returns what comes back.
 fn send(connection: Str, line: Str) -> Text {
   write_bytes(connection, "{line}\n", 1s).bytes().utf8_lossy()
+}
+
+// Sends a script on a new connection, closes the sending side, and returns all that comes back.
+fn pipe(script: [u8]) -> Text {
+  socket = net.connect("127.0.0.1", scenarios.port)
+  var output = List<u8>()
+  _ = tasks.all(
+    () => {
+      while Net.read(socket, edit output, 64 << 10) is :ok(_) {}
+    },
+    () => {
+      _ = Net.write(socket, script)
+      Net.shutdown(socket)
+    },
+  )
+  output.utf8_lossy()
 }
 
 // Waits for the whole reply, since a busy server may pause after its banner.
@@ -425,6 +442,30 @@ test "a line that I typed before an entry was pushed doesn't confirm it" {
     wait(20s)
     expect pushed_in(ann.listen()) == [1]
     expect covered_by(notice_in(ann.resume().1)) == [1]
+  })
+}
+
+test "a long script doesn't clear the notice, but a line that I type after reading it does" {
+  lines = each(579, 580, 5_000)
+  with_ann_and_bo((ann, _) => {
+    expect pushed_in(ann.send("greet sol hi")) == [1]
+    close(ann.connection)
+    expect pipe("resume {ann.key}\n" + "status\n".repeat(lines)).count("\nok, ") == 1 + lines
+
+    (returned, welcome) = ann.resume()
+    expect notice_in(welcome)
+      == "Entry 1 was sent since you last typed a line. If you missed it, see `journal 1`.\n"
+    _ = returned.send("")
+    expect notice_in(returned.resume().1) == ""
+  })
+}
+
+test "a script of long greetings confirms none of its own entries" {
+  with_ann_and_bo((ann, _) => {
+    close(ann.connection)
+    _ = pipe("resume {ann.key}\n" + "greet sol {"あ".repeat(300)}\n".repeat(5) + "quit\n")
+    expect notice_in(ann.resume().1)
+      == "Entries 1 to 5 were sent since you last typed a line. If you missed them, see `journal 1`.\n"
   })
 }
 

@@ -1,9 +1,9 @@
 #!/usr/bin/env python3
 # Checks the notice on real sockets and a real disk, with a player who's quicker than its saves.
-import re, socket, sys
+import re, sys
 
 sys.dont_write_bytecode = True
-from playing import Client, port, start
+from playing import Client, pipe, start
 
 
 def notice(client):
@@ -13,14 +13,6 @@ def notice(client):
 def notice_of(number):
     return (f"Entry {number} was sent since you last typed a line. "
             f"If you missed it, see `journal {number}`.\n")
-
-
-def pipe(text):
-    """Sends all of its lines and ends its input before reading, as `nc -N` would."""
-    with socket.create_connection(("127.0.0.1", port), timeout=60) as pipe:
-        pipe.sendall(text.encode())
-        pipe.shutdown(socket.SHUT_WR)
-        return pipe.makefile(encoding="utf-8").read()
 
 
 server = start("24h")
@@ -47,5 +39,10 @@ try:
         replies = pipe(f"{resume}\ngreet sol Hello\n" + "\n" * 1_000)
         assert replies.count("ok, year 400\n") == 1_002 and replies.count("\n#5 ") == 1
         assert notice(Client(resume)) == notice_of(5)
+
+        # Nor does a longer script, even one that's more than the system's buffers hold.
+        lines = [579, 580, 5_000, 200_000][player % 4]
+        assert pipe(f"{resume}\n" + "status\n" * lines).count("\nok, ") == 1 + lines
+        assert notice(Client(resume)) == notice_of(5), f"{lines} lines cleared the notice"
 finally:
     server.kill()

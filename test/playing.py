@@ -1,5 +1,5 @@
 # What the scripts in this folder share: starting the built server, and talking to it.
-import os, socket, subprocess
+import os, socket, subprocess, threading
 
 PLAYERS, WORDS = 48, "\U0001f52d" * 399
 port = int(os.environ["PORT"])
@@ -11,6 +11,17 @@ def start(year):
          "--joins-per-day", "99"], stdout=subprocess.PIPE)
     assert server.stdout.readline().startswith(b"listening"), "the server didn't start"
     return server
+
+
+def pipe(text):
+    """Sends all of `text` and ends its input, whatever the replies, as `nc -N` would."""
+    with socket.create_connection(("127.0.0.1", port), timeout=60) as connection:
+        def write():
+            connection.sendall(text.encode())
+            connection.shutdown(socket.SHUT_WR)
+
+        threading.Thread(target=write, daemon=True).start()
+        return connection.makefile(encoding="utf-8").read()
 
 
 class Client:
