@@ -27,16 +27,18 @@ fn send(connection: Str, line: Str) -> Text {
 // Sends a script on a new connection, closes the sending side, and returns all that comes back.
 fn pipe(script: [u8]) -> Text {
   socket = net.connect("127.0.0.1", scenarios.port)
-  var output = List<u8>()
-  _ = tasks.all(
-    () => {
-      while Net.read(socket, edit output, 64 << 10) is :ok(_) {}
-    },
+  tasks.all(
+    () => read_to_end(socket),
     () => {
       _ = Net.write(socket, script)
       Net.shutdown(socket)
     },
-  )
+  ).0
+}
+
+fn read_to_end(socket: net.Conn) -> Text {
+  var output = List<u8>()
+  while Net.read(socket, edit output, 64 << 10) is :ok(_) {}
   output.utf8_lossy()
 }
 
@@ -604,6 +606,60 @@ test "however I come and go, the notice has just the entries that I haven't conf
     inbox.come_back("Ann at last", ann.key, [])
     latest = pushed_in(send("Ann at last", "journal")).last() else panic("the journal is empty")
     expect inbox.pushed.keys().sorted() == List.filled_by(latest, i => i + 1)
+  })
+}
+
+// Up to 40 KB, in any mix of short and long lines.
+fn random_script(edit dice: random.Rng) -> List<Text> {
+  (size, widest) = (dice.below(pick(edit dice, [3_000, 9_000, 40_000])), dice.below(2_000))
+  var lines = List<Text>(), used = 0
+  while used <= size {
+    line = pick(edit dice, ["", "hlep", "greet sol Hi"]) + " ".repeat(dice.between(0, widest))
+    used += line.size + 1
+    lines.push(line)
+  }
+
+  lines
+}
+
+test "however long a script is, it confirms just what had been sent before it" {
+  set_time_limit(120s)
+  var dice = random.new(u64(each(0..8))), inbox = Inbox {}
+  with_players_at([:achernar], 1h, () => {
+    ann = join("Ann")
+    for step in 0..10 {
+      connection = "Ann {step}"
+      inbox.come_back(connection, ann.key, random_script(edit dice).map(line => line[..]))
+      for _ in 0..dice.below(3) {
+        inbox.type_lines(connection, random_script(edit dice).map(line => line[..]))
+      }
+
+      close(connection)
+      wait(1h, jumps: 1)  // She can send five more greetings.
+    }
+  })
+}
+
+// The network holds 64 KB that she hasn't read, which is under 41 of these entries.
+test "a line that comes while a push is held up confirms nothing that was still to be sent" {
+  entries = each(45, 100, 130)
+  with_ann_and_bo((ann, bo) => {
+    close(ann.connection)
+    for _ in 0..entries / 5 {
+      _ = bo.send("greet achernar {"🔭".repeat(400)}\n".repeat(5))
+      wait(1m)
+    }
+
+    wait(4m)
+    socket = net.connect("127.0.0.1", scenarios.port)
+    for line in ["resume {ann.key}", "quit"] {
+      socket.add("{line}\n")
+      wait(1s)
+    }
+
+    expect pushed_in(read_to_end(socket)).size == entries
+    missed = covered_by(notice_in(ann.resume().1))
+    expect missed.has(41) and missed.has(entries)
   })
 }
 
