@@ -30,7 +30,7 @@ None.
 - A settlement lasts for good, even if its key is lost or never used, so a galaxy takes 48 players in all.
 - A message goes to a star, not to a player. Whoever has settled there by then hears it. At an empty star it goes unheard, and a ship turns round and reports that by light.
 - An entry's line is pushed to each of its owner's connections, or on their return. After a crash the last lines may be shown again, under the same numbers.
-- A line confirms only what had been sent when it reached the server, so one that's piped in with `resume` confirms nothing. A line that's too long confirms like any other. A push or a confirmation that can't be saved still counts until the server stops.
+- A line confirms only what had been sent when it reached the server, so one that's piped in with `resume` confirms nothing, however long the script. Where the server can't tell which came first, the line doesn't confirm that entry. A line that's too long confirms like any other. A push or a confirmation that can't be saved still counts until the server stops.
 - A settlement sends five greetings, offers or broadcasts a year, and broadcasts are five years apart. Answers and ships don't count toward those. It has three ships at first, and up to 20 standing instructions and ten routes. A name has up to 24 characters, a message 400, and a lot a million goods. A standing instruction's `keep` is from 1 to a million.
 - A command is refused if it would go over those limits, or if:
   - it sends to its own star, or makes a route there

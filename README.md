@@ -91,6 +91,11 @@ An entry is unconfirmed from when it's first pushed until you send a line on a c
 
 Those entries aren't pushed again. Entries that were never pushed are pushed on your return, and aren't in the notice. This outlasts a restart. After a crash, the notice may cover entries that you had confirmed, but each unconfirmed one is covered or pushed again. If a confirmation can't be saved, your line is still answered. In a galaxy that was saved before there were notices, entries that had been pushed count as confirmed.
 
+A line confirms only what had been sent when it reached the server, so a script that's piped in with `resume` confirms nothing, however long it is. That has these limits:
+- If more than 2,048 bytes of yours are waiting when an entry is sent, the server may not be able to tell which lines came first. Then none of them confirms that entry. One that you type after the last reply does.
+- The server knows when a line arrives, and not when you sent it. If a script pauses or the network is slow, the lines that arrive later confirm what was sent meanwhile.
+- Replies have to be read. A script of megabytes stalls if you read nothing until it has all been sent, and is cut off after a minute.
+
 ## What's proved
 The proofs take the store's word for how its tables behave, and are about calls that don't panic. Each covers one step, such as a command, a letter or a star's yearly turn. Throughout, these are only tested:
 - That the steps add up over a whole game: no news comes early, no goods go missing, a route never has two ships away, and `ships` comes true.
@@ -160,7 +165,7 @@ The telescope and the delivery of letters rely on light and letters being filed 
 - That what `join` and `resume` say gives nothing away, apart from the two refusals that NOTES.md allows a newcomer. The real server is run with and without distant strangers, and has to send a player the same bytes on joining, on returning and in pushed lines.
 - That no detour is quicker than the straight line, for every three stars.
 - That each letter arrives exactly once through simulated crashes and disk faults, and on the built server with every star settled.
-- That the notice has just the unconfirmed entries. The real server is checked against a model over random comings and goings, and through simulated crashes and disk faults.
+- That the notice has just the unconfirmed entries. The real server is checked against a model over random comings and goings and scripts of any shape, and through simulated crashes and disk faults.
 - That the built server's replies say what was done when its journals are damaged.
 - That nobody can tell routes or autobuild from play by hand. In long random games, a model types `ship` and `build` in a second galaxy, and every player has to get the same journal, offers, telescope and charts in both.
 - That routes and autobuild outlast restarts, simulated crashes and disk faults, and that a galaxy from before routes opens with its ships under way.

@@ -14,15 +14,18 @@ const entries_per_write = 100
 pub type Feed {
   pub readonly star: Star,
   pub readonly shown: Int,  // The latest entry that it has been told of, by a push or the notice.
-  // For each line that's waiting to be read, what `shown` was when it came.
+  // For each line that's been seen waiting to be read, the latest entry that it can confirm.
   typed_ahead: Deque<Int> = Deque(),
+  // The same for any other line: what `shown` was when the socket was last found to be empty.
+  shown_when_quiet: Int = 0,
 }
 
 // Sends the notice, if any entries are unconfirmed.
 pub fn open(edit connection: listener.Connection, star: Star) -> Feed {
   progress = Latest.advance(star, database.state().journals.progress(star))
   var feed = Feed { star, shown: progress.confirmed }
-  feed.send(edit connection, reports.notice(progress), progress.shown)
+  notice = reports.notice(progress)
+  if notice != "" { feed.send(edit connection, notice, progress.shown) }
   feed
 }
 
@@ -42,18 +45,30 @@ pub fn Feed.show_news(edit self, edit connection: listener.Connection) {
   }
 }
 
-// Sends `text`, which tells of the entries up to the one numbered `last`.
-fn Feed.send(edit self, edit connection: listener.Connection, text: Str, last: Int) {
-  // A line that has come already was typed too soon to confirm these.
-  for _ in @typed_ahead.size..count_waiting_lines(edit connection) {
-    @typed_ahead.push_back(@shown)
-  }
-
-  connection.send(text)
+// Sends `lines`, which tell of the entries up to the one numbered `last`.
+fn Feed.send(edit self, edit connection: listener.Connection, lines: [u8], last: Int) {
+  // The last newline is held back while the input is looked at. A look before the lines would miss
+  // what comes as they're sent, and one after them would take a quick answer for an early line.
+  connection.send(lines[..lines.size - 1])
   connection.flush()
   @shown = last
+  for _ in @typed_ahead.size..count_waiting_lines(edit connection) {
+    @typed_ahead.push_back(@shown_when_quiet)
+  }
+
+  @note_if_quiet(connection)
+  connection.send(lines[lines.size - 1..])
+  connection.flush()
 }
 
+// If the socket is empty, whatever comes from it later came after all that has been sent.
+fn Feed.note_if_quiet(edit self, connection: listener.Connection) {
+  if @shown_when_quiet < @shown and Net.peek(connection.socket) is :quiet {
+    @shown_when_quiet = @shown
+  }
+}
+
+// This reads only a little way ahead, so more lines may be waiting in the socket.
 fn count_waiting_lines(edit connection: listener.Connection) -> Int {
   while connection.buffered_size() <= max_line_size and Net.peek(connection.socket) is :has_input {
     connection.fill_buffer() catch _ { break }  // The next read will meet the same end.
@@ -64,10 +79,13 @@ fn count_waiting_lines(edit connection: listener.Connection) -> Int {
   input.count(byte => byte == '\n') + if unfinished.size > max_line_size { 1 } else { 0 }
 }
 
-// Call this once for each line that's read.
-pub fn Feed.confirm(edit self) {
-  number = @typed_ahead.pop_front() else @shown
+// Call this once for each line that's read, before replying to it.
+pub fn Feed.confirm(edit self, connection: listener.Connection) {
+  number = @typed_ahead.pop_front() else @shown_when_quiet
   _ = Latest.advance(@star, Progress { shown: number, confirmed: number })
+
+  // The socket can be empty for a moment in the middle of a script, so the buffer has to be too.
+  if connection.buffered_size() == 0 { @note_if_quiet(connection) }
 }
 
 // If this fails, the next call tries again.

@@ -145,9 +145,14 @@ spec fn is_for_player(text: [u8]) -> Bool {
   (any ask(_, _) returned reply { text == reply.bytes })
     or (any carry_out(_, _) returned reply { text == reply.bytes })
     or (any describe_mistake(_) returned reply { text == reply.bytes })
-    or (any reports.entries(_) returned lines { text == lines.bytes })
-    or (any reports.notice(_) returned line { text == line.bytes })
+    or (any reports.entries(_) returned lines { is_part_of(text, lines) })
+    or (any reports.notice(_) returned line { is_part_of(text, line) })
     or text == "bye\n".bytes
+}
+
+// A feed sends its last newline by itself.
+spec fn is_part_of(text: [u8], lines: [u8]) -> Bool {
+  lines.size > 0 and (text == lines[..lines.size - 1] or text == lines[lines.size - 1..])
 }
 
 type Outcome = answered | quit | news_came
@@ -164,12 +169,12 @@ fn answer_next_line(
   news = database.watch(galaxy => galaxy.journals.size(star) > shown)
   connection.mark_idle()
   typed = connection.read_line_or(max_line_size, news.key, () => news.is_due()) catch :too_long {
-    feed.confirm()
+    feed.confirm(connection)
     fail listener.EndReason.too_long
   }
 
   line = typed else return :news_came
-  feed.confirm()
+  feed.confirm(connection)
   request = protocol.parse(line.utf8_lossy()) catch mistake {
     connection.send(describe_mistake(mistake))
     return :answered
