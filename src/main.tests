@@ -690,6 +690,65 @@ test "whatever fails, an entry that I haven't confirmed is pointed out or pushed
   })
 }
 
+// ## An entry that can't be read
+
+// This is `main`, but reads of the journal of the star in UNREADABLE fail.
+fn main_with_damage() -> u8 {
+  options = cli.read<Options>("greetings") catch _ { return 2 }
+  var opened = saved_state_disk.open_in(database, "data") catch _ { return 1 }
+  if Env.get("UNREADABLE") is some(star) and star != "" { opened.fail_reads(star) }
+  with saved_state.Store = edit opened {
+    database.upkeep().run(() => serve(options)) catch _ { return 1 }
+  }
+
+  0
+}
+
+// As in `with_ann_and_bo`. `set_damage` can be called here.
+fn with_fragile_journal(scenario: fn(Player, Player)) {
+  with Random = LoadedDice { stars: [:achernar, :hamal] } {
+    scenarios.run(
+      main_with_damage,
+      settings: ["--listen", "127.0.0.1:8090", "--year", "1m"],
+      () => scenario(join("Ann"), join("Bo")),
+    )
+  }
+}
+
+// Damages or mends Ann's journal, while the server is stopped.
+fn set_damage(is_damaged: Bool) {
+  send_sigterm()
+  start(["UNREADABLE={if is_damaged { "achernar" } else { "" }}"])
+}
+
+fn cannot_send(first: Int) -> Text {
+  "Entries from {first} on can't be sent now, because the server can't read your journal.\n"
+}
+
+test "if my entries can't be read, I'm told once and can play, and get them when they can be" {
+  with_fragile_journal((ann, bo) => {
+    close(ann.connection)
+    _ = bo.send("greet achernar Hello\ngreet achernar Again")
+    wait(5m)
+    set_damage(true)
+    (returned, welcome) = ann.resume()
+    expect notice_in(welcome) == "" and welcome.ends_with("\nok, year 405\n{cannot_send(1)}")
+
+    // Nothing more is tried or logged while she only listens.
+    listening = scenarios.checkpoint()
+    wait(5m)
+    expect returned.listen() == "" and listening.log_lines() == []
+    expect returned.send("rename Back") == "ok, year 410\n"
+    status = returned.send("status")
+    expect status.starts_with("settlement   Back at ") and status.ends_with("\nok, year 410\n")
+    expect returned.send("journal") == "no: the server can't read your journal now\n"
+
+    set_damage(false)
+    (_, welcome_again) = returned.resume()
+    expect notice_in(welcome_again) == "" and pushed_in(welcome_again) == [1, 2]
+  })
+}
+
 // ## While I'm away
 
 // Ann's route sends its first ship in year 404, and has enough in 452.
