@@ -749,6 +749,41 @@ test "if my entries can't be read, I'm told once and can play, and get them when
   })
 }
 
+// Returns Ann's replies, when her entry 1 is unconfirmed and her entry 2 hasn't been pushed.
+fn replies_with_an_entry_waiting(is_damaged: Bool) -> List<Text> {
+  var replies = List<Text>()
+  with_fragile_journal((ann, bo) => {
+    _ = ann.send("greet hamal Hello")
+    close(ann.connection)
+    _ = bo.send("greet achernar Hello")
+    wait(5m)
+    set_damage(is_damaged)
+    (returned, welcome) = ann.resume()
+    expect covered_by(notice_in(welcome)) == [1]
+    expect welcome.ends_with(cannot_send(2)) == is_damaged
+    for (line, _) in looks + deeds {
+      if line.words().first()
+          is not some("journal" | "chart" | "greet" | "broadcast" | "offer" | "ship") {
+        replies.push(returned.send(line))
+      }
+    }
+
+    replies.push(write_bytes(returned.connection, "sta", 6m).bytes().utf8_lossy())
+
+    // Her lines confirmed what the notice covered, and nothing that was never pushed.
+    set_damage(false)
+    (_, welcome_again) = returned.resume()
+    expect notice_in(welcome_again) == ""
+    expect pushed_in(welcome_again).has(2) == is_damaged
+  })
+
+  replies
+}
+
+test "every line that doesn't need my journal is answered as if it could be read" {
+  expect replies_with_an_entry_waiting(true) == replies_with_an_entry_waiting(false)
+}
+
 // ## While I'm away
 
 // Ann's route sends its first ship in year 404, and has enough in 452.
