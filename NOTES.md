@@ -54,6 +54,7 @@ None.
 - A telescope shows a settlement's name, cities, inventions and instructions, but not its stock or any ship.
 - A chart draws the latest 12 letters. One that leaves in the year that another arrives hasn't crossed it.
 - An old colony's government lasts 60 to 140 years, and answers one star's greeting a year. Its successor answers any that are still waiting. It also writes once to the last three stars that were answered, and may send them a ship.
-- If a journal can't be read from the disk, `journal` and `chart` are refused. If a new entry can't, the connection is closed, after the reply to any command. A command that itself meets a damaged file does nothing, and its connection is reset.
+- If a journal can't be read from the disk, `journal` and `chart` are refused. A command that itself meets a damaged file does nothing, and its connection is reset.
+- If entries can't be read for pushing, my connection stays open, is told so once, and is pushed nothing more. They're read 100 at a time, so some that come before the damage may be held back too.
 - Only a join that founds a settlement, or may have, counts toward its address's limit. The limit needn't outlast a restart or see through a tunnel.
 - Before signing in, a wrong key, a refused join, a line that isn't a command or five minutes' silence closes the connection. A line of over 2,048 bytes always does, and so does half a line and then five minutes' silence.

@@ -96,6 +96,12 @@ A line confirms only what had been sent when it reached the server, so a script 
 - The server knows when a line arrives, and not when you sent it. If a script pauses or the network is slow, the lines that arrive later confirm what was sent meanwhile.
 - Replies have to be read. A script of megabytes stalls if you read nothing until it has all been sent, and is cut off after a minute.
 
+If the server can't read the entries that it has to push, you stay connected and your lines are answered as usual. You're told once:
+
+    Entries from 1 on can't be sent now, because the server can't read your journal.
+
+Nothing more is pushed on that connection. Those entries stay unconfirmed, and are pushed in order when you return once they can be read.
+
 ## What's proved
 The proofs take the store's word for how its tables behave, and are about calls that don't panic. Each covers one step, such as a command, a letter or a star's yearly turn. Throughout, these are only tested:
 - That the steps add up over a whole game: no news comes early, no goods go missing, a route never has two ships away, and `ships` comes true.
@@ -166,7 +172,7 @@ The telescope and the delivery of letters rely on light and letters being filed 
 - That no detour is quicker than the straight line, for every three stars.
 - That each letter arrives exactly once through simulated crashes and disk faults, and on the built server with every star settled.
 - That the notice has just the unconfirmed entries. The real server is checked against a model over random comings and goings and scripts of any shape, and through simulated crashes and disk faults.
-- That the built server's replies say what was done when its journals are damaged.
+- That the built server's replies say what was done when its journals are damaged, and that a player whose entries can't be read is told once, can play, and is pushed them after a repair.
 - That nobody can tell routes or autobuild from play by hand. In long random games, a model types `ship` and `build` in a second galaxy, and every player has to get the same journal, offers, telescope and charts in both.
 - That routes and autobuild outlast restarts, simulated crashes and disk faults, and that a galaxy from before routes opens with its ships under way.
 - That `ships` has each ship that's away once, and comes true. In long random games, each year's list is checked against `status`, and against the journal once every ship is home. It also has to outlast restarts, simulated crashes and failed writes, and count the ships in galaxies that two earlier builds saved.

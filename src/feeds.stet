@@ -1,6 +1,8 @@
 // Pushes a journal's entries to a connection, and keeps track of which its owner has confirmed.
+import error
 import server/listener
 import server/rules
+import server/saved_state { Watch }
 import server/store
 import ./galaxy { database }
 import ./journal { Progress }
@@ -12,12 +14,13 @@ const entries_per_write = 100
 
 // One connection's place in its star's journal.
 pub type Feed {
-  pub readonly star: Star,
-  pub readonly shown: Int,  // The latest entry that it has been told of, by a push or the notice.
+  star: Star,
+  shown: Int,  // The latest entry that it has been told of, by a push or the notice.
   // For each line that's been seen waiting to be read, the latest entry that it can confirm.
   typed_ahead: Deque<Int> = Deque(),
   // The same for any other line: what `shown` was when the socket was last found to be empty.
   shown_when_quiet: Int = 0,
+  has_stopped: Bool = false,  // Once a read has failed, the rest waits for the owner's return.
 }
 
 // Sends the notice, if any entries are unconfirmed.
@@ -31,18 +34,36 @@ pub fn open(edit connection: listener.Connection, star: Star) -> Feed {
 
 // Sends the entries that this connection hasn't been told of.
 pub fn Feed.show_news(edit self, edit connection: listener.Connection) {
-  while @shown < database.state().journals.size(@star) {
+  while not @has_stopped and @shown < database.state().journals.size(@star) {
     (star, first) = (@star, @shown + 1)
     page = store.read_state(
       database.state(),
       galaxy => galaxy.journals.page(star, first, entries_per_write),
-    )
+    ) catch failure {
+      return @stop(edit connection, failure)
+    }
 
     // Sending comes first, so a failure here can repeat an entry's line but can't hide one.
     @send(edit connection, reports.entries(page), @shown + page.size)
     _ = Latest.advance(star, Progress { shown: @shown, confirmed: 0 })
     @save()
   }
+}
+
+// The watch is due when there's more to push. Returns none if nothing more will be.
+pub fn Feed.watch(edit self, edit connection: listener.Connection) -> Watch? {
+  if @has_stopped { return none }
+  (star, shown) = (@star, @shown)
+  database.watch(galaxy => galaxy.journals.size(star) > shown) catch failure {
+    @stop(edit connection, failure)
+    return none
+  }
+}
+
+fn Feed.stop(edit self, edit connection: listener.Connection, failure: error.Error) {
+  Log.line("can't push a journal: {failure}")
+  @has_stopped = true
+  connection.send(reports.unreadable(@shown + 1))
 }
 
 // Sends `lines`, which tell of the entries up to the one numbered `last`.
@@ -108,7 +129,9 @@ pub type Tracker { by_star: Map<Star, Progress> = Map() }
 
 pub shared port Latest = Tracker { advance }
 
-default Latest = Tracker {}
+default Latest = Tracker()
+
+pub fn Tracker.new() -> Tracker { Tracker {} }
 
 // Returns the star's progress, which is now at least `to`.
 pub fn Tracker.advance(edit self, star: Star, to: Progress) -> Progress {

@@ -6,6 +6,7 @@ import server/scenarios {
   close, count_files_containing, kill, power_loss, send_sigterm, set_disk_fault, start, wait,
   write_bytes, write_bytes_until,
 }
+import ./feeds
 import ./goods { Good, Invention }
 import ./government
 import ./helpers { pick }
@@ -697,7 +698,7 @@ fn main_with_damage() -> u8 {
   options = cli.read<Options>("greetings") catch _ { return 2 }
   var opened = saved_state_disk.open_in(database, "data") catch _ { return 1 }
   if Env.get("UNREADABLE") is some(star) and star != "" { opened.fail_reads(star) }
-  with saved_state.Store = edit opened {
+  with saved_state.Store = edit opened, feeds.Latest = feeds.Tracker() {
     database.upkeep().run(() => serve(options)) catch _ { return 1 }
   }
 

@@ -201,6 +201,10 @@ pub fn notice(progress: Progress) -> Text {
     + "If you missed them, see `journal {first}`.\n"
 }
 
+pub fn unreadable(first: Int) -> Text {
+  "Entries from {first} on can't be sent now, because the server can't read your journal.\n"
+}
+
 // What's sent is only ever "due", since the sender can't know whether anyone heard it.
 fn describe_entry(numbered: Numbered) -> Text {
   match numbered.entry {

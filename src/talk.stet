@@ -33,9 +33,7 @@ pub fn handle_connection(edit connection: listener.Connection, joins_per_day: In
 
   connection.send(protocol.banner)
   owner = admit(edit connection, joins_per_day) else return
-  attend(edit connection, owner) catch error.Error(failure) {
-    connection.send("bye: {describe_failed_read(failure)}\n")
-  }
+  attend(edit connection, owner)
 }
 
 // Returns none if the connection should close.
@@ -112,6 +110,7 @@ fn attend(edit connection: listener.Connection, owner: Owner) fails listener.End
   claim never uses network.io except [
     listener.Connection.send,
     listener.Connection.flush,
+    listener.Connection.read_line,
     listener.Connection.read_line_or,
     listener.Connection.fill_buffer,
     Net.peek,
@@ -148,6 +147,7 @@ spec fn is_for_player(text: [u8]) -> Bool {
     or (any describe_mistake(_) returned reply { text == reply.bytes })
     or (any reports.entries(_) returned lines { is_part_of(text, lines) })
     or (any reports.notice(_) returned line { is_part_of(text, line) })
+    or (any reports.unreadable(_) returned line { text == line.bytes })
     or text == "bye\n".bytes
 }
 
@@ -166,10 +166,7 @@ fn answer_next_line(
   // No command is turned away here.
   claim after protocol.parse(_) returned :command(command) { carry_out(_, command) called }
 
-  (star, shown) = (owner.star, feed.shown)
-  news = database.watch(galaxy => galaxy.journals.size(star) > shown)
-  connection.mark_idle()
-  typed = connection.read_line_or(max_line_size, news.key, () => news.is_due()) catch :too_long {
+  typed = read_line_or_news(edit connection, edit feed) catch :too_long {
     feed.confirm(connection)
     fail listener.EndReason.too_long
   }
@@ -185,9 +182,7 @@ fn answer_next_line(
     :query(query) => connection.send(ask(owner, query))
     :command(command) => {
       reply = carry_out(owner, command)
-
-      // This has what the command sent. If it can't be read, it's tried again after the reply.
-      feed.show_news(edit connection) catch error.Error(_) {}
+      feed.show_news(edit connection)  // This has what the command sent.
       connection.send(reply)
     }
     :quit => {
@@ -197,6 +192,14 @@ fn answer_next_line(
   }
 
   :answered
+}
+
+// Returns none if news comes first.
+fn read_line_or_news(edit connection: listener.Connection, edit feed: Feed) -> List<u8>? {
+  watch = feed.watch(edit connection)
+  connection.mark_idle()
+  news = watch else return connection.read_line(max_line_size)
+  connection.read_line_or(max_line_size, news.key, () => news.is_due())
 }
 
 fn describe_mistake(mistake: Mistake) -> Text uses nothing { "no: {mistake.message}\n" }
@@ -214,7 +217,8 @@ fn ask(owner: Owner, query: Query) -> Text {
 
     play.answer(galaxy, star, query)
   }) catch failure {
-    "no: {describe_failed_read(failure)}\n"
+    Log.line("can't read a journal: {failure}")
+    "no: the server can't read your journal now\n"
   }
 }
 
@@ -234,11 +238,6 @@ fn carry_out(owner: Owner, command: Command) -> Text {
   ) catch failure {
     describe_outage(failure)
   }
-}
-
-fn describe_failed_read(failure: error.Error) -> Str uses Log {
-  Log.line("can't read a journal: {failure}")
-  "the server can't read your journal now"
 }
 
 // `failure` has to be that of the change that the reply is about.

@@ -45,12 +45,17 @@ try:
         unreadable += Client(f"resume {key}").ask("journal 1")[-1].startswith("no:")
         client = Client(f"resume {key}")
         try:
-            reply = client.ask(f"ship sol 1 {good} for fusion")[-1]
+            *news, reply = client.ask(f"ship sol 1 {good} for fusion")
         except ConnectionResetError:
             # The store ends the connection if the change itself meets the damage, and saves nothing.
             reply = "no reply"
 
         assert reply.startswith("ok") == (ships_at_home(key) == 2), f"{reply!r} was untrue"
+
+        # Its entry is pushed, or else she's told once that it can't be, and she's still connected.
+        if reply.startswith("ok"):
+            assert re.fullmatch(r"(#\d+ |Entries from \d+ on can't be sent now).*\n", "".join(news))
+            assert client.ask("") == [reply]
 
     assert unreadable > 0, "the damage was never noticed"
 finally:
