@@ -1,7 +1,7 @@
 // The game as its players see it. Bellatrix is 4 light-years from Sol, and Naos is 5.
 import ./goods
 import ./helpers { enter, enter_all, pass_years, report, settle, settled }
-import ./stars { distance }
+import ./stars { Star, distance }
 
 // ## Greetings
 
@@ -264,6 +264,36 @@ test "when there's only enough for one, the older offer is accepted" {
   enter_all(edit galaxy, :bellatrix, ["standing accept 1 grain for 4 ore"])
   pass_years(edit galaxy, 1)
   expect galaxy.home(:bellatrix).stock == goods.Stock { ore: 30 + 28 - 40, grain: 10 }
+}
+
+// Dee has a full store of 200 ice at Achernar. A ship with 10 ice reaches her next year.
+fn with_ice_for_ice(instruction: Str, price: Int) -> Galaxy {
+  sender = Star.all.filter(star => star.good is :ice and star != :achernar)[0]
+  var galaxy = settled([:achernar, sender])
+  pass_years(edit galaxy, 100)
+  enter_all(edit galaxy, :achernar, ["standing {instruction}"])
+  enter_all(edit galaxy, sender, ["ship achernar 10 ice for {price} ice"])
+  pass_years(edit galaxy, 3 * distance(sender, :achernar) - 1)
+  galaxy
+}
+
+test "`keep` counts what the ship brings" {
+  var galaxy = with_ice_for_ice("accept 10 ice for 5 ice keep {each(200, 205)}", 5)
+  expect galaxy.home(:achernar).stock.ice == 200
+  pass_years(edit galaxy, 1)
+  expect galaxy.home(:achernar).stock.ice == 205
+}
+
+test "what the ship brings can't pay its price, or stand in for more than it is" {
+  (instruction, price) =
+    each(("accept 10 ice for 5 ice keep 206", 5), ("accept 1 ice for 100 ice keep 1", 201))
+  var galaxy = with_ice_for_ice(instruction, price)
+  pass_years(edit galaxy, 30)
+  expect galaxy.home(:achernar).pending.size == 1
+  pass_years(edit galaxy, 1)
+  entries = report(galaxy, :achernar, "journal")
+  expect entries[1].ends_with("has lapsed") and entries[2].ends_with("leaves with 10 ice")
+  expect galaxy.home(:achernar).stock.ice == 200
 }
 
 test "instructions are listed as they were typed, and a muddled one isn't guessed at" {
