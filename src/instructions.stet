@@ -148,7 +148,9 @@ spec fn covers(rule: Instruction, sender: Star) -> Bool { rule.from is none or r
 spec fn allows(rule: Instruction, offer: Offer, stock: Stock) -> Bool {
   :accept(_, _, keep) = rule.action else return false
   allows_terms(rule, offer.gives, offer.wants)
-    and if offer.wants is :goods(paid, good) { stock.amount(good) - paid >= keep }
+    and if offer.wants is :goods(paid, good) {
+      stock.amount(good) >= paid and stock.amount(good) + offer.gain(good) >= keep
+    }
 }
 
 spec fn allows_terms(rule: Instruction, gives: Lot, wants: Lot) -> Bool {

@@ -44,6 +44,9 @@ pub spec fn Lot.amount(self, good: Good) -> Int {
 pub data Offer { gives: Lot, wants: Lot, ship: Ship? = none }
   where ship is not none or (gives is :invention(_) and wants is :invention(_))
 
+// How much more of a good there is in the store of whoever accepts it.
+pub spec fn Offer.gain(self, good: Good) -> Int { @gives.amount(good) - @wants.amount(good) }
+
 pub type Verdict = accepted | declined | lapsed | nobody_there
 
 // What the offer's ship takes home. An invention is never aboard, since it goes by light.

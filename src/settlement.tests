@@ -54,3 +54,27 @@ test "a trip is kept until its own ship is home, and learns only from its own an
   home.receive(3, Letter { ..replies[1], content: :homecoming(Ship { pace: 6 }, none) })
   expect home.trips.map(trip => trip.left) == [0] and home.ships_away() == 1
 }
+
+type Few = Int where 0 <= it <= 6
+
+test "an instruction takes its terms just if accepting by hand would work, and leave its `keep`" (
+  grain: Few,
+  price: Few,
+  cargo: Few,
+  keep: Few,
+) {
+  gives = each(Lot.goods(cargo + 1, :grain), Lot.goods(cargo + 1, :ore), Lot.invention(:fusion))
+  offer = Offer { gives, wants: :goods(price + 1, :grain), ship: Ship { pace: 6 } }
+  var home = Settlement {
+    ..at_sol(Stock { grain }),
+    instructions: [
+      Instruction { from: none, action: :accept(:lot(gives), :lot(offer.wants), keep) },
+    ],
+    pending: [Pending { number: 1, from: :vega, lapses: 30, offer }],
+  }
+
+  var by_hand = copy home
+  _ = by_hand.obey(:accept(1), 0) catch _ {}
+  _ = home.answer_waiting_offers(0)
+  expect home.pending.is_empty() == (by_hand.pending.is_empty() and by_hand.stock.grain >= keep)
+}

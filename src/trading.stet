@@ -256,12 +256,7 @@ fn Settlement.answer(edit self, at: Size, verdict: Verdict) -> List<Dispatch> {
   })
 
   claim every good: Good {
-    traded = if verdict is :accepted {
-      offer.gives.amount(good) - offer.wants.amount(good)
-    } else {
-      0
-    }
-
+    traded = if verdict is :accepted { offer.gain(good) } else { 0 }
     @stock.amount(good) == (old @stock).amount(good) + traded
   }
 
