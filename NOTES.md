@@ -6,7 +6,7 @@ None.
 ## Rules that must always hold
 1. Nothing that I'm shown, whether a report, a refusal or a score, depends on an event whose light hasn't reached my star.
 2. Each message reaches me exactly once, in the year that its distance dictates, even if I'm away or the server crashes.
-3. My standing instructions act only on what my settlement knows, and never agree to worse terms than I set.
+3. My standing instructions act only on what my settlement knows, and never take worse terms than I set, pay what I don't have, or leave me under their `keep`.
 4. A trade never makes or loses goods. My ship comes home with its cargo or with the price that I asked.
 5. My telescope shows each star exactly as it was when the light left.
 6. My chart says that two messages crossed exactly when each left before the other arrived.
@@ -41,6 +41,7 @@ None.
   - it isn't written as `help` shows, has an amount under 1, or has a name or a message that's empty or unprintable
   - the server can't save
 - Teaching an invention doesn't lose it. An offer can't be withdrawn, and an invention that's paid goes by light, even for a ship's cargo.
+- A standing instruction's `keep` counts what the ship brings, but the whole price has to be in store beforehand.
 - A standing instruction that can't be afforded yet is tried again each year, until the offer lapses. A later `standing decline` that applies ends the wait.
 - A route's `keep` comes before its `until`. Two routes may have the same terms.
 - A route waits for its own ship, even if another with the same terms comes home first. Its ship is unsold if it brings its cargo back, whether it was declined or lapsed.

@@ -130,7 +130,7 @@ The proofs take the store's word for how its tables behave, and are about calls 
 The telescope and the delivery of letters rely on light and letters being filed under the right years. That's proved of a new galaxy and of every change to one, and isn't checked when saved data is loaded.
 
 **Standing instructions**
-- They accept only terms that one of them allows for that sender, only if the settlement can pay and still has what it was to keep, and never to get an invention that it already knows. They decline only if one of them says to, and the first that applies decides.
+- They accept only terms that one of them allows for that sender, only if the settlement has the whole price and the trade leaves it what it was to keep, counting what the ship brings, and never to get an invention that it already knows. They decline only if one of them says to, and the first that applies decides.
 - Each year, every waiting offer lapses or is put to the settlement's own instructions, with its stock and inventions as they are at that moment. The verdict is what's carried out and sent. That the oldest offer goes first is only tested.
 - So a player's yearly turn never accepts worse terms than they set, and never changes their instructions. That `standing` adds the instruction that you gave is only tested. That `standing cancel` removes the right one of several is neither proved nor tested.
 

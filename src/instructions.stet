@@ -7,7 +7,8 @@ import ./stars { Star }
 
 pub type Term = any_invention | lot(Lot)
 
-// `keep` is how much of the good that's paid has to be left afterward.
+// `keep` is how much of the good that's paid has to be left afterward, with any that the ship
+// brings.
 pub type Action = accept(get: Term, pay: Term, keep: Size) | decline
 
 // With no star, it applies to offers from anywhere.
@@ -67,7 +68,7 @@ pub fn decide(
     is_news = not (offer.gives is :invention(invention) and known.has(invention))
     if is_news
         and meets_terms(offer.gives, offer.wants, get, pay)
-        and can_spare(offer.wants, keep, stock, known) {
+        and can_spare(offer, keep, stock, known) {
       return :accepted
     }
   }
@@ -106,10 +107,14 @@ fn amounts(lot: Lot, term: Term) -> (Int, Int)? {
   }
 }
 
-fn can_spare(price: Lot, keep: Size, stock: Stock, known: [Invention]) -> Bool {
-  match price {
+fn can_spare(offer: Offer, keep: Size, stock: Stock, known: [Invention]) -> Bool {
+  match offer.wants {
     :invention(invention) => known.has(invention)
-    :goods(quantity, good) => stock.amount(good) - quantity >= keep
+    :goods(price, good) => {
+      left = stock.amount(good) - price
+      brought = if offer.gives is :goods(cargo, kind) and kind == good { cargo } else { 0 }
+      left >= 0 and left + brought >= keep
+    }
   }
 }
 
