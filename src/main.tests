@@ -241,6 +241,38 @@ test "of nine who join at once from one address, eight get stars" {
   })
 }
 
+// ## A line with no newline
+
+const no_newline = "no: that line had no newline, so nothing was done\n"
+
+test "a last line with no newline isn't run and confirms nothing, and I'm told so" {
+  with_ann_and_bo((ann, _) => {
+    _ = ann.send("greet sol hi")
+    close(ann.connection)
+    expect pipe("resume {ann.key}\nrename Cut").ends_with("\nok, year 400\n{no_newline}")
+    expect pipe("resume {ann.key}\n").ends_with("\nok, year 400\n")
+
+    // This time, the line comes after the notice.
+    socket = net.connect("127.0.0.1", scenarios.port)
+    for text in ["resume {ann.key}\n", "rename Cut"] {
+      socket.add(text)
+      wait(1s)
+    }
+
+    Net.shutdown(socket)
+    expect read_to_end(socket).ends_with(no_newline)
+    (_, welcome) = ann.resume()
+    expect covered_by(notice_in(welcome)) == [1] and welcome.contains("Ann at Achernar")
+  })
+}
+
+test "a `join` with no newline founds nothing, and I'm told so" {
+  with_players_at([:achernar], 1m, () => {
+    expect pipe("join Eve") == protocol.banner + no_newline
+    expect join("Ann").star == :achernar
+  })
+}
+
 // ## Time
 
 test "a year passes every five seconds, and brings a harvest" {
