@@ -273,6 +273,31 @@ test "a `join` with no newline founds nothing, and I'm told so" {
   })
 }
 
+test "wherever a script is cut, its whole lines are answered, and I'm told of any part of one" {
+  with_players_at([:achernar], 1h, () => {
+    ann = join("Ann")
+    script = "help\n \nresume {ann.key}\r\n\nstatus\r\nrename é\n".bytes
+    for size in 0..script.size {
+      whole = (script[..size].find_last('\n') else -1) + 1
+      expect pipe(script[..size])
+        == pipe(script[..whole]) + if whole < size { no_newline } else { "" }
+    }
+
+    expect ann.send("status").contains("Ann at Achernar")
+  })
+}
+
+// The listener ends these as if the client had closed them.
+test "a browser's request isn't taken for a line with no newline" {
+  request: List<u8> = each(copy "GET / HTTP/1.1\r\nHost: a\r\n\r\njoin Eve".bytes, [
+    0x16, 3, 1, 0, 200, 1, 0, 0, 196, 3, 3, 0, 0, 0, 0, 0,
+  ])
+  with_server(() => {
+    reply = write_bytes_until("browser", request, 1s, _ => false)
+    expect reply.is_closed() and reply.bytes() == protocol.banner.bytes
+  })
+}
+
 // ## Time
 
 test "a year passes every five seconds, and brings a harvest" {
