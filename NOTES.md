@@ -58,4 +58,5 @@ None.
 - If a journal can't be read from the disk, `journal` and `chart` are refused. A command that itself meets a damaged file does nothing, and its connection is reset.
 - If entries can't be read for pushing, my connection stays open, is told so once, and is pushed nothing more. They're read 100 at a time, so some that come before the damage may be held back too.
 - Only a join that founds a settlement, or may have, counts toward its address's limit. The limit needn't outlast a restart or see through a tunnel.
+- If I close my sending side partway through a line, signed in or not, that line isn't run and confirms nothing, and I'm told so. One that's already too long is treated as any such line is.
 - Before signing in, a wrong key, a refused join, a line that isn't a command or five minutes' silence closes the connection. A line of over 2,048 bytes always does, and so does half a line and then five minutes' silence.

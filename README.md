@@ -42,7 +42,7 @@ Greetings, offers of inventions and all answers go by light. Goods go by ship, a
         3     3    7  ..<<<<..            greeting  crossed #1
         4     4    8  ....<<<<            greeting
 
-A reply's last line begins with `ok` or `no:`. Journal entries begin with `#`, and are sent as they happen.
+A reply's last line begins with `ok` or `no:`. Journal entries begin with `#`, and are sent as they happen. End every line with a newline. If a script's last line has none, it may have been cut short, so it isn't run, and gets `no: that line had no newline, so nothing was done`.
 
 ### Where your ships are
 `ships` lists each of your ships that's away, in the order that they left, whether you or a route sent it:

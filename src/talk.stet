@@ -32,8 +32,15 @@ pub fn handle_connection(edit connection: listener.Connection, joins_per_day: In
   claim never uses describe_outage except [admit, carry_out]
 
   connection.send(protocol.banner)
-  owner = admit(edit connection, joins_per_day) else return
-  attend(edit connection, owner)
+  {
+    owner = admit(edit connection, joins_per_day) else return
+    attend(edit connection, owner)
+  } catch :closed {
+    if connection.buffered_size() == 0 { fail listener.EndReason.closed }
+
+    // What's left may be a line that was cut short, so it isn't run.
+    connection.send("no: that line had no newline, so nothing was done\n")
+  }
 }
 
 // Returns none if the connection should close.

@@ -44,5 +44,10 @@ try:
         lines = [579, 580, 5_000, 200_000][player % 4]
         assert pipe(f"{resume}\n" + "status\n" * lines).count("\nok, ") == 1 + lines
         assert notice(Client(resume)) == notice_of(5), f"{lines} lines cleared the notice"
+
+        # A last line with no newline is refused after all the other replies, and confirms nothing.
+        replies = pipe(f"{resume}\n" + "status\n" * 5_000 + "rename Cut")
+        assert replies.endswith("400\nno: that line had no newline, so nothing was done\n")
+        assert notice(Client(resume)) == notice_of(5)
 finally:
     server.kill()
