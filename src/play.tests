@@ -316,6 +316,18 @@ test "instructions are listed as they were typed, and a muddled one isn't guesse
   expect report(galaxy, :sol, "standing") == ["1. {rule}"]
 }
 
+test "`standing cancel` removes the instruction with that number, and the later ones move up" {
+  var galaxy = settled([:sol])
+  for rule in ["accept 1 ore for 1 ice", "accept 2 grain for 1 ice", "decline"] {
+    enter_all(edit galaxy, :sol, ["standing {rule}"])
+  }
+
+  enter_all(edit galaxy, :sol, ["standing cancel 2"])
+  expect report(galaxy, :sol, "standing") == ["1. accept 1 ore for 1 ice", "2. decline"]
+  enter_all(edit galaxy, :sol, ["standing cancel 2"])
+  expect report(galaxy, :sol, "standing") == ["1. accept 1 ore for 1 ice"]
+}
+
 test "an instruction's `keep` is from 1 to a million" {
   var galaxy = settled([:sol])
   line = "standing accept 2 ice for 3 ore keep"
