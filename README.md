@@ -132,7 +132,8 @@ The telescope and the delivery of letters rely on light and letters being filed 
 **Standing instructions**
 - They accept only terms that one of them allows for that sender, only if the settlement has the whole price and the trade leaves it what it was to keep, counting what the ship brings, and never to get an invention that it already knows. They decline only if one of them says to, and the first that applies decides.
 - Each year, every waiting offer lapses or is put to the settlement's own instructions, with its stock and inventions as they are at that moment. The verdict is what's carried out and sent. That the oldest offer goes first is only tested.
-- So a player's yearly turn never accepts worse terms than they set, and never changes their instructions. That `standing` adds the instruction that you gave is only tested. That `standing cancel` removes the right one of several is neither proved nor tested.
+- So a player's yearly turn never accepts worse terms than they set, and never changes their instructions.
+- A new instruction goes at the end of the list. `standing cancel N` removes just the Nth and keeps the rest in order, and no other command changes them.
 
 **Goods**
 - No command makes goods, and only inventing and building use them up. In a yearly turn, a player's goods change only by what ships bring and take, by a harvest of their own star's good, and by the cost of a city that's built.

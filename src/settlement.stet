@@ -84,6 +84,7 @@ pub fn Settlement.obey(edit self, command: Command, year: Year) -> List<Dispatch
   // It's refused only with cause, and only what NOTES.md counts is counted toward a limit.
   claim if fails refusal { (old self).has_cause(command, refusal) }
   claim if succeeds { @has_counted(old self, command) }
+  claim if succeeds { @has_instructed(old self, command) }
   claim if succeeds { @has_arranged(old self, command) }
   claim if succeeds { @has_listed(old self, command, year) }
 
@@ -191,6 +192,17 @@ spec fn Settlement.has_counted(self, was: Settlement, command: Command) -> Bool 
     and @ships_away() == was.ships_away() + launched
     and @last_voyage == was.last_voyage + launched
     and @broadcast_wait == if command is :greet(none, _) { 5 } else { was.broadcast_wait }
+}
+
+// A new instruction goes last, and a cancelled one is just the one with that number, counting from
+// 1. No other command changes them.
+spec fn Settlement.has_instructed(self, was: Settlement, command: Command) -> Bool {
+  match command {
+    :instruct(added) => identical(@instructions, was.instructions + [added])
+    :cancel_instruction(number) => 1 <= number <= was.instructions.size
+      and identical(@instructions, was.instructions[..number - 1] + was.instructions[number..])
+    else => identical(@instructions, was.instructions)
+  }
 }
 
 // A ship that leaves goes at the end of the list, and no command changes the list otherwise.
