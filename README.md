@@ -173,6 +173,7 @@ The telescope and the delivery of letters rely on light and letters being filed 
 - That no detour is quicker than the straight line, for every three stars.
 - That each letter arrives exactly once through simulated crashes and disk faults, and on the built server with every star settled.
 - That the notice has just the unconfirmed entries. The real server is checked against a model over random comings and goings and scripts of any shape, and through simulated crashes and disk faults.
+- That a script which is cut at any byte has just its whole lines run, and gets word of the rest.
 - That the built server's replies say what was done when its journals are damaged, and that a player whose entries can't be read is told once, can play, and is pushed them after a repair.
 - That nobody can tell routes or autobuild from play by hand. In long random games, a model types `ship` and `build` in a second galaxy, and every player has to get the same journal, offers, telescope and charts in both.
 - That routes and autobuild outlast restarts, simulated crashes and disk faults, and that a galaxy from before routes opens with its ships under way.
