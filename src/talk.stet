@@ -95,7 +95,7 @@ fn admit(edit connection: listener.Connection, joins_per_day: Int) -> Owner? {
   }
 }
 
-// Only the connection's own end can fail this, so no failure of the store shuts a player out.
+// This fails only if the connection ends, so an entry that can't be read doesn't shut a player out.
 fn attend(edit connection: listener.Connection, owner: Owner) fails listener.EndReason {
   // A connection only looks from its owner's star, and only acts there. package.stet keeps the
   // galaxy's other methods out of its reach.
