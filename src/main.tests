@@ -16,9 +16,81 @@ import ./stars { Star, distance, max_distance }
 
 with scenarios
 
-fn with_server(scenario: fn()) {
-  scenarios.run(main, settings: ["--listen", "127.0.0.1:8090"], scenario)
+// ## Starting and stopping the server
+
+// A setting that's none is left to the server's default.
+fn flags(year: Duration?, joins_per_day: Int?) -> List<Text> {
+  var words: List<Text> = ["--listen", "127.0.0.1:8090"]
+  if year is some(length) { words.append(["--year", "{length.seconds()}s"]) }
+  if joins_per_day is some(limit) { words.append(["--joins-per-day", "{limit}"]) }
+  words
 }
+
+fn with_server(year: Duration? = none, joins_per_day: Int? = none, scenario: fn()) {
+  settings = flags(year, joins_per_day)
+  scenarios.run(main, settings: settings.map(word => word[..]), scenario)
+}
+
+// Newcomers are settled at `stars` in that order, and then at the first free star in the table.
+fn with_players_at(stars: [Star], year: Duration, scenario: fn()) {
+  with Random = LoadedDice { stars } { with_server(year, joins_per_day: 99, scenario) }
+}
+
+const player_stars = Star.all.filter(star => not government.old_colonies.has(star))
+
+shared type LoadedDice { stars: List<Star> }
+
+LoadedDice is Random {
+  fn below(self, free_stars: Int) -> Int {
+    joined = player_stars.size - free_stars
+    next = @stars.get(joined) else return 0
+    player_stars.filter(star => not @stars[..joined].has(star)).find(next) else 0
+  }
+
+  forward bytes
+}
+
+type Stop = signal | kill | power_loss
+
+fn restart(how: Stop) {
+  match how {
+    :signal => send_sigterm()
+    :kill => kill()
+    :power_loss => power_loss()
+  }
+
+  start([])
+}
+
+// ## A server whose journals can be damaged
+
+// This is `main`, but reads of the journal of the star in UNREADABLE fail.
+fn main_with_damage() -> u8 {
+  options = cli.read<Options>("greetings") catch _ { return 2 }
+  var opened = saved_state_disk.open_in(database, "data") catch _ { return 1 }
+  if Env.get("UNREADABLE") is some(star) and star != "" { opened.fail_reads(star) }
+  with saved_state.Store = edit opened, feeds.Latest = feeds.Tracker() {
+    database.upkeep().run(() => serve(options)) catch _ { return 1 }
+  }
+
+  0
+}
+
+// As `with_players_at`, but `set_damage` can be called here.
+fn with_fragile_journals(stars: [Star], year: Duration, scenario: fn()) {
+  settings = flags(year, none)
+  with Random = LoadedDice { stars } {
+    scenarios.run(main_with_damage, settings: settings.map(word => word[..]), scenario)
+  }
+}
+
+// Restarts the server with that star's journal unreadable, or with none damaged.
+fn set_damage(star: Star?) {
+  send_sigterm()
+  start(["UNREADABLE={star?.name else ""}"])
+}
+
+// ## A client
 
 // Sends a line on the named connection, which stays open, and returns what comes back.
 fn send(connection: Str, line: Str) -> Text {
@@ -87,35 +159,6 @@ fn Player.resume(self) -> (Player, Text) {
   (Player { ..self, connection }, send(connection, "resume {@key}"))
 }
 
-const player_stars = Star.all.filter(star => not government.old_colonies.has(star))
-
-// Settles newcomers at `stars` in that order, and then at the first free star in the table.
-shared type LoadedDice { stars: List<Star> }
-
-LoadedDice is Random {
-  fn below(self, free_stars: Int) -> Int {
-    joined = player_stars.size - free_stars
-    next = @stars.get(joined) else return 0
-    player_stars.filter(star => not @stars[..joined].has(star)).find(next) else 0
-  }
-
-  forward bytes
-}
-
-fn with_players_at(stars: [Star], year: Duration, scenario: fn()) {
-  settings: List<Text> = [
-    "--listen",
-    "127.0.0.1:8090",
-    "--joins-per-day",
-    "99",
-    "--year",
-    "{year.seconds()}s",
-  ]
-  with Random = LoadedDice { stars } {
-    scenarios.run(main, settings: settings.map(setting => setting[..]), scenario)
-  }
-}
-
 // ## Joining and returning
 
 test "newcomers who join at once get different stars" {
@@ -135,8 +178,7 @@ test "a name that's in use isn't refused, since that would be news of another st
 test "a key opens its own settlement after a power failure, and isn't on the disk" {
   with_server(() => {
     players = [join("Ann"), join("Bo")]
-    power_loss()
-    start([])
+    restart(:power_loss)
     for player in players {
       expect send(player.key, "resume {player.key}").contains("back to {player.star.title()}.")
       expect count_files_containing(player.key) == 0
@@ -163,7 +205,7 @@ test "a player's typo doesn't close the connection" {
 }
 
 test "half a line and five minutes' silence close my connection, but silence alone doesn't" {
-  with_slow_server(() => {
+  with_server(year: 24h, () => {
     (ann, bo) = (join("Ann"), join("Bo"))
     expect write_bytes(ann.connection, "sta", 4m + 50s).bytes().is_empty()
     wait(20s)
@@ -179,13 +221,8 @@ test "one address can't take every star" {
   })
 }
 
-// Years are long here, so that days can pass quickly.
-fn with_slow_server(scenario: fn()) {
-  scenarios.run(main, settings: ["--listen", "127.0.0.1:8090", "--year", "24h"], scenario)
-}
-
 test "an address that has founded its eight settlements waits a day for more" {
-  with_slow_server(() => {
+  with_server(year: 24h, () => {
     for i in 0..8 { _ = join("Player {i}") }
     wait(23h, jumps: 2)
     expect send("early", "join Early").contains("no: your address has founded enough")
@@ -195,7 +232,7 @@ test "an address that has founded its eight settlements waits a day for more" {
 }
 
 test "joins that couldn't be saved don't use up an address's settlements" {
-  with_slow_server(() => {
+  with_server(year: 24h, () => {
     set_disk_fault(:full)
     for i in 0..9 {
       expect send("try {i}", "join Ann").ends_with("nothing was changed\n")
@@ -210,7 +247,7 @@ test "joins that couldn't be saved don't use up an address's settlements" {
 test "whenever joins come, one is over the limit just if eight were founded in the past day" {
   set_time_limit(120s)
   var dice = random.new(u64(each(0..4))), founded = List<Moment>(), refusals = 0
-  with_slow_server(() => {
+  with_server(year: 24h, () => {
     for attempt in 0..40 {
       // The extra minutes keep two joins from being exactly a day apart.
       wait(1h * dice.below(4) + 7m, jumps: 1)
@@ -391,7 +428,7 @@ test "when two connections load the same goods at once, only one ship leaves" {
 }
 
 test "when only old colonies and players are left, a newcomer is turned away" {
-  scenarios.run(main, settings: ["--listen", "127.0.0.1:8090", "--joins-per-day", "99"], () => {
+  with_server(joins_per_day: 99, () => {
     stars = Set.of(List.filled_by(48, i => join("Player {i}").star))
     expect stars.size == 48 and not stars.has_any(Set.of(government.old_colonies))
     for i in 0..60 {
@@ -465,13 +502,7 @@ test "an entry that waited for me is pushed once, and then pointed out" {
 test "the notice outlasts a restart" {
   with_ann_and_bo((ann, bo) => {
     doze_through_three_entries(ann, bo)
-    match each("signal", "kill", "power") {
-      "signal" => send_sigterm()
-      "kill" => kill()
-      else => power_loss()
-    }
-
-    start([])
+    restart(each(Stop.all))
     (_, welcome) = ann.resume()
     expect notice_in(welcome) == notice_of_three and pushed_in(welcome) == []
   })
@@ -485,11 +516,7 @@ test "any line confirms an entry, on any connection that was sent it" {
     wait(5m)
     expect pushed_in(ann.listen()) == [1] and pushed_in(second.listen()) == [1]
     _ = second.send(line)
-    if each(false, true) {
-      send_sigterm()
-      start([])
-    }
-
+    if each(false, true) { restart(:signal) }
     expect notice_in(second.resume().1) == ""
   })
 }
@@ -644,8 +671,7 @@ test "however I come and go, the notice has just the entries that I haven't conf
           wait(1h, jumps: 1)
         }
         (12, _) => {
-          send_sigterm()
-          start([])
+          restart(:signal)
           inbox.sent_to.clear()
           bo = bo.resume().0
         }
@@ -750,33 +776,9 @@ test "whatever fails, an entry that I haven't confirmed is pointed out or pushed
 
 // ## An entry that can't be read
 
-// This is `main`, but reads of the journal of the star in UNREADABLE fail.
-fn main_with_damage() -> u8 {
-  options = cli.read<Options>("greetings") catch _ { return 2 }
-  var opened = saved_state_disk.open_in(database, "data") catch _ { return 1 }
-  if Env.get("UNREADABLE") is some(star) and star != "" { opened.fail_reads(star) }
-  with saved_state.Store = edit opened, feeds.Latest = feeds.Tracker() {
-    database.upkeep().run(() => serve(options)) catch _ { return 1 }
-  }
-
-  0
-}
-
 // As in `with_ann_and_bo`. `set_damage` can be called here.
-fn with_fragile_journal(scenario: fn(Player, Player)) {
-  with Random = LoadedDice { stars: [:achernar, :hamal] } {
-    scenarios.run(
-      main_with_damage,
-      settings: ["--listen", "127.0.0.1:8090", "--year", "1m"],
-      () => scenario(join("Ann"), join("Bo")),
-    )
-  }
-}
-
-// Damages or mends Ann's journal, while the server is stopped.
-fn set_damage(is_damaged: Bool) {
-  send_sigterm()
-  start(["UNREADABLE={if is_damaged { "achernar" } else { "" }}"])
+fn with_fragile_ann_and_bo(scenario: fn(Player, Player)) {
+  with_fragile_journals([:achernar, :hamal], 1m, () => scenario(join("Ann"), join("Bo")))
 }
 
 fn cannot_send(first: Int) -> Text {
@@ -784,11 +786,11 @@ fn cannot_send(first: Int) -> Text {
 }
 
 test "if my entries can't be read, I'm told once and can play, and get them when they can be" {
-  with_fragile_journal((ann, bo) => {
+  with_fragile_ann_and_bo((ann, bo) => {
     close(ann.connection)
     _ = bo.send("greet achernar Hello\ngreet achernar Again")
     wait(5m)
-    set_damage(true)
+    set_damage(ann.star)
     (returned, welcome) = ann.resume()
     expect notice_in(welcome) == "" and welcome.ends_with("\nok, year 405\n{cannot_send(1)}")
 
@@ -801,7 +803,7 @@ test "if my entries can't be read, I'm told once and can play, and get them when
     expect status.starts_with("settlement   Back at ") and status.ends_with("\nok, year 410\n")
     expect returned.send("journal") == "no: the server can't read your journal now\n"
 
-    set_damage(false)
+    set_damage(none)
     (_, welcome_again) = returned.resume()
     expect notice_in(welcome_again) == "" and pushed_in(welcome_again) == [1, 2]
   })
@@ -810,12 +812,12 @@ test "if my entries can't be read, I'm told once and can play, and get them when
 // Returns Ann's replies, when her entry 1 is unconfirmed and her entry 2 hasn't been pushed.
 fn replies_with_an_entry_waiting(is_damaged: Bool) -> List<Text> {
   var replies = List<Text>()
-  with_fragile_journal((ann, bo) => {
+  with_fragile_ann_and_bo((ann, bo) => {
     _ = ann.send("greet hamal Hello")
     close(ann.connection)
     _ = bo.send("greet achernar Hello")
     wait(5m)
-    set_damage(is_damaged)
+    set_damage(if is_damaged { ann.star } else { none })
     (returned, welcome) = ann.resume()
     expect covered_by(notice_in(welcome)) == [1]
     expect welcome.ends_with(cannot_send(2)) == is_damaged
@@ -829,7 +831,7 @@ fn replies_with_an_entry_waiting(is_damaged: Bool) -> List<Text> {
     replies.push(write_bytes(returned.connection, "sta", 6m).bytes().utf8_lossy())
 
     // Her lines confirmed what the notice covered, and nothing that was never pushed.
-    set_damage(false)
+    set_damage(none)
     (_, welcome_again) = returned.resume()
     expect notice_in(welcome_again) == ""
     expect pushed_in(welcome_again).has(2) == is_damaged
@@ -873,19 +875,18 @@ fn expect_two_voyages(ann: Player) {
     """
 }
 
-test "a route does the same whether I stay, I leave or the server restarts" {
+test "a route does the same whether I stay or leave" {
   with_route_to_bo(ann => {
-    event = each("stay", "leave", "signal", "kill", "power")
-    if event == "leave" { close(ann.connection) }
+    if each(false, true) { close(ann.connection) }
     wait(5s * 10)
-    match event {
-      "signal" => send_sigterm()
-      "kill" => kill()
-      "power" => power_loss()
-      else => return expect_two_voyages(ann)
-    }
+    expect_two_voyages(ann)
+  })
+}
 
-    start([])
+test "a route does the same if the server restarts" {
+  with_route_to_bo(ann => {
+    wait(5s * 10)
+    restart(each(Stop.all))
     expect_two_voyages(ann)
   })
 }
@@ -939,19 +940,13 @@ const outbound = "Hamal 5 ice for 20 ore, left 400: outbound, due 412"
 const homebound = "Hamal 5 ice for 20 ore, left 400: homebound with 20 ore, due 424"
 
 test "the list of ships outlasts restarts" {
-  event = each("signal", "kill", "power")
+  how = each(Stop.all)
   with_ship_to_bo(first => {
     var ann = copy first
     for (before, stop, after, line) in [(400, 405, 411, outbound), (420, 421, 423, homebound)] {
       ann.expect_ships(before, line)
       ann.wait_until(stop)
-      match event {
-        "signal" => send_sigterm()
-        "kill" => kill()
-        else => power_loss()
-      }
-
-      start([])
+      restart(how)
       ann = ann.resume().0
       ann.expect_ships(after, line)
     }
