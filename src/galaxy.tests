@@ -1,7 +1,9 @@
 // Long games of random commands, checked against the rules in NOTES.md.
 import sha256
 import ./goods { Good, Invention }
-import ./helpers { enter, enter_all, pass_years, pick, reply_to, report, settle, settled }
+import ./helpers {
+  enter, enter_all, pass_years, pick, player_stars, reply_to, report, settle, settled,
+}
 import ./offers { Lot, Offer, Ship }
 import ./protocol
 
@@ -118,8 +120,6 @@ fn Galaxy.endow(edit self, star: Star) {
 
 // No players can be farther apart than the first two, and the rest are strung out between them.
 const far_players: List<Star> = [:avior, :shaula, :spica, :elnath, :electra, :maia]
-
-const player_stars = Star.all.filter(star => not old_colonies.has(star))
 
 expect player_stars.all(a => player_stars.all(b => light_years(a, b) <= 39))
 expect light_years(:avior, :shaula) == 39

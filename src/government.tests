@@ -1,14 +1,9 @@
 import ./galaxy { Galaxy }
-import ./helpers { enter_all, pass_years, report, settle }
+import ./helpers { enter_all, new_game, pass_years, report }
 import ./words
 
 // Sol is an old colony here, and Bellatrix is 4 light-years from it.
-fn with_newcomer(seed: u64) -> Galaxy {
-  var galaxy = Galaxy.new()
-  galaxy.begin(seed)
-  settle(edit galaxy, :bellatrix)
-  galaxy
-}
+fn with_newcomer(seed: u64) -> Galaxy { new_game([:bellatrix], seed) }
 
 test "the first player can already see every old colony, and each has terms" {
   galaxy = with_newcomer(each(u64(1), u64(2), u64(3)))

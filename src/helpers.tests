@@ -1,10 +1,22 @@
-// Plays a galaxy with no server.
+// What the tests share for playing a galaxy with no server.
 import random
 import sha256
 import ./galaxy { Galaxy }
+import ./government { old_colonies }
 import ./play
 import ./protocol
-import ./stars { Star }
+import ./stars { Star, Year }
+
+pub const player_stars = Star.all.filter(star => not old_colonies.has(star))
+
+// The usual cast.
+pub const ann = Star.achernar   // Ice.
+pub const bob = Star.hamal      // Ore, 4 light-years from Ann.
+pub const di = Star.procyon     // Spice, 4.
+pub const eve = Star.polaris    // Grain, 5.
+pub const cy = Star.rasalhague  // Ore, 6.
+
+pub const buy = "standing accept 1 ice for 4 ore"  // This is more than any old colony pays.
 
 pub fn pick<T: Copy>(edit dice: random.Rng, choices: [T]) -> T {
   dice.choice(choices) else panic("there's nothing to choose from")
@@ -15,15 +27,26 @@ pub fn settle(edit galaxy: Galaxy, star: Star) {
   galaxy.found(star, "New {star.title()}", sha256.sha256(star.name))
 }
 
+// It's year 0, and there are no old colonies.
 pub fn settled(stars: [Star]) -> Galaxy {
   var galaxy = Galaxy.new()
   for star in stars { settle(edit galaxy, star) }
   galaxy
 }
 
+// It's year 400, and the players have just joined. The seed decides the old colonies' history.
+pub fn new_game(players: [Star] = [ann, bob, di, eve, cy], seed: u64 = 1) -> Galaxy {
+  var galaxy = Galaxy.new()
+  galaxy.begin(seed)
+  for star in players { settle(edit galaxy, star) }
+  galaxy
+}
+
 pub fn pass_years(edit galaxy: Galaxy, years: Int) {
   for _ in 0..years { galaxy.begin_next_year() }
 }
+
+pub fn pass_to(edit galaxy: Galaxy, year: Year) { pass_years(edit galaxy, year - galaxy.year) }
 
 // Returns the reply to a line from a star's owner.
 pub fn enter(edit galaxy: Galaxy, star: Star, line: Str) -> Text {

@@ -9,7 +9,7 @@ import server/scenarios {
 import ./feeds
 import ./goods { Good, Invention }
 import ./government
-import ./helpers { pick }
+import ./helpers { pick, player_stars }
 import ./protocol
 import ./refusal { Refusal }
 import ./stars { Star, distance, max_distance }
@@ -35,8 +35,6 @@ fn with_server(year: Duration? = none, joins_per_day: Int? = none, scenario: fn(
 fn with_players_at(stars: [Star], year: Duration, scenario: fn()) {
   with Random = LoadedDice { stars } { with_server(year, joins_per_day: 99, scenario) }
 }
-
-const player_stars = Star.all.filter(star => not government.old_colonies.has(star))
 
 shared type LoadedDice { stars: List<Star> }
 

@@ -1,24 +1,9 @@
 // The list of ships, as players see it.
 import ./galaxy { Galaxy }
-import ./helpers { enter, enter_all, pass_years, report, settle }
+import ./helpers { ann, bob, buy, cy, enter, enter_all, eve, new_game, pass_to, report, settle }
 
-const ann = Star.achernar   // Ice. Procyon, which is empty, is 4 light-years from her.
-const bob = Star.hamal      // Ore, 4.
-const eve = Star.polaris    // Grain, 5.
-const cy = Star.rasalhague  // Ore, 6.
-
-const buy = "standing accept 1 ice for 4 ore"
+const all_but_di = [ann, bob, eve, cy]  // This leaves Procyon empty.
 const at_home = "All your ships are at home."
-
-// Everyone has joined, and it's year 400.
-fn new_game() -> Galaxy {
-  var galaxy = Galaxy.new()
-  galaxy.begin(1)
-  for star in [ann, bob, eve, cy] { settle(edit galaxy, star) }
-  galaxy
-}
-
-fn pass_to(edit galaxy: Galaxy, year: Year) { pass_years(edit galaxy, year - galaxy.year) }
 
 // Waits for a year, and checks Ann's whole reply then.
 fn expect_list(edit galaxy: Galaxy, year: Year, lines: [Str]) {
@@ -60,7 +45,7 @@ test "a ship waits until its offer lapses, and isn't on its host's list" {
 }
 
 test "a ship brings its cargo back from an empty star" {
-  var galaxy = new_game()
+  var galaxy = new_game(all_but_di)
   enter_all(edit galaxy, ann, ["ship procyon 5 ice for 20 spice"])
   expect_list(edit galaxy, 415, ["Procyon 5 ice for 20 spice, left 400: awaiting an answer"])
   expect_list(edit galaxy, 420, [
@@ -146,7 +131,7 @@ test "`ships` takes no star, and doesn't list a ship that was refused" {
 }
 
 test "whatever becomes of my ship, the list is the same until the light of it arrives" {
-  var quiet = new_game()
+  var quiet = new_game(all_but_di)
   enter_all(edit quiet, ann, ["ship procyon 5 ice for 20 spice"])
   var other = copy quiet
   pass_to(edit quiet, 411)

@@ -1,24 +1,10 @@
 // What's done in an owner's place each year, as players see it.
 import ./galaxy { Galaxy }
 import ./goods { Stock }
-import ./helpers { enter, enter_all, pass_years, report, settle, settled }
-import ./stars { Star }
-
-const ann = Star.achernar   // Ice.
-const bob = Star.hamal      // Ore, 4 light-years from Ann.
-const di = Star.procyon     // Spice, 4.
-const eve = Star.polaris    // Grain, 5.
-const cy = Star.rasalhague  // Ore, 6.
-
-// Everyone has joined, and it's year 400.
-fn new_game() -> Galaxy {
-  var galaxy = Galaxy.new()
-  galaxy.begin(1)
-  for star in [ann, bob, di, eve, cy] { settle(edit galaxy, star) }
-  galaxy
+import ./helpers {
+  ann, bob, buy, cy, di, enter, enter_all, eve, new_game, pass_to, pass_years, report, settled,
 }
-
-fn pass_to(edit galaxy: Galaxy, year: Year) { pass_years(edit galaxy, year - galaxy.year) }
+import ./stars { Star }
 
 // ## Autobuild
 
@@ -76,8 +62,6 @@ test "`status` has a last row just while autobuild is on, and either command can
 }
 
 // ## Making routes
-
-const buy = "standing accept 1 ice for 4 ore"  // This is more than any old colony pays.
 
 // Returns how each line of Ann's `routes` ends.
 fn outlooks(galaxy: Galaxy) -> List<Text> {
