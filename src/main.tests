@@ -12,6 +12,10 @@ import ./government
 import ./helpers { pick, player_stars }
 import ./protocol
 import ./refusal { Refusal }
+import ./scenes/client {
+  Player, ask_to_join, between, covered_by, join, notice_in, pipe, pushed_in, read_to_end, send,
+  with_ann_and_bo,
+}
 import ./stars { Star, distance, max_distance }
 
 with scenarios
@@ -26,13 +30,13 @@ fn flags(year: Duration?, joins_per_day: Int?) -> List<Text> {
   words
 }
 
-fn with_server(year: Duration? = none, joins_per_day: Int? = none, scenario: fn()) {
+pub fn with_server(year: Duration? = none, joins_per_day: Int? = none, scenario: fn()) {
   settings = flags(year, joins_per_day)
   scenarios.run(main, settings: settings.map(word => word[..]), scenario)
 }
 
 // Newcomers are settled at `stars` in that order, and then at the first free star in the table.
-fn with_players_at(stars: [Star], year: Duration, scenario: fn()) {
+pub fn with_players_at(stars: [Star], year: Duration, scenario: fn()) {
   with Random = LoadedDice { stars } { with_server(year, joins_per_day: 99, scenario) }
 }
 
@@ -48,9 +52,9 @@ LoadedDice is Random {
   forward bytes
 }
 
-type Stop = signal | kill | power_loss
+pub type Stop = signal | kill | power_loss
 
-fn restart(how: Stop) {
+pub fn restart(how: Stop) {
   match how {
     :signal => send_sigterm()
     :kill => kill()
@@ -75,7 +79,7 @@ fn main_with_damage() -> u8 {
 }
 
 // As `with_players_at`, but `set_damage` can be called here.
-fn with_fragile_journals(stars: [Star], year: Duration, scenario: fn()) {
+pub fn with_fragile_journals(stars: [Star], year: Duration, scenario: fn()) {
   settings = flags(year, none)
   with Random = LoadedDice { stars } {
     scenarios.run(main_with_damage, settings: settings.map(word => word[..]), scenario)
@@ -83,78 +87,9 @@ fn with_fragile_journals(stars: [Star], year: Duration, scenario: fn()) {
 }
 
 // Restarts the server with that star's journal unreadable, or with none damaged.
-fn set_damage(star: Star?) {
+pub fn set_damage(star: Star?) {
   send_sigterm()
   start(["UNREADABLE={star?.name else ""}"])
-}
-
-// ## A client
-
-// Sends a line on the named connection, which stays open, and returns what comes back.
-fn send(connection: Str, line: Str) -> Text {
-  write_bytes(connection, "{line}\n", 1s).bytes().utf8_lossy()
-}
-
-// Sends a script on a new connection, closes the sending side, and returns all that comes back.
-fn pipe(script: [u8]) -> Text {
-  socket = net.connect("127.0.0.1", scenarios.port)
-  tasks.all(
-    () => read_to_end(socket),
-    () => {
-      _ = Net.write(socket, script)
-      Net.shutdown(socket)
-    },
-  ).0
-}
-
-fn read_to_end(socket: net.Conn) -> Text {
-  var output = List<u8>()
-  while Net.read(socket, edit output, 64 << 10) is :ok(_) {}
-  output.utf8_lossy()
-}
-
-// Waits for the whole reply, since a busy server may pause after its banner.
-fn ask_to_join(connection: Str, name: Str) -> Text {
-  write_bytes_until(
-    connection,
-    "join {name}\n",
-    5s,
-    reply => reply.bytes().contains("\nok, ") or reply.bytes().contains("\nno: "),
-  )
-    .bytes()
-    .utf8_lossy()
-}
-
-// Returns the text between two marks.
-fn between(text: Str, opening: Str, closing: Str) -> Text {
-  rest = text.cut_text(opening).1 else panic("no `{opening}` in: {text}")
-  rest.cut_text(closing).0
-}
-
-data Player { connection: Text, star: Star, key: Text }
-
-fn join(name: Str) -> Player {
-  welcome = ask_to_join(name, name)
-  title = between(welcome, "founded {name} at ", ".")
-  star = Star.from_name(title.lower_ascii()) else panic("no star in: {welcome}")
-  Player { connection: name, star, key: between(welcome, "back: resume ", "\n") }
-}
-
-fn Player.send(self, line: Str) -> Text { send(@connection, line) }
-
-// Returns what has been pushed since the last read.
-fn Player.listen(self) -> Text { write_bytes(@connection, "", 1s).bytes().utf8_lossy() }
-
-fn wait_for_light() { wait(5s * (max_distance + 1)) }
-
-fn Player.year(self) -> Int {
-  between(@send(""), "ok, year ", "\n").to_int() else panic("the year isn't a number")
-}
-
-// Returns the same player on a new connection, and what they were told there.
-fn Player.resume(self) -> (Player, Text) {
-  connection = "{@connection} again"
-  (Player { ..self, connection }, send(connection, "resume {@key}"))
 }
 
 // ## Joining and returning
@@ -359,6 +294,8 @@ test "time stands still while the server is down" {
 
 // ## Messages
 
+fn wait_for_light() { wait(5s * (max_distance + 1)) }
+
 test "a greeting is pushed in its year, once to each of its recipient's connections" {
   with_server(() => {
     (ann, bo) = (join("Ann"), join("Bo"))
@@ -436,20 +373,6 @@ test "when only old colonies and players are left, a newcomer is turned away" {
 }
 
 // ## What I may have missed
-
-// Bo is 4 light-years from Ann, and a year takes a minute.
-fn with_ann_and_bo(scenario: fn(Player, Player)) {
-  with_players_at([:achernar, :hamal], 1m, () => scenario(join("Ann"), join("Bo")))
-}
-
-// Returns what comes between "Welcome back" and the status.
-fn notice_in(welcome: Str) -> Text {
-  between(welcome, "Welcome back to Achernar.\n", "settlement ")
-}
-
-fn pushed_in(text: Str) -> List<Int> {
-  text.lines().filter_map(line => (try line.strip_prefix("#")).cut(' ').0.to_int())
-}
 
 const notice_of_three =
   "Entries 1 to 3 were sent since you last typed a line. If you missed them, see `journal 1`.\n"
@@ -745,12 +668,6 @@ test "a line that comes while a push is held up confirms nothing that was still 
   })
 }
 
-fn covered_by(notice: Str) -> List<Int> {
-  numbers = notice.words().filter_map(word => word.to_int())
-  first = numbers.first() else return []
-  List.filled_by(numbers[numbers.size - 1] - first + 1, i => first + i)
-}
-
 test "whatever fails, an entry that I haven't confirmed is pointed out or pushed again" {
   set_time_limit(120s)
   with_players_at([:achernar, :hamal], 5s, () => {
@@ -923,10 +840,6 @@ fn with_ship_to_bo(scenario: fn(Player)) {
     close(bo.connection)
     scenario(ann)
   })
-}
-
-fn Player.wait_until(self, year: Int) {
-  while @year() < year { wait(500ms) }
 }
 
 fn Player.expect_ships(self, year: Int, line: Str) {
