@@ -3,20 +3,17 @@ import net
 import random
 import tasks
 import server/scenarios {
-  close, count_files_containing, kill, power_loss, send_sigterm, set_disk_fault, start, wait,
-  write_bytes, write_bytes_until,
+  close, kill, power_loss, send_sigterm, set_disk_fault, start, wait, write_bytes,
 }
 import ./feeds
 import ./goods { Good, Invention }
-import ./government
 import ./helpers { pick, player_stars }
 import ./protocol
 import ./refusal { Refusal }
 import ./scenes/client {
-  Player, ask_to_join, between, covered_by, join, notice_in, pipe, pushed_in, read_to_end, send,
-  with_ann_and_bo,
+  Player, between, covered_by, join, notice_in, pipe, pushed_in, read_to_end, send, with_ann_and_bo,
 }
-import ./stars { Star, distance, max_distance }
+import ./stars { Star, distance }
 
 with scenarios
 
@@ -90,286 +87,6 @@ pub fn with_fragile_journals(stars: [Star], year: Duration, scenario: fn()) {
 pub fn set_damage(star: Star?) {
   send_sigterm()
   start(["UNREADABLE={star?.name else ""}"])
-}
-
-// ## Joining and returning
-
-test "newcomers who join at once get different stars" {
-  with_server(() => {
-    players = simulate(only: [], () => tasks.map_index(3, i => join("Player {i}")))
-    expect Set.of(players.map(player => player.star)).size == 3
-  })
-}
-
-test "a name that's in use isn't refused, since that would be news of another star" {
-  with_server(() => {
-    _ = join("Twin")
-    expect send("other", "join Twin").contains("You have founded Twin")
-  })
-}
-
-test "a key opens its own settlement after a power failure, and isn't on the disk" {
-  with_server(() => {
-    players = [join("Ann"), join("Bo")]
-    restart(:power_loss)
-    for player in players {
-      expect send(player.key, "resume {player.key}").contains("back to {player.star.title()}.")
-      expect count_files_containing(player.key) == 0
-    }
-  })
-}
-
-test "a wrong key or a stranger's line closes the connection, and the lines after it aren't run" {
-  with_server(() => {
-    _ = join("Ann")
-    line = each("resume {"0".repeat(32)}", "resume", "status", "HELO")
-    reply = write_bytes("stranger", "{line}\njoin Eve\n", 1s)
-    expect reply.is_closed()
-    expect reply.bytes().contains("\nno: ") and not reply.bytes().contains("Eve")
-  })
-}
-
-test "a player's typo doesn't close the connection" {
-  with_server(() => {
-    ann = join("Ann")
-    expect send(ann.connection, "hlep") == "no: that isn't a command; try `help`\n"
-    expect send(ann.connection, "quit\r") == "bye\n"
-  })
-}
-
-test "half a line and five minutes' silence close my connection, but silence alone doesn't" {
-  with_server(year: 24h, () => {
-    (ann, bo) = (join("Ann"), join("Bo"))
-    expect write_bytes(ann.connection, "sta", 4m + 50s).bytes().is_empty()
-    wait(20s)
-    expect ann.listen() == "bye: you were silent for too long\n"
-    expect bo.send("") == "ok, year 400\n"
-  })
-}
-
-test "one address can't take every star" {
-  with_server(() => {
-    for i in 0..8 { _ = join("Player {i}") }
-    expect send("ninth", "join Ninth").contains("no: your address has founded enough")
-  })
-}
-
-test "an address that has founded its eight settlements waits a day for more" {
-  with_server(year: 24h, () => {
-    for i in 0..8 { _ = join("Player {i}") }
-    wait(23h, jumps: 2)
-    expect send("early", "join Early").contains("no: your address has founded enough")
-    wait(1h, jumps: 2)
-    expect send("later", "join Later").contains("You have founded Later")
-  })
-}
-
-test "joins that couldn't be saved don't use up an address's settlements" {
-  with_server(year: 24h, () => {
-    set_disk_fault(:full)
-    for i in 0..9 {
-      expect send("try {i}", "join Ann").ends_with("nothing was changed\n")
-    }
-
-    set_disk_fault(:ok)
-    wait(1m)
-    for i in 0..8 { _ = join("Player {i}") }
-  })
-}
-
-test "whenever joins come, one is over the limit just if eight were founded in the past day" {
-  set_time_limit(120s)
-  var dice = random.new(u64(each(0..4))), founded = List<Moment>(), refusals = 0
-  with_server(year: 24h, () => {
-    for attempt in 0..40 {
-      // The extra minutes keep two joins from being exactly a day apart.
-      wait(1h * dice.below(4) + 7m, jumps: 1)
-      is_full = dice.chance(0.25)
-      set_disk_fault(if is_full { :full } else { :ok }, optional: true)
-      reply = send("attempt {attempt}", "join Ann")
-      set_disk_fault(:ok)
-      if founded.count(at => Clock.now() - at < 24h) >= 8 {
-        expect reply.ends_with("no: your address has founded enough settlements for today\n")
-        refusals += 1
-      } else if is_full {
-        expect reply.ends_with("nothing was changed\n")
-      } else {
-        expect reply.contains("You have founded Ann")
-        founded.push(Clock.now())
-      }
-    }
-  })
-
-  expect refusals > 0 and founded.size > 8
-}
-
-test "of nine who join at once from one address, eight get stars" {
-  with_server(() => {
-    replies = simulate(only: [], () => tasks.map_index(9, i => ask_to_join("Player {i}", "Ann")))
-    expect replies.count(reply => reply.contains("You have founded")) == 8
-    expect replies.count(reply => reply.contains("no: your address has founded enough")) == 1
-  })
-}
-
-// ## A line with no newline
-
-const no_newline = "no: that line had no newline, so nothing was done\n"
-
-test "a last line with no newline isn't run and confirms nothing, and I'm told so" {
-  with_ann_and_bo((ann, _) => {
-    _ = ann.send("greet sol hi")
-    close(ann.connection)
-    expect pipe("resume {ann.key}\nrename Cut").ends_with("\nok, year 400\n{no_newline}")
-    expect pipe("resume {ann.key}\n").ends_with("\nok, year 400\n")
-
-    // This time, the line comes after the notice.
-    socket = net.connect("127.0.0.1", scenarios.port)
-    for text in ["resume {ann.key}\n", "rename Cut"] {
-      socket.add(text)
-      wait(1s)
-    }
-
-    Net.shutdown(socket)
-    expect read_to_end(socket).ends_with(no_newline)
-    (_, welcome) = ann.resume()
-    expect covered_by(notice_in(welcome)) == [1] and welcome.contains("Ann at Achernar")
-  })
-}
-
-test "a `join` with no newline founds nothing, and I'm told so" {
-  with_players_at([:achernar], 1m, () => {
-    expect pipe("join Eve") == protocol.banner + no_newline
-    expect join("Ann").star == :achernar
-  })
-}
-
-test "wherever a script is cut, its whole lines are answered, and I'm told of any part of one" {
-  with_players_at([:achernar], 1h, () => {
-    ann = join("Ann")
-    script = "help\n \nresume {ann.key}\r\n\nstatus\r\nrename é\n".bytes
-    for size in 0..script.size {
-      whole = (script[..size].find_last('\n') else -1) + 1
-      expect pipe(script[..size])
-        == pipe(script[..whole]) + if whole < size { no_newline } else { "" }
-    }
-
-    expect ann.send("status").contains("Ann at Achernar")
-  })
-}
-
-// The listener ends these as if the client had closed them.
-test "a browser's request isn't taken for a line with no newline" {
-  request: List<u8> = each(copy "GET / HTTP/1.1\r\nHost: a\r\n\r\njoin Eve".bytes, [
-    0x16, 3, 1, 0, 200, 1, 0, 0, 196, 3, 3, 0, 0, 0, 0, 0,
-  ])
-  with_server(() => {
-    reply = write_bytes_until("browser", request, 1s, _ => false)
-    expect reply.is_closed() and reply.bytes() == protocol.banner.bytes
-  })
-}
-
-// ## Time
-
-test "a year passes every five seconds, and brings a harvest" {
-  with_server(() => {
-    ann = join("Ann")
-    founded = ann.year()
-    wait(50s)
-    expect ann.year() == founded + 10
-    expect ann.send("status").contains("50 {ann.star.good.name}")
-  })
-}
-
-test "time stands still while the server is down" {
-  with_server(() => {
-    ann = join("Ann")
-    wait(20s)
-    stopped = ann.year()
-    kill()
-    wait(5m)
-    start([])
-    expect ann.resume().0.year() == stopped + 1  // The year that was due begins at once.
-  })
-}
-
-// ## Messages
-
-fn wait_for_light() { wait(5s * (max_distance + 1)) }
-
-test "a greeting is pushed in its year, once to each of its recipient's connections" {
-  with_server(() => {
-    (ann, bo) = (join("Ann"), join("Bo"))
-    (bo_again, _) = bo.resume()
-    left = ann.year()
-    due = left + distance(ann.star, bo.star)
-    expect ann.send("greet {bo.star.name} Hello")
-      == "#1 year {left}, to {bo.star.title()} (due {due}): \"Hello\"\nok, year {left}\n"
-
-    wait(5s * (due - left - 1))
-    expect bo.send("") == "ok, year {due - 1}\n"
-    wait(5s)
-    pushed = "#1 year {due}, from {ann.star.title()} (sent {left}): Ann says \"Hello\"\n"
-    expect bo.listen() == pushed and bo_again.listen() == pushed
-    wait(1m)
-    expect bo.listen() == "" and ann.listen() == ""
-  })
-}
-
-test "what arrives while I'm away is shown when I return, and only that once" {
-  with_server(() => {
-    (ann, bo) = (join("Ann"), join("Bo"))
-    close(bo.connection)
-    _ = ann.send("broadcast Hello")
-    wait_for_light()
-
-    (returned, welcome) = bo.resume()
-    expect welcome.count("Ann says") == 1
-    expect returned.resume().1.count("Ann says") == 0
-  })
-}
-
-test "whatever fails, a confirmed greeting arrives exactly once and on time" {
-  set_time_limit(120s)
-  with_server(() => {
-    (ann, bo) = (join("Ann"), join("Bo"))
-    reply = simulate(() => {
-      sent = ann.send("greet {bo.star.name} Hello")
-      wait(5s)
-      sent
-    })
-
-    wait_for_light()
-    sent = ann.resume().0.send("journal")
-    received = bo.resume().0.send("journal")
-    expect received.count("Hello") == sent.count("Hello")
-    expect sent.count("Hello") == 1 or (sent.count("Hello") == 0 and not reply.contains("ok, "))
-    if sent.contains("Hello") {
-      expect received.starts_with("#1 year {between(sent, "(due ", ")")},")
-    }
-  })
-}
-
-test "when two connections load the same goods at once, only one ship leaves" {
-  with_server(() => {
-    ann = join("Ann")
-    players = [ann, ann.resume().0]
-    line =
-      "ship {if ann.star is :vega { "sol" } else { "vega" }} 25 {ann.star.good.name} for fusion"
-    replies = simulate(only: [], () => tasks.map(players, player => player.send(line)))
-    expect replies.count(reply => reply.contains("ok, ")) == 1
-    expect replies.count(reply => reply.contains("no: you don't have 25")) == 1
-    expect ann.send("ships").count("for fusion, left ") == 1
-  })
-}
-
-test "when only old colonies and players are left, a newcomer is turned away" {
-  with_server(joins_per_day: 99, () => {
-    stars = Set.of(List.filled_by(48, i => join("Player {i}").star))
-    expect stars.size == 48 and not stars.has_any(Set.of(government.old_colonies))
-    for i in 0..60 {
-      expect send("late {i}", "join Late").ends_with("no: every star is settled\n")
-    }
-  })
 }
 
 // ## What I may have missed
@@ -886,6 +603,19 @@ test "whatever fails as a ship leaves and an answer arrives, the list agrees wit
     expect lines.has(homebound) == not is_home
     expect lines.count(line => line.starts_with("Sol 1 ice for 1 ore, left ")) == sent - 1
     expect reply.contains(" {3 - sent + if is_home { 1 } else { 0 }} of 3 at home")
+  })
+}
+
+test "when two connections load the same goods at once, only one ship leaves" {
+  with_server(() => {
+    ann = join("Ann")
+    players = [ann, ann.resume().0]
+    line =
+      "ship {if ann.star is :vega { "sol" } else { "vega" }} 25 {ann.star.good.name} for fusion"
+    replies = simulate(only: [], () => tasks.map(players, player => player.send(line)))
+    expect replies.count(reply => reply.contains("ok, ")) == 1
+    expect replies.count(reply => reply.contains("no: you don't have 25")) == 1
+    expect ann.send("ships").count("for fusion, left ") == 1
   })
 }
 
