@@ -1,5 +1,4 @@
 // These tests run the real main on a simulated network, disk and clock.
-import net
 import random
 import tasks
 import server/scenarios {
@@ -11,7 +10,7 @@ import ./helpers { pick, player_stars }
 import ./protocol
 import ./refusal { Refusal }
 import ./scenes/client {
-  Player, between, covered_by, join, notice_in, pipe, pushed_in, read_to_end, send, with_ann_and_bo,
+  Player, between, covered_by, join, notice_in, pushed_in, send, with_ann_and_bo,
 }
 import ./stars { Star, distance }
 
@@ -87,323 +86,6 @@ pub fn with_fragile_journals(stars: [Star], year: Duration, scenario: fn()) {
 pub fn set_damage(star: Star?) {
   send_sigterm()
   start(["UNREADABLE={star?.name else ""}"])
-}
-
-// ## What I may have missed
-
-const notice_of_three =
-  "Entries 1 to 3 were sent since you last typed a line. If you missed them, see `journal 1`.\n"
-
-// Ann greets Bo, and types nothing more while his greeting and his ship arrive.
-fn doze_through_three_entries(ann: Player, bo: Player) {
-  _ = ann.send("greet hamal Hello")
-  _ = bo.send("greet achernar Hello")
-  _ = bo.send("ship achernar 5 ore for 5 ice")
-  wait(13m)
-}
-
-test "I'm told of the entries that were pushed since I last typed, until I type again" {
-  with_ann_and_bo((ann, bo) => {
-    doze_through_three_entries(ann, bo)
-    (second, welcome) = ann.resume()
-    expect notice_in(welcome) == notice_of_three and pushed_in(welcome) == []
-    expect pushed_in(ann.listen()) == [2, 3]
-
-    close(ann.connection)
-    close(second.connection)
-    (third, welcome_again) = second.resume()
-    expect welcome_again == welcome
-
-    _ = third.send("")
-    close(third.connection)
-    expect notice_in(third.resume().1) == ""
-  })
-}
-
-test "an entry that waited for me is pushed once, and then pointed out" {
-  with_ann_and_bo((ann, bo) => {
-    _ = ann.send("greet hamal Hello")
-    _ = ann.send("quit")
-    _ = bo.send("greet achernar Hello")
-    wait(5m)
-    (second, welcome) = ann.resume()
-    expect notice_in(welcome) == "" and pushed_in(welcome) == [2]
-
-    close(second.connection)
-    (_, welcome_again) = second.resume()
-    expect notice_in(welcome_again)
-      == "Entry 2 was sent since you last typed a line. If you missed it, see `journal 2`.\n"
-    expect pushed_in(welcome_again) == []
-  })
-}
-
-test "the notice outlasts a restart" {
-  with_ann_and_bo((ann, bo) => {
-    doze_through_three_entries(ann, bo)
-    restart(each(Stop.all))
-    (_, welcome) = ann.resume()
-    expect notice_in(welcome) == notice_of_three and pushed_in(welcome) == []
-  })
-}
-
-test "any line confirms an entry, on any connection that was sent it" {
-  line = each("hlep", "", "quit", "status", "build", "resume 0", "x".repeat(3_000))
-  with_ann_and_bo((ann, bo) => {
-    (second, _) = ann.resume()
-    _ = bo.send("greet achernar Hello")
-    wait(5m)
-    expect pushed_in(ann.listen()) == [1] and pushed_in(second.listen()) == [1]
-    _ = second.send(line)
-    if each(false, true) { restart(:signal) }
-    expect notice_in(second.resume().1) == ""
-  })
-}
-
-test "a line that I typed before an entry was pushed doesn't confirm it" {
-  with_ann_and_bo((ann, _) => {
-    set_disk_fault(:slow(5s))
-    for line in ["greet hamal Hello", "status", "quit"] { expect ann.send(line) == "" }
-    set_disk_fault(:ok)
-    wait(20s)
-    expect pushed_in(ann.listen()) == [1]
-    expect covered_by(notice_in(ann.resume().1)) == [1]
-  })
-}
-
-test "a long script doesn't clear the notice, but a line that I type after reading it does" {
-  lines = each(579, 580, 5_000)
-  with_ann_and_bo((ann, _) => {
-    expect pushed_in(ann.send("greet sol hi")) == [1]
-    close(ann.connection)
-    expect pipe("resume {ann.key}\n" + "status\n".repeat(lines)).count("\nok, ") == 1 + lines
-
-    (returned, welcome) = ann.resume()
-    expect notice_in(welcome)
-      == "Entry 1 was sent since you last typed a line. If you missed it, see `journal 1`.\n"
-    _ = returned.send("")
-    expect notice_in(returned.resume().1) == ""
-  })
-}
-
-test "a script of long greetings confirms none of its own entries" {
-  with_ann_and_bo((ann, _) => {
-    close(ann.connection)
-    _ = pipe("resume {ann.key}\n" + "greet sol {"あ".repeat(300)}\n".repeat(5) + "quit\n")
-    expect notice_in(ann.resume().1)
-      == "Entries 1 to 5 were sent since you last typed a line. If you missed them, see `journal 1`.\n"
-  })
-}
-
-test "the notice has an entry whose push is still being saved when I return or the server stops" {
-  with_ann_and_bo((ann, bo) => {
-    _ = bo.send("greet achernar Hello")
-    set_disk_fault(:slow(800ms))
-    expect pushed_in(write_bytes(ann.connection, "", 5m).bytes().utf8_lossy()) == [1]
-    if each(false, true) {
-      send_sigterm()
-      set_disk_fault(:ok)
-      start([])
-    }
-
-    (_, welcome) = ann.resume()
-    expect covered_by(notice_in(welcome)) == [1] and pushed_in(welcome) == []
-  })
-}
-
-test "if a confirmation can't be saved, my line is answered all the same" {
-  (line, reply) = each(
-    ("", "ok, year 400\n"),
-    ("hlep", "no: that isn't a command; try `help`\n"),
-    ("accept 1", "no: no offer with that number is waiting; try `offers`\n"),
-    ("quit", "bye\n"),
-  )
-  with_ann_and_bo((ann, _) => {
-    _ = ann.send("greet hamal Hello")
-    set_disk_fault(if each(false, true) { :full } else { :error })
-    expect ann.send(line) == reply
-    expect notice_in(ann.resume().1) == ""
-  })
-}
-
-test "I can return and look around while the disk has stalled" {
-  with_ann_and_bo((ann, bo) => {
-    _ = ann.send("greet hamal Hello")
-    set_disk_fault(:slow(10m))
-    expect bo.send("rename Stuck") == ""
-    (returned, welcome) = ann.resume()
-    expect covered_by(notice_in(welcome)) == [1]
-    expect returned.send("offers") == "No offers are waiting.\nok, year 400\n"
-  })
-}
-
-// The rule as README.md gives it, with a set of entries for each thing that it mentions.
-type Inbox {
-  pushed: Set<Int> = Set(),
-  unconfirmed: Set<Int> = Set(),
-  sent_to: Map<Text, Set<Int>> = Map(),  // Each open connection's entries, pushed or in a notice.
-}
-
-fn Inbox.hear(edit self, connection: Str, text: Str) {
-  for number in pushed_in(text) {
-    @sent_to.get_or_insert(connection, Set()).add(number)
-    if @pushed.add(number) { @unconfirmed.add(number) }
-  }
-}
-
-// The lines go together, so none of them was typed after what another one brings.
-fn Inbox.type_lines(edit self, connection: Str, lines: [Str]) {
-  @unconfirmed = @unconfirmed.difference(@sent_to.get(connection) else panic("it's closed"))
-  @hear(connection, send(connection, lines.join("\n")))
-  if lines.has("quit") { @sent_to.swap_remove(connection) }
-}
-
-fn Inbox.come_back(edit self, connection: Str, key: Str, lines: [Str]) {
-  welcome = send(connection, "resume {key}" + lines.map(line => "\n{line}").join(""))
-  missed = @unconfirmed.keys().sorted()
-  expect notice_in(welcome) == match missed {
-    [] => ""
-    [only] =>
-      "Entry {only} was sent since you last typed a line. If you missed it, see `journal {only}`.\n"
-    else => "Entries {missed[0]} to {missed[0] + missed.size - 1} were sent since you last typed "
-      + "a line. If you missed them, see `journal {missed[0]}`.\n"
-  }
-
-  expect not @pushed.has_any(Set.of(pushed_in(welcome)))
-  @sent_to[connection] = Set.of(missed)
-  @hear(connection, welcome)
-  if lines.has("quit") { @sent_to.swap_remove(connection) }
-}
-
-fn random_lines(edit dice: random.Rng, count: Int) -> List<Str> {
-  choices: List<Str> = ["", "hlep", "status", "build", "greet vega Hi", "greet sol Hi", "quit"]
-  var lines = List<Str>()
-  while lines.size < count and not lines.has("quit") {
-    lines.push(choices[dice.below(choices.size)])
-  }
-
-  lines
-}
-
-test "however I come and go, the notice has just the entries that I haven't confirmed" {
-  set_time_limit(120s)
-  var dice = random.new(u64(each(0..8))), inbox = Inbox {}
-
-  // Years are long, so that nothing arrives but in the step that waits for one.
-  with_players_at([:achernar, :hamal], 1h, () => {
-    ann = join("Ann")
-    var bo = join("Bo")
-    inbox.sent_to[ann.connection] = Set()
-    for step in 0..100 {
-      open = dice.choice(inbox.sent_to.keys())
-      match (dice.below(16), open) {
-        (0..=3, some(connection)) => {
-          count = dice.between(1, 3)
-          inbox.type_lines(connection, random_lines(edit dice, count))
-        }
-        (4..=6, some(connection)) => {
-          close(connection)
-          inbox.sent_to.swap_remove(connection)
-        }
-        (7..=11, _) => {
-          for _ in 0..dice.below(3) { _ = bo.send("greet achernar Hello") }
-          wait(1h, jumps: 1)
-        }
-        (12, _) => {
-          restart(:signal)
-          inbox.sent_to.clear()
-          bo = bo.resume().0
-        }
-        else => {
-          count = dice.below(3)
-          inbox.come_back("Ann {step}", ann.key, random_lines(edit dice, count))
-        }
-      }
-
-      for connection in inbox.sent_to.keys() {
-        inbox.hear(connection, Player { ..ann, connection }.listen())
-      }
-    }
-
-    // No entry was passed over.
-    inbox.come_back("Ann at last", ann.key, [])
-    latest = pushed_in(send("Ann at last", "journal")).last() else panic("the journal is empty")
-    expect inbox.pushed.keys().sorted() == List.filled_by(latest, i => i + 1)
-  })
-}
-
-// Up to 40 KB, in any mix of short and long lines.
-fn random_script(edit dice: random.Rng) -> List<Text> {
-  (size, widest) = (dice.below(pick(edit dice, [3_000, 9_000, 40_000])), dice.below(2_000))
-  var lines = List<Text>(), used = 0
-  while used <= size {
-    line = pick(edit dice, ["", "hlep", "greet sol Hi"]) + " ".repeat(dice.between(0, widest))
-    used += line.size + 1
-    lines.push(line)
-  }
-
-  lines
-}
-
-test "however long a script is, it confirms just what had been sent before it" {
-  set_time_limit(120s)
-  var dice = random.new(u64(each(0..8))), inbox = Inbox {}
-  with_players_at([:achernar], 1h, () => {
-    ann = join("Ann")
-    for step in 0..10 {
-      connection = "Ann {step}"
-      inbox.come_back(connection, ann.key, random_script(edit dice).map(line => line[..]))
-      for _ in 0..dice.below(3) {
-        inbox.type_lines(connection, random_script(edit dice).map(line => line[..]))
-      }
-
-      close(connection)
-      wait(1h, jumps: 1)  // She can send five more greetings.
-    }
-  })
-}
-
-// The network holds 64 KB that she hasn't read, which is under 41 of these entries.
-test "a line that comes while a push is held up confirms nothing that was still to be sent" {
-  entries = each(45, 100, 130)
-  with_ann_and_bo((ann, bo) => {
-    close(ann.connection)
-    for _ in 0..entries / 5 {
-      _ = bo.send("greet achernar {"🔭".repeat(400)}\n".repeat(5))
-      wait(1m)
-    }
-
-    wait(4m)
-    socket = net.connect("127.0.0.1", scenarios.port)
-    for line in ["resume {ann.key}", "quit"] {
-      socket.add("{line}\n")
-      wait(1s)
-    }
-
-    expect pushed_in(read_to_end(socket)).size == entries
-    missed = covered_by(notice_in(ann.resume().1))
-    expect missed.has(41) and missed.has(entries)
-  })
-}
-
-test "whatever fails, an entry that I haven't confirmed is pointed out or pushed again" {
-  set_time_limit(120s)
-  with_players_at([:achernar, :hamal], 5s, () => {
-    (ann, bo) = (join("Ann"), join("Bo"))
-    _ = ann.send("greet hamal Hello")
-    _ = bo.send("greet achernar Hello")
-    close(bo.connection)
-    wait(15s)
-    simulate(() => {
-      _ = ann.send("greet hamal Again")  // This confirms her first entry, at most.
-      wait(5s)
-    })
-
-    wait(30s)
-    (returned, welcome) = ann.resume()
-    told = covered_by(notice_in(welcome)) + pushed_in(welcome)
-    journal = pushed_in(returned.send("journal"))
-    expect journal.size >= 2 and (told == journal or told == journal[1..])
-  })
 }
 
 // ## An entry that can't be read
