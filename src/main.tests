@@ -1,17 +1,12 @@
 // These tests run the real main on a simulated network, disk and clock.
 import random
-import tasks
-import server/scenarios {
-  close, kill, power_loss, send_sigterm, set_disk_fault, start, wait, write_bytes,
-}
+import server/scenarios { kill, power_loss, send_sigterm, set_disk_fault, start, wait }
 import ./feeds
 import ./goods { Good, Invention }
 import ./helpers { pick, player_stars }
 import ./protocol
-import ./refusal { Refusal }
-import ./scenes/client {
-  Player, between, covered_by, join, notice_in, pushed_in, send, with_ann_and_bo,
-}
+import ./scenes/client { Player, between, join, pushed_in, send, with_ann_and_bo }
+import ./scenes/requests { deeds, farewell, kind_of, looks, neighbors }
 import ./stars { Star, distance }
 
 with scenarios
@@ -86,219 +81,6 @@ pub fn with_fragile_journals(stars: [Star], year: Duration, scenario: fn()) {
 pub fn set_damage(star: Star?) {
   send_sigterm()
   start(["UNREADABLE={star?.name else ""}"])
-}
-
-// ## An entry that can't be read
-
-// As in `with_ann_and_bo`. `set_damage` can be called here.
-fn with_fragile_ann_and_bo(scenario: fn(Player, Player)) {
-  with_fragile_journals([:achernar, :hamal], 1m, () => scenario(join("Ann"), join("Bo")))
-}
-
-fn cannot_send(first: Int) -> Text {
-  "Entries from {first} on can't be sent now, because the server can't read your journal.\n"
-}
-
-test "if my entries can't be read, I'm told once and can play, and get them when they can be" {
-  with_fragile_ann_and_bo((ann, bo) => {
-    close(ann.connection)
-    _ = bo.send("greet achernar Hello\ngreet achernar Again")
-    wait(5m)
-    set_damage(ann.star)
-    (returned, welcome) = ann.resume()
-    expect notice_in(welcome) == "" and welcome.ends_with("\nok, year 405\n{cannot_send(1)}")
-
-    // Nothing more is tried or logged while she only listens.
-    listening = scenarios.checkpoint()
-    wait(5m)
-    expect returned.listen() == "" and listening.log_lines() == []
-    expect returned.send("rename Back") == "ok, year 410\n"
-    status = returned.send("status")
-    expect status.starts_with("settlement   Back at ") and status.ends_with("\nok, year 410\n")
-    expect returned.send("journal") == "no: the server can't read your journal now\n"
-
-    set_damage(none)
-    (_, welcome_again) = returned.resume()
-    expect notice_in(welcome_again) == "" and pushed_in(welcome_again) == [1, 2]
-  })
-}
-
-// Returns Ann's replies, when her entry 1 is unconfirmed and her entry 2 hasn't been pushed.
-fn replies_with_an_entry_waiting(is_damaged: Bool) -> List<Text> {
-  var replies = List<Text>()
-  with_fragile_ann_and_bo((ann, bo) => {
-    _ = ann.send("greet hamal Hello")
-    close(ann.connection)
-    _ = bo.send("greet achernar Hello")
-    wait(5m)
-    set_damage(if is_damaged { ann.star } else { none })
-    (returned, welcome) = ann.resume()
-    expect covered_by(notice_in(welcome)) == [1]
-    expect welcome.ends_with(cannot_send(2)) == is_damaged
-    for (line, _) in looks + deeds {
-      if line.words().first()
-          is not some("journal" | "chart" | "greet" | "broadcast" | "offer" | "ship") {
-        replies.push(returned.send(line))
-      }
-    }
-
-    replies.push(write_bytes(returned.connection, "sta", 6m).bytes().utf8_lossy())
-
-    // Her lines confirmed what the notice covered, and nothing that was never pushed.
-    set_damage(none)
-    (_, welcome_again) = returned.resume()
-    expect notice_in(welcome_again) == ""
-    expect pushed_in(welcome_again).has(2) == is_damaged
-  })
-
-  replies
-}
-
-test "every line that doesn't need my journal is answered as if it could be read" {
-  expect replies_with_an_entry_waiting(true) == replies_with_an_entry_waiting(false)
-}
-
-// ## While I'm away
-
-// Ann's route sends its first ship in year 404, and has enough in 452.
-fn with_route_to_bo(scenario: fn(Player)) {
-  with_players_at([:achernar, :hamal], 5s, () => {
-    (ann, bo) = (join("Ann"), join("Bo"))
-    expect bo.send("standing accept 1 ice for 4 ore") == "ok, year 400\n"
-    for line in ["route hamal 5 ice for 20 ore until 40", "autobuild on"] {
-      expect ann.send(line) == "ok, year 400\n"
-    }
-
-    close(bo.connection)
-    scenario(ann)
-  })
-}
-
-fn expect_two_voyages(ann: Player) {
-  wait(5s * 55)
-  (returned, welcome) = ann.resume()
-  expect welcome.contains(" 40 ore, ") and welcome.contains("\nautobuild    on\nok, ")
-  expect returned.send("routes").starts_with("1. Hamal 5 ice for 20 ore until 40: has enough\nok, ")
-  expect returned.send("journal").cut_text("\nok, ").0 == """
-    #1 year 404, to Hamal (due 416): your ship will offer 5 ice for 20 ore
-    #2 year 420, from Hamal (sent 416): your offer of 5 ice for 20 ore is accepted
-    #3 year 428, from Hamal (sent 416): your ship is home with 20 ore
-    #4 year 428, to Hamal (due 440): your ship will offer 5 ice for 20 ore
-    #5 year 444, from Hamal (sent 440): your offer of 5 ice for 20 ore is accepted
-    #6 year 452, from Hamal (sent 440): your ship is home with 20 ore
-    """
-}
-
-test "a route does the same whether I stay or leave" {
-  with_route_to_bo(ann => {
-    if each(false, true) { close(ann.connection) }
-    wait(5s * 10)
-    expect_two_voyages(ann)
-  })
-}
-
-test "a route does the same if the server restarts" {
-  with_route_to_bo(ann => {
-    wait(5s * 10)
-    restart(each(Stop.all))
-    expect_two_voyages(ann)
-  })
-}
-
-test "whatever fails as a route's ship is leaving, it leaves once and on time" {
-  set_time_limit(120s)
-  with_route_to_bo(ann => {
-    wait(5s * 3 + 2s)
-    simulate(() => wait(5s))
-    expect_two_voyages(ann)
-  })
-}
-
-test "when two connections make a tenth route at once, only one is made" {
-  with_ann_and_bo((ann, _) => {
-    line = "route any 5 ice for 20 ore"
-    for _ in 0..9 { _ = ann.send(line) }
-    players = [ann, ann.resume().0]
-    replies = simulate(only: [], () => tasks.map(players, player => player.send(line)))
-    expect replies.sorted()
-      == ["no: you have too many routes; cancel one first\n", "ok, year 400\n"]
-    expect ann.send("routes").count("5 ice") == 10
-  })
-}
-
-// ## Where my ships are
-
-// Ann's ship leaves in year 400, and Bo will buy its cargo. Years are short, so that her journal is
-// still in memory in 416. A failed read of the disk stops the task that's reading, which the server
-// survives (test/damage.py) but a scene counts as a failure.
-fn with_ship_to_bo(scenario: fn(Player)) {
-  with_players_at([:achernar, :hamal], 2s, () => {
-    (ann, bo) = (join("Ann"), join("Bo"))
-    expect bo.send("standing accept 1 ice for 4 ore") == "ok, year 400\n"
-    expect ann.send("ship hamal 5 ice for 20 ore").ends_with("ok, year 400\n")
-    close(bo.connection)
-    scenario(ann)
-  })
-}
-
-fn Player.expect_ships(self, year: Int, line: Str) {
-  @wait_until(year)
-  expect @send("ships") == "{line}\nok, year {year}\n"
-}
-
-const outbound = "Hamal 5 ice for 20 ore, left 400: outbound, due 412"
-const homebound = "Hamal 5 ice for 20 ore, left 400: homebound with 20 ore, due 424"
-
-test "the list of ships outlasts restarts" {
-  how = each(Stop.all)
-  with_ship_to_bo(first => {
-    var ann = copy first
-    for (before, stop, after, line) in [(400, 405, 411, outbound), (420, 421, 423, homebound)] {
-      ann.expect_ships(before, line)
-      ann.wait_until(stop)
-      restart(how)
-      ann = ann.resume().0
-      ann.expect_ships(after, line)
-    }
-
-    ann.expect_ships(424, "All your ships are at home.")
-  })
-}
-
-test "whatever fails as a ship leaves and an answer arrives, the list agrees with my journal" {
-  set_time_limit(120s)
-  with_ship_to_bo(ann => {
-    ann.wait_until(415)
-    simulate(() => {
-      _ = ann.send("ship sol 1 ice for 1 ore")
-      wait(2s)
-    })
-
-    wait(5s)
-    (returned, _) = ann.resume()
-
-    // These go together, so that they're answered in the same year.
-    reply = returned.send("ships\nstatus\njournal")
-    lines = reply.cut_text("\nok, ").0.lines()
-    sent = reply.count("your ship will offer")
-    is_home = reply.contains("your ship is home with 20 ore")
-    expect lines.has(homebound) == not is_home
-    expect lines.count(line => line.starts_with("Sol 1 ice for 1 ore, left ")) == sent - 1
-    expect reply.contains(" {3 - sent + if is_home { 1 } else { 0 }} of 3 at home")
-  })
-}
-
-test "when two connections load the same goods at once, only one ship leaves" {
-  with_server(() => {
-    ann = join("Ann")
-    players = [ann, ann.resume().0]
-    line =
-      "ship {if ann.star is :vega { "sol" } else { "vega" }} 25 {ann.star.good.name} for fusion"
-    replies = simulate(only: [], () => tasks.map(players, player => player.send(line)))
-    expect replies.count(reply => reply.contains("ok, ")) == 1
-    expect replies.count(reply => reply.contains("no: you don't have 25")) == 1
-    expect ann.send("ships").count("for fusion, left ") == 1
-  })
 }
 
 // ## Nothing outruns light
@@ -394,122 +176,6 @@ fn offers_in_year_400(has_stranger: Bool) -> Text {
 test "a stranger's broadcast doesn't change the reply to `offers`" {
   expect offers_in_year_400(each(false, true)) == "No offers are waiting.\nok, year 400\n"
 }
-
-// A line, and some of the reply that it should get.
-type Exchange = (Str, Str)
-
-// These change nothing, so Ann types them every year.
-const looks: List<Exchange> = [
-  ("", "ok, "),
-  ("help", "ok, "),
-  ("status", "ok, "),
-  ("inventions", "ok, "),
-  ("telescope", "ok, "),
-  ("telescope vega", "ok, "),
-  ("telescope achernar", "ok, "),
-  ("scores", "ok, "),
-  ("chart hamal", "ok, "),
-  ("chart vega 400", "ok, "),
-  ("ships", "ok, "),
-  ("offers", "ok, "),
-  ("standing", "ok, "),
-  ("routes", "ok, "),
-  ("journal", "ok, "),
-  ("journal 2", "ok, "),
-  ("chart vega 999", "no: year 999 hasn't come yet"),
-  ("hlep", "no: that isn't a command"),
-  ("invent fire", "no: there's no such invention"),
-  ("telescope pluto", "no: there's no such star"),
-  ("accept it", "no: that needs a number"),
-  ("rename", "no: a name has"),
-  ("autobuild maybe", "no: try `autobuild"),
-  ("greet vega", "no: a message has"),
-  ("offer vega", "no: try `offer"),
-  ("ship vega 1 ice", "no: try `ship"),
-  ("ship vega for", "no: each side of a trade"),
-  ("ship vega 1 tea for 1 ore", "no: the goods are"),
-  ("ship vega 0 ice for 1 ore", "no: an amount is"),
-  ("standing accept", "no: try `standing"),
-  ("standing decline from", "no: `from STAR` comes last"),
-  ("standing accept any for any keep 1", "no: `keep` takes"),
-  ("route", "no: try `route"),
-  ("route any 5 ice for robotics", "no: a route can't trade an invention"),
-  ("route any 5 ice for 9 ice", "no: a route trades one good for another"),
-  ("route any 5 ice for 9 ore until 1 keep 1", "no: `keep` and `until`"),
-]
-
-// She types these in her last year, when five of her neighbors' ships are waiting.
-const deeds: List<Exchange> = [
-  ("build", "which you don't have"),
-  ("accept 1", "ok, "),
-  ("accept 2", "no: you don't have 999 ice"),
-  ("decline 3", "ok, "),
-  ("accept 4", "ok, "),
-  ("accept 5", "ok, "),
-  ("accept 6", "no: no offer with that number"),
-  ("decline 99", "no: no offer with that number"),
-  ("build", "ok, "),
-  ("autobuild on", "ok, "),
-  ("invent robotics", "is only invented at ore stars"),
-  ("invent ramjets", "which you don't have"),
-  ("invent cryonics", "ok, "),
-  ("invent cryonics", "no: you already know"),
-  ("rename Annville", "ok, "),
-  ("greet achernar Hi", "no: that's your own star"),
-  ("offer vega fusion for alchemy", "no: you don't have fusion"),
-  ("offer vega cryonics for alchemy", "ok, "),
-  ("broadcast Hi", "ok, "),
-  ("broadcast Hi", "no: you can broadcast again"),
-  ("greet vega Hi", "ok, "),
-  ("greet sol Hi", "ok, "),
-  ("greet hamal Hi", "ok, "),
-  ("greet vega Hi", "no: the transmitter"),
-  ("ship vega 999 ice for 1 ore", "no: you don't have 999 ice"),
-  ("ship vega 1 ice for 1 ore", "ok, "),
-  ("ship sol cryonics for 1 ore", "ok, "),
-  ("ship hamal 1 ice for fusion", "ok, "),
-  ("ship vega 1 ice for 1 ore", "no: all of your ships are away"),
-  ("standing cancel 1", "no: no instruction has that number"),
-  ("standing accept any for any", "ok, "),
-  ("standing cancel 1", "ok, "),
-  ("route achernar 5 ice for 5 ore", "no: that's your own star"),
-  ("route cancel 1", "no: no route has that number"),
-  ("route vega 1 ice for 9 grain", "ok, "),
-  ("route cancel 1", "ok, "),
-]
-  + List.filled(20, ("standing decline from vega", "ok, "))
-  + [("standing decline", "no: you have too many instructions")]
-  + List.filled(10, ("route any 1 ice for 9 ore", "ok, "))
-  + [("route any 1 ice for 9 ore", "no: you have too many routes")]
-
-const farewell: Exchange = ("quit", "bye")
-
-// Returns a request's case with no arguments, such as "query observe".
-fn kind_of(request: protocol.Request) -> Text {
-  "{request}".split_in(ascii_set(":()")).filter(word => word != "").first_items(2).join(" ")
-}
-
-expect kind_of(:query(:observe(:vega))) == "query observe"
-
-test "Ann's lines have every kind of request" (request: protocol.Request) {
-  expect (looks + deeds + [farewell]).any(((line, reply)) => {
-    typed = protocol.parse(line) catch _ { return false }
-    kind_of(typed) == kind_of(request) and reply is "ok, " | "bye"
-  })
-}
-
-test "Ann's lines meet every kind of refusal" (refusal: Refusal) {
-  expect deeds.any(
-    ((_, reply)) => "no: {refusal}".contains(reply) or match refusal {
-      :foreign_invention(_) => reply.contains("is only invented at")
-      :cannot_pay(_) => reply.starts_with("no: you don't have")
-      else => false
-    }
-  )
-}
-
-// These have the three goods that Achernar lacks, and are 4 or 5 light-years from it.
-const neighbors: List<Star> = [:hamal, :procyon, :polaris]
 
 // Returns all that Ann is sent in years 400 to 415, and then what she's pushed in 416. Strangers
 // settle each other star as soon as it's too late for its light to reach her by 415.
