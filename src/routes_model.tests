@@ -1,8 +1,10 @@
 // A model of routes and autobuild, as README.md gives them: an owner who does it all by hand.
 import random
 import ./galaxy { Galaxy }
+import ./goods { Good }
 import ./helpers { enter, enter_all, pass_years, pick, report, settle }
 import ./letters { Dispatch, Letter }
+import ./stars { Star, Year }
 
 type Plan {
   number: Int,
@@ -11,10 +13,11 @@ type Plan {
   price: (Int, Good),
   keep: Int?,
   until: Int?,
-  trips: List<Trip> = [],
+  errands: List<Errand> = [],
 }
 
-type Trip { to: Star, left: Year, voyage: Int?, home: Year? = none, is_sold: Bool = false }
+// The owner's own note of a ship that they sent for a plan.
+type Errand { to: Star, left: Year, voyage: Int?, home: Year? = none, is_sold: Bool = false }
 
 type Owner { star: Star, builds: Bool = false, plans: List<Plan> = [], plans_made: Int = 0 }
 
@@ -26,8 +29,11 @@ fn Plan.typed(self) -> Text {
 
 fn Plan.could_sell(self, galaxy: Galaxy, from: Star, to: Star) -> Bool {
   if to == from or (@place != "any" and @place != to.title()) { return false }
-  for trip in @trips {
-    if trip.to == to and not trip.is_sold and trip.home is some(year) and galaxy.year - year < 50 {
+  for errand in @errands {
+    if errand.to == to
+        and not errand.is_sold
+        and errand.home is some(year)
+        and galaxy.year - year < 50 {
       return false
     }
   }
@@ -48,8 +54,8 @@ fn Plan.could_sell(self, galaxy: Galaxy, from: Star, to: Star) -> Bool {
 // Returns what `routes` should say, and where to ship if that's "ready".
 fn Plan.consider(self, galaxy: Galaxy, star: Star) -> (Text, Star?) {
   home = galaxy.home(star)
-  if @trips.last() is some(trip) and trip.home is none {
-    return ("left for {trip.to.title()} in year {trip.left}", none)
+  if @errands.last() is some(errand) and errand.home is none {
+    return ("left for {errand.to.title()} in year {errand.left}", none)
   }
 
   if @until is some(until) and home.stock.amount(@price.1) >= until { return ("has enough", none) }
@@ -64,7 +70,7 @@ fn Plan.consider(self, galaxy: Galaxy, star: Star) -> (Text, Star?) {
 }
 
 // Reads the journal's entries from `first` on.
-fn Trip.read_news(edit self, galaxy: Galaxy, star: Star, first: Int) {
+fn Errand.read_news(edit self, galaxy: Galaxy, star: Star, first: Int) {
   for numbered in galaxy.journals.page(star, first, galaxy.journals.size(star)) {
     :received(Letter { content, .. }) = numbered.entry else continue
     if content is :answer(offer, :accepted) and offer.ship?.voyage == @voyage { @is_sold = true }
@@ -77,13 +83,13 @@ fn Owner.do_chores(edit self, edit galaxy: Galaxy, first_news: Int) {
   star = @star
   if @builds { _ = enter(edit galaxy, star, "build") }
   for edit plan in @plans {
-    for edit trip in plan.trips { trip.read_news(galaxy, star, first_news) }
+    for edit errand in plan.errands { errand.read_news(galaxy, star, first_news) }
     to = plan.consider(galaxy, star).1 else continue
     terms = Plan { ..plan, place: to.name, keep: none, until: none }.typed()
     enter_all(edit galaxy, star, ["ship {terms}"])
     latest = galaxy.journals.page(star, galaxy.journals.size(star), 1)[0].entry
     :sent(_, _, Dispatch { content: :offer(offer), .. }) = latest else panic("no ship left")
-    plan.trips.push(Trip { to, left: galaxy.year, voyage: offer.ship?.voyage })
+    plan.errands.push(Errand { to, left: galaxy.year, voyage: offer.ship?.voyage })
   }
 }
 
