@@ -1,10 +1,10 @@
-// What's done in an owner's place each year, as players see it.
+// Routes and autobuild, as players see them. routes_model.tests checks both in long random games.
 import ./galaxy { Galaxy }
 import ./goods { Stock }
 import ./helpers {
   ann, bob, buy, cy, di, enter, enter_all, eve, new_game, pass_to, pass_years, report, settled,
 }
-import ./stars { Star }
+import ./letters { Dispatch }
 
 // ## Autobuild
 
