@@ -1,11 +1,31 @@
 // What closes a connection, and what becomes of a line that's cut short.
 import net
-import server/scenarios { close, wait, write_bytes, write_bytes_until }
+import server/scenarios { close, send_sigterm, wait, write_bytes, write_bytes_until }
 import ../main { with_players_at, with_server }
 import ../protocol
 import ./client { covered_by, join, notice_in, pipe, read_to_end, send, with_ann_and_bo }
 
 with scenarios
+
+test "a newcomer can send an empty line, ask for help, get `join` wrong and quit" {
+  with_server(() => {
+    expect send("newcomer", "") == protocol.banner
+    expect send("newcomer", "") == ""
+    expect send("newcomer", "help") == "{protocol.banner}{protocol.help}ok\n"
+    expect send("newcomer", "join") == "no: a name has 1 to 24 printable characters\n"
+    reply = write_bytes("newcomer", "quit\n", 1s)
+    expect reply.bytes() == "bye\n".bytes and reply.is_closed()
+  })
+}
+
+test "a newcomer who sends nothing for five minutes is told so, and disconnected" {
+  with_server(year: 24h, () => {
+    expect write_bytes("newcomer", "", 1s).bytes() == protocol.banner.bytes
+    expect write_bytes("newcomer", "", 4m + 50s).bytes().is_empty()
+    reply = write_bytes("newcomer", "", 20s)
+    expect reply.bytes() == "bye: you were silent for too long\n".bytes and reply.is_closed()
+  })
+}
 
 test "a wrong key or a stranger's line closes the connection, and the lines after it aren't run" {
   with_server(() => {
@@ -32,6 +52,16 @@ test "half a line and five minutes' silence close my connection, but silence alo
     wait(20s)
     expect ann.listen() == "bye: you were silent for too long\n"
     expect bo.send("") == "ok, year 400\n"
+  })
+}
+
+test "if I'm idle when the server is told to stop, I'm told so, and disconnected" {
+  with_server(() => {
+    ann = join("Ann")
+    send_sigterm()
+    reply = write_bytes(ann.connection, "", 1s)
+    expect reply.bytes() == "bye: the server is stopping, and time with it\n".bytes
+    expect reply.is_closed()
   })
 }
 
