@@ -4,30 +4,26 @@
 import re, sys
 
 sys.dont_write_bytecode = True
-from playing import PLAYERS, WORDS, Client, start
+from playing import WORDS, Client, Server, resume, settle_every_star
 
-server = start("24h")
-try:
-    clients = [Client(f"join Player {i}") for i in range(PLAYERS)]
+with Server("24h") as server:
+    players = settle_every_star()
     assert Client("join Late").welcome.endswith("no: every star is settled\n")
-    stars = [re.search(r"founded .* at (\w+)\.", client.welcome)[1] for client in clients]
-    keys = [re.search(r"back: resume (\w+)", client.welcome)[1] for client in clients]
+    stars = [player.star for player in players]
     sent = {star: [] for star in stars}
-    for at, client in enumerate(clients):
-        assert client.ask(f"broadcast 0{WORDS}")[-1].startswith("ok")
+    for at, player in enumerate(players):
+        assert player.ask(f"broadcast 0{WORDS}")[-1].startswith("ok")
         for other in stars:
             if other != stars[at]:
                 sent[other].append((stars[at], "0"))
         for number in "1234":
-            assert client.ask(f"greet {stars[at - 1]} {number}{WORDS}")[-1].startswith("ok")
+            assert player.ask(f"greet {stars[at - 1]} {number}{WORDS}")[-1].startswith("ok")
             sent[stars[at - 1]].append((stars[at], number))
 
-    server.kill()
-    server.wait()
-    server = start("50ms")
+    server.crash_and_restart("50ms")
 
-    for star, key in zip(stars, keys):
-        client = Client(f"resume {key}")
+    for player in players:
+        client, star = resume(player.key), player.star
         while sum(": Player " in line for line in client.pushed) < len(sent[star]):
             client.read()
 
@@ -39,7 +35,4 @@ try:
         assert all(int(year) - int(left) == distances[sender] for year, sender, left, _ in heard)
 
     assert "crossed" in "".join(client.ask(f"chart {stars[0]}"))
-    server.terminate()
-    assert server.wait(timeout=20) == 0, "the server didn't stop cleanly"
-finally:
-    server.kill()
+    server.stop()

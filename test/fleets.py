@@ -3,7 +3,7 @@
 import re, sys, time
 
 sys.dont_write_bytecode = True
-from playing import PLAYERS, Client, start
+from playing import Server, resume, settle_every_star
 
 FLEET = {"ore": "shipyards", "grain": "hibernation", "spice": "astrogation"}
 
@@ -19,45 +19,34 @@ def wait_for(client, pattern):
         time.sleep(0.05)
 
 
-def restart(server, year):
-    server.kill()
-    server.wait()
-    return start(year)
-
-
-server = start("10ms")
-try:
-    clients = [Client(f"join Player {i}") for i in range(PLAYERS)]
-    keys = [re.search(r"resume \w{32}", client.welcome)[0] for client in clients]
-    stars = [re.search(r"founded .* at (\w+)\.", client.welcome)[1] for client in clients]
-    goods = [re.search(r"harvest +\d+ (\w+)", client.welcome)[1] for client in clients]
-    for client, own in zip(clients, goods):
-        wait_for(client, rf"stock .*\b200 {own}")
+with Server("10ms") as server:
+    players = settle_every_star()
+    for player in players:
+        wait_for(player, rf"stock .*\b200 {player.good}")
         for good in ["ore", "ice", "grain", "spice"]:
-            do(client, f"standing accept 1 {good} for any")
-        if own in FLEET:
-            do(client, f"invent {FLEET[own]}")
+            do(player, f"standing accept 1 {good} for any")
+        if player.good in FLEET:
+            do(player, f"invent {FLEET[player.good]}")
 
-    for client, own in zip(clients, goods):
-        for good in FLEET.keys() - {own}:
-            do(client, f"ship {stars[goods.index(good)]} 1 {own} for {FLEET[good]}")
-    for client in clients:
-        wait_for(client, "9 of 9 at home")
+    for player in players:
+        for good in FLEET.keys() - {player.good}:
+            seller = next(other for other in players if other.good == good)
+            do(player, f"ship {seller.star} 1 {player.good} for {FLEET[good]}")
+    for player in players:
+        wait_for(player, "9 of 9 at home")
 
-    server = restart(server, "24h")
+    server.crash_and_restart("24h")
     lists = []
-    for key, own in zip(keys, goods):
-        client, lines = Client(key), []
+    for player in players:
+        client, lines = resume(player.key), []
         for cargo in range(1, 10):
-            terms = f"{cargo} {own} for 1000000 spice"
+            terms = f"{cargo} {player.good} for 1000000 spice"
             left, due = re.search(r"year (\d+), to Sol \(due (\d+)\): your ship will offer " + terms,
                                   do(client, f"ship sol {terms}")).groups()
             lines.append(f"Sol {terms}, left {left}: outbound, due {due}\n")
         lists.append(lines)
 
-    server = restart(server, "24h")
-    for key, lines in zip(keys, lists):
-        client = Client(key)
+    server.crash_and_restart("24h")
+    for player, lines in zip(players, lists):
+        client = resume(player.key)
         assert "0 of 9 at home" in client.welcome and client.ask("ships")[:-1] == lines
-finally:
-    server.kill()

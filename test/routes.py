@@ -4,27 +4,24 @@
 import re, sys
 
 sys.dont_write_bytecode = True
-from playing import PLAYERS, Client, start
+from playing import Server, resume, settle_every_star
 
 WANTED = {"ore": "ice", "ice": "grain", "grain": "spice", "spice": "ore"}
 
-server = start("24h")
-try:
-    clients = [Client(f"join Player {i}") for i in range(PLAYERS)]
-    for client in clients:
-        own = re.search(r"harvest +2 (\w+)", client.welcome)[1]
+with Server("24h") as server:
+    players = settle_every_star()
+    for player in players:
+        own = player.good
         lines = [f"standing accept 1 {got} for {rate} {paid}"
                  for rate in range(1, 6) for got, paid in WANTED.items()]
         lines += ["autobuild on"] + [f"route any 1 {own} for 5 {WANTED[own]} until 1000000"] * 10
         for line in lines:
-            assert client.ask(line) == ["ok, year 400\n"]
+            assert player.ask(line) == ["ok, year 400\n"]
 
-    server.kill()
-    server.wait()
-    server = start("50ms")
+    server.crash_and_restart("50ms")
 
-    for earlier in clients:
-        client = Client(re.search(r"resume \w{32}", earlier.welcome)[0])
+    for player in players:
+        client = resume(player.key)
         while sum("your ship will offer" in line for line in client.pushed) < 3:
             client.read()
 
@@ -33,5 +30,3 @@ try:
         voyages = re.findall(r"year (\d+), to (\w+) .*your ship will", "".join(client.pushed))
         assert voyages[:3] == [(str(400 + distance), buyer)] * 3, voyages
         assert sum(". any 1 " in row for row in client.ask("routes")) == 10
-finally:
-    server.kill()

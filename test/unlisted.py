@@ -1,15 +1,12 @@
 #!/usr/bin/env python3
 # Opens a galaxy that was saved when voyages had numbers, but there was no list of ships. In year
 # 400, Ann sent one to Naos and one to Ankaa. Both are empty, so they'll be home in 430 and 436.
-import os, sys, tarfile, time
+import sys, time
 
 sys.dont_write_bytecode = True
-from playing import Client, start
+from playing import Server, resume, unpack_galaxy
 
-RESUME = "resume ff4b3f1e769cefcff6d54d914f350d4a"
-
-with tarfile.open(os.path.join(os.path.dirname(__file__), "unlisted_ships.tar.xz")) as saved:
-    saved.extractall()
+KEY = "ff4b3f1e769cefcff6d54d914f350d4a"
 
 
 def ask(client, line):
@@ -26,24 +23,20 @@ def expected(year, left):
     return lines[:1] + last or ["All your ships are at home."]
 
 
-server = start("24h")
-try:
-    ann = Client(RESUME)
+unpack_galaxy("unlisted_ships.tar.xz")
+with Server("24h") as server:
+    ann = resume(KEY)
     assert "1 of 3 at home" in ann.welcome, ann.welcome
     assert ask(ann, "ships")[0] == ["Not listed: 2"]
 
     # This one has the same terms as her first.
     _, left = ask(ann, "ship naos 1 ice for 9 ore")
-    server.kill()
-    server.wait()
-    server = start("50ms")
+    server.crash_and_restart("50ms")
 
-    ann, year = Client(RESUME), left
+    ann, year = resume(KEY), left
     while year < 436:
         lines, year = ask(ann, "ships")
         assert lines == expected(year, left), (year, lines)
         time.sleep(0.01)
 
     assert "3 of 3 at home" in "".join(ann.ask("status"))
-finally:
-    server.kill()

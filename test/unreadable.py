@@ -1,16 +1,9 @@
 #!/usr/bin/env python3
 # Damages 64 bytes among the entries that wait for a player, and checks that she can still play.
-import pathlib, re, sys, time
+import re, sys
 
 sys.dont_write_bytecode = True
-from playing import PLAYERS, WORDS, Client, start
-
-store = pathlib.Path("data/store")
-
-
-def stop(server):
-    server.terminate()
-    assert server.wait(timeout=20) == 0, "the server didn't stop cleanly"
+from playing import STORE, Server, resume, settle_every_star, talk_until_entries_are_in_a_file
 
 
 def flip_bytes(places):
@@ -21,29 +14,17 @@ def flip_bytes(places):
         path.write_bytes(content)
 
 
-server = start("24h")
-try:
+with Server("24h") as server:
     # Cy is at Achernar, whose entries come first in the files.
-    welcomes = [Client(f"join Player {i}").welcome for i in range(PLAYERS)]
-    welcomes.sort(key=lambda welcome: "at Achernar." not in welcome)
-    cy, *others = [re.search(r"resume \w{32}", welcome)[0] for welcome in welcomes]
-    stop(server)
+    cy, *others = sorted(settle_every_star(), key=lambda player: player.star != "Achernar")
+    server.restart("20ms")
+    talk_until_entries_are_in_a_file([resume(player.key) for player in others])
 
-    # As in damage.py, it takes a lot of talk to put entries in a file.
-    server = start("20ms")
-    clients = [Client(resume) for resume in others]
-    files, deadline = set(), time.monotonic() + 120
-    while len(files) < 2:
-        assert time.monotonic() < deadline, "no entries were written to files"
-        files.update(store.glob("*.table"))
-        for client in clients:
-            client.ask(f"broadcast {WORDS}")
-
-    stop(server)
-    damaged = [(path, path.read_bytes().index(b"achernar\0")) for path in store.glob("*.table")]
+    server.stop()
+    damaged = [(path, path.read_bytes().index(b"achernar\0")) for path in STORE.glob("*.table")]
     flip_bytes(damaged)
-    server = start("24h")
-    client = Client(cy)
+    server.start("24h")
+    client = resume(cy.key)
     assert "Welcome back" in client.welcome and "Entr" not in client.welcome, client.welcome
     line = client.read()
     assert line == ("Entries from 1 on can't be sent now, "
@@ -53,14 +34,12 @@ try:
     assert client.ask("journal 1") == ["no: the server can't read your journal now\n"]
     assert client.pushed == []
 
-    stop(server)
+    server.stop()
     flip_bytes(damaged)
-    server = start("24h")
-    client = Client(cy)
+    server.start("24h")
+    client = resume(cy.key)
     assert "Entr" not in client.welcome, client.welcome
     client.ask("")
     pushed = [int(line.split()[0][1:]) for line in client.pushed]
     latest = int(client.ask("journal")[-2].split()[0][1:])
     assert pushed == list(range(1, latest + 1)), pushed
-finally:
-    server.kill()

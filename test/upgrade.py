@@ -1,17 +1,14 @@
 #!/usr/bin/env python3
 # Opens a galaxy that was saved before voyages had numbers. It's year 426 there, and Ann's three
 # ships are waiting at an old colony, coming home, and still on the way out.
-import os, sys, tarfile
+import sys
 
 sys.dont_write_bytecode = True
-from playing import Client, start
+from playing import Server, resume, unpack_galaxy
 
-with tarfile.open(os.path.join(os.path.dirname(__file__), "old_galaxy.tar.xz")) as saved:
-    saved.extractall()
-
-server = start("50ms")
-try:
-    ann = Client("resume f003a8952565eae7e4261f0be3ba12c7")
+unpack_galaxy("old_galaxy.tar.xz")
+with Server("50ms") as server:
+    ann = resume("f003a8952565eae7e4261f0be3ba12c7")
     assert "Welcome back to Sabik" in ann.welcome and "autobuild" not in ann.welcome, ann.welcome
     *lines, ok = ann.ask("ships")
     away = sum(int(ok.split()[-1]) < home for home in [448, 466, 478])
@@ -33,5 +30,3 @@ try:
     ], journal
     assert "3 of 3 at home" in "".join(ann.ask("status"))
     assert ann.ask("ships")[:-1] == ["All your ships are at home.\n"]
-finally:
-    server.kill()
