@@ -8,7 +8,7 @@ with scenarios
 
 // Ann's ship leaves in year 400, and Bo will buy its cargo. Years are short, so that her journal is
 // still in memory in 416. A failed read of the disk stops the task that's reading, which the server
-// survives (test/damage.py) but a scene counts as a failure.
+// survives (test/replies_with_damaged_journals.py) but a scene counts as a failure.
 fn with_ship_to_bo(scenario: fn(Player)) {
   with_players_at([:achernar, :hamal], 2s, () => {
     (ann, bo) = (join("Ann"), join("Bo"))

@@ -1,12 +1,12 @@
 #!/usr/bin/env python3
-# Opens a galaxy that was saved before voyages had numbers. It's year 426 there, and Ann's three
-# ships are waiting at an old colony, coming home, and still on the way out.
+# Opens a galaxy that was saved before there were routes, when voyages had no numbers. It's year 426
+# there, and Ann's three ships are waiting at an old colony, coming home, and still going out.
 import sys
 
 sys.dont_write_bytecode = True
 from playing import Server, resume, unpack_galaxy
 
-unpack_galaxy("old_galaxy.tar.xz")
+unpack_galaxy("galaxy_from_before_routes.tar.xz")
 with Server("50ms") as server:
     ann = resume("f003a8952565eae7e4261f0be3ba12c7")
     assert "Welcome back to Sabik" in ann.welcome and "autobuild" not in ann.welcome, ann.welcome

@@ -23,7 +23,7 @@ def expected(year, left):
     return lines[:1] + last or ["All your ships are at home."]
 
 
-unpack_galaxy("unlisted_ships.tar.xz")
+unpack_galaxy("galaxy_from_before_ship_list.tar.xz")
 with Server("24h") as server:
     ann = resume(KEY)
     assert "1 of 3 at home" in ann.welcome, ann.welcome
