@@ -9,8 +9,8 @@ limits src/main.stet
 
   // What a connection is sent comes only from these, which talk.attend proves it asks of its own
   // star. Before adding one, make sure that it tells nothing of another star's present.
-  only src/main, src/lobby may use src/galaxy.stet except src/galaxy.Galaxy.home, src/galaxy.Galaxy.observe, src/galaxy.Galaxy.survey, src/galaxy.Galaxy.obey, src/galaxy.Galaxy.advance, src/galaxy.Galaxy.rules
-  only src/galaxy may use src/journal.stet except src/journal.Journals.size, src/journal.Journals.page, src/journal.Journals.latest_with, src/journal.Journals.all_with, src/journal.Journals.progress, src/journal.Progress.furthest, src/journal.EntryIndexes.add_keys
+  only src/main, src/lobby may use src/galaxy.stet except src/galaxy.Galaxy.home, src/galaxy.Galaxy.observe, src/galaxy.Galaxy.survey, src/galaxy.Galaxy.obey, src/galaxy.Galaxy.save_bookmark, src/galaxy.Galaxy.rules
+  only src/galaxy may use src/journal.stet except src/journal.Journals.size, src/journal.Journals.page, src/journal.Journals.latest_with, src/journal.Journals.all_with, src/journal.Journals.bookmark, src/journal.Bookmark.furthest, src/journal.EntryIndexes.add_keys
   only src/lobby may use src/lobby.stet except src/lobby.join, src/lobby.resume
 
   // Nor is a table any use to a connection, even if one of the galaxy's is made public.

@@ -1,11 +1,10 @@
 // Pushes a journal's entries to a connection, and keeps track of which its owner has confirmed.
 import error
 import server/listener
-import server/rules
 import server/saved_state { Watch }
 import server/store
+import ./bookmarks { LiveBookmarks }
 import ./galaxy { database }
-import ./journal { Progress }
 import ./protocol { max_line_size }
 import ./reports
 import ./stars { Star }
@@ -25,10 +24,10 @@ pub type Feed {
 
 // Sends the notice, if any entries are unconfirmed.
 pub fn open(edit connection: listener.Connection, star: Star) -> Feed {
-  progress = Latest.advance(star, database.state().journals.progress(star))
-  var feed = Feed { star, shown: progress.confirmed }
-  notice = reports.notice(progress)
-  if notice != "" { feed.send(edit connection, notice, progress.shown) }
+  bookmark = bookmarks.current(star)
+  var feed = Feed { star, shown: bookmark.confirmed }
+  notice = reports.notice(bookmark)
+  if notice != "" { feed.send(edit connection, notice, bookmark.shown) }
   feed
 }
 
@@ -45,8 +44,8 @@ pub fn Feed.show_news(edit self, edit connection: listener.Connection) {
 
     // Sending comes first, so a failure here can repeat an entry's line but can't hide one.
     @send(edit connection, reports.entries(page), @shown + page.size)
-    _ = Latest.advance(star, Progress { shown: @shown, confirmed: 0 })
-    @save()
+    LiveBookmarks.note_shown(star, @shown)
+    bookmarks.save(star)
   }
 }
 
@@ -103,39 +102,8 @@ fn count_waiting_lines(edit connection: listener.Connection) -> Int {
 // Call this once for each line that's read, before replying to it.
 pub fn Feed.confirm(edit self, connection: listener.Connection) {
   number = @typed_ahead.pop_front() else @shown_when_quiet
-  _ = Latest.advance(@star, Progress { shown: number, confirmed: number })
+  LiveBookmarks.note_confirmed(@star, number)
 
   // The socket can be empty for a moment in the middle of a script, so the buffer has to be too.
   if connection.buffered_size() == 0 { @note_if_quiet(connection) }
-}
-
-// If this fails, the next call tries again.
-pub fn Feed.save(self) {
-  star = @star
-  saved = database.state().journals.progress(star)
-  latest = Latest.advance(star, saved)
-  if latest == saved { return }
-
-  // This records what has already happened, so a shutdown mustn't cancel it.
-  as_cleanup(
-    () => database.change(rules.no_caller(), (galaxy, _) => galaxy.advance(star, latest))
-  ) catch failure {
-    Log.line("can't save how much of a journal was shown: {failure}")
-  }
-}
-
-// Each star's progress, with what hasn't been saved yet, since a player may be back before it is.
-pub type Tracker { by_star: Map<Star, Progress> = Map() }
-
-pub shared port Latest = Tracker { advance }
-
-default Latest = Tracker()
-
-pub fn Tracker.new() -> Tracker { Tracker {} }
-
-// Returns the star's progress, which is now at least `to`.
-pub fn Tracker.advance(edit self, star: Star, to: Progress) -> Progress {
-  latest = to.furthest(@by_star.get(star) else to)
-  @by_star[star] = latest
-  latest
 }

@@ -5,7 +5,7 @@ import random
 import server/saved_state
 import server/store
 import ./government { Government, old_colonies }
-import ./journal { Journals, Progress }
+import ./journal { Journals, Bookmark }
 import ./letters { Dispatch, Letter }
 import ./play
 import ./protocol { Query }
@@ -131,7 +131,9 @@ pub fn Galaxy.survey(self, observer: Star) -> List<Sighting> {
   stars.nearest_first(observer).map(star => @observe(observer, star))
 }
 
-pub fn Galaxy.advance(edit self, star: Star, to: Progress) { @journals.advance(star, to) }
+pub fn Galaxy.save_bookmark(edit self, star: Star, to: Bookmark) {
+  @journals.move_bookmark(star, to)
+}
 
 // A command that's refused changes nothing.
 pub fn Galaxy.obey(edit self, star: Star, command: Command) {

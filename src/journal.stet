@@ -9,13 +9,13 @@ pub type Entry = sent(from: Star, year: Year, dispatch: Dispatch) | received(Let
 // Each journal counts from 1 by itself. A count for the whole galaxy would reveal distant events.
 pub data Numbered { number: Int, entry: Entry }
 
-// The numbers of the latest entry that has been pushed to one of the owner's connections, and of
-// the latest that they've confirmed. A connection is told of entries in order, so there are no
-// gaps.
-pub data Progress { shown: Int, confirmed: Int }
+// How far an owner has got through their journal: the number of the latest entry that has been
+// pushed to any of their connections, and of the latest that they've confirmed. A connection is
+// told of entries in order, so there are no gaps.
+pub data Bookmark { shown: Int, confirmed: Int }
 
-pub fn Progress.furthest(self, other: Progress) -> Progress {
-  Progress { shown: max(@shown, other.shown), confirmed: max(@confirmed, other.confirmed) }
+pub fn Bookmark.furthest(self, other: Bookmark) -> Bookmark {
+  Bookmark { shown: max(@shown, other.shown), confirmed: max(@confirmed, other.confirmed) }
 }
 
 // An entry, seen as a letter to or from one other star.
@@ -191,21 +191,21 @@ fn passages(rows: [((Text, Int), Entry)], star: Star, other: Star) -> List<Passa
   })
 }
 
-pub fn Journals.progress(self, star: Star) -> Progress {
+pub fn Journals.bookmark(self, star: Star) -> Bookmark {
   shown = @last_shown.get(star.name) else 0
 
   // In a galaxy that was saved before there were confirmations, all that was shown is confirmed.
-  Progress { shown, confirmed: @last_confirmed.get(star.name) else shown }
+  Bookmark { shown, confirmed: @last_confirmed.get(star.name) else shown }
 }
 
 // Neither number ever goes back, since an owner's connections may report out of order.
-pub fn Journals.advance(edit self, star: Star, to: Progress) {
-  spec was = (old self).progress(star)
+pub fn Journals.move_bookmark(edit self, star: Star, to: Bookmark) {
+  spec was = (old self).bookmark(star)
 
-  claim @progress(star).shown == max(was.shown, to.shown)
-  claim @progress(star).confirmed == max(was.confirmed, to.confirmed)
+  claim @bookmark(star).shown == max(was.shown, to.shown)
+  claim @bookmark(star).confirmed == max(was.confirmed, to.confirmed)
   claim every other: Star {
-    other == star or @progress(other) == (old self).progress(other)
+    other == star or @bookmark(other) == (old self).bookmark(other)
   } by {
     stars.names_differ()
   }
@@ -216,7 +216,7 @@ pub fn Journals.advance(edit self, star: Star, to: Progress) {
     last_confirmed: @last_confirmed,
   })
 
-  latest = @progress(star).furthest(to)
+  latest = @bookmark(star).furthest(to)
   @last_shown.put(star.name, latest.shown)
   @last_confirmed.put(star.name, latest.confirmed)
 }

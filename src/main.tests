@@ -1,6 +1,6 @@
 // Starts and stops the real main on a simulated network, disk and clock, for the tests in scenes/.
 import server/scenarios { kill, power_loss, send_sigterm, start }
-import ./feeds
+import ./bookmarks
 import ./helpers { player_stars }
 import ./stars { Star }
 
@@ -55,7 +55,7 @@ fn main_with_damage() -> u8 {
   options = cli.read<Options>("greetings") catch _ { return 2 }
   var opened = saved_state_disk.open_in(database, "data") catch _ { return 1 }
   if Env.get("UNREADABLE") is some(star) and star != "" { opened.fail_reads(star) }
-  with saved_state.Store = edit opened, feeds.Latest = feeds.Tracker() {
+  with saved_state.Store = edit opened, bookmarks.LiveBookmarks = bookmarks.Memory() {
     database.upkeep().run(() => serve(options)) catch _ { return 1 }
   }
 

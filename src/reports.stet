@@ -2,7 +2,7 @@
 import unicode
 import ./goods { Effect, Good, Invention }
 import ./instructions { Instruction, Term }
-import ./journal { Numbered, Progress }
+import ./journal { Numbered, Bookmark }
 import ./letters { Content }
 import ./offers { Lot, Offer, Verdict }
 import ./routes { Outlook, Terms }
@@ -189,8 +189,8 @@ pub fn entries(page: [Numbered]) -> Text {
 }
 
 // Points out the entries that were pushed and haven't been confirmed, if there are any.
-pub fn notice(progress: Progress) -> Text {
-  (first, last) = (progress.confirmed + 1, progress.shown)
+pub fn notice(bookmark: Bookmark) -> Text {
+  (first, last) = (bookmark.confirmed + 1, bookmark.shown)
   if first > last { return "" }
   if first == last {
     return "Entry {first} was sent since you last typed a line. "

@@ -6,7 +6,8 @@ import server/listener
 import server/rules
 import server/saved_state
 import server/store
-import ./feeds { Feed, Latest }
+import ./bookmarks { LiveBookmarks }
+import ./feeds { Feed }
 import ./galaxy { Galaxy, database }
 import ./journal { Journals }
 import ./lobby { Denial, Owner }
@@ -25,7 +26,7 @@ pub const options: listener.Options = listener.Options {
 pub fn handle_connection(edit connection: listener.Connection, joins_per_day: Int) {
   // Nothing of the galaxy is read until a client has a star, except to find it one.
   claim never uses saved_state.Store except [lobby.join, lobby.resume, attend]
-  claim never uses Latest except [attend]
+  claim never uses LiveBookmarks except [attend]
   claim never uses Galaxy.free_stars except [lobby.join]
 
   // Only the code that tried a change may say whether it was made.
@@ -106,9 +107,11 @@ fn attend(edit connection: listener.Connection, owner: Owner) fails listener.End
   claim before Journals.page(_, star, _, _) { star == owner.star }
   claim before Journals.latest_with(_, star, _, _, _) { star == owner.star }
   claim before Journals.all_with(_, star, _, _, _) { star == owner.star }
-  claim before Journals.progress(_, star) { star == owner.star }
-  claim before Journals.advance(_, star, _) { star == owner.star }
-  claim before Latest.advance(star, _) { star == owner.star }
+  claim before Journals.bookmark(_, star) { star == owner.star }
+  claim before Journals.move_bookmark(_, star, _) { star == owner.star }
+  claim before LiveBookmarks.get(star) { star == owner.star }
+  claim before LiveBookmarks.note_shown(star, _) { star == owner.star }
+  claim before LiveBookmarks.note_confirmed(star, _) { star == owner.star }
   claim never uses lobby.join
   claim never uses lobby.resume
 
@@ -139,11 +142,11 @@ fn attend(edit connection: listener.Connection, owner: Owner) fails listener.End
 
     // A line's confirmation is saved after its reply, so trouble with the disk can't change that.
     outcome = answer_next_line(edit connection, owner, edit feed) catch failure {
-      feed.save()
+      bookmarks.save(owner.star)
       fail failure
     }
 
-    if outcome is not :news_came { feed.save() }
+    if outcome is not :news_came { bookmarks.save(owner.star) }
     if outcome is :quit { return }
   }
 }
