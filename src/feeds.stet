@@ -1,4 +1,20 @@
 // Pushes a journal's entries to a connection, and keeps track of which its owner has confirmed.
+//
+// The rule is that a line confirms only the entries that had been sent when it reached the server.
+// That may be long before it's read, as in a piped script, so a feed can't just confirm `shown`.
+// Nor can it see when a line came, but only whether the socket is empty now. So it goes like this:
+// - `shown` rises with each push, and with the notice.
+// - `shown_when_quiet` catches up with `shown` only when the socket is found empty. Any line that
+//   comes later came after those entries, and confirms them.
+// - Lines that are already in the buffer at a push came too soon for that. So first, each gets a
+//   place in `typed_ahead`, which holds `shown_when_quiet` as it was, and confirms only that much.
+// If a script is too long for the buffer, the socket isn't empty, and `shown_when_quiet` stays put.
+// A line may then confirm less than it could have, but never more.
+//
+// A push's bookmark is saved as soon as it's sent. A confirmation's is left to `talk.attend`, which
+// saves it after the line's reply, so that trouble with the disk can't hold up or change that. It
+// saves in two places, since a line that has confirmed may end in a failure instead of a reply, as
+// one that's too long does.
 import error
 import server/listener
 import server/saved_state { Watch }
@@ -11,15 +27,13 @@ import ./stars { Star }
 
 const entries_per_write = 100
 
-// One connection's place in its star's journal.
+// One connection's place in its star's journal. The star's bookmark covers all of its connections.
 pub type Feed {
   star: Star,
-  shown: Int,  // The latest entry that it has been told of, by a push or the notice.
-  // For each line that's been seen waiting to be read, the latest entry that it can confirm.
-  typed_ahead: Deque<Int> = Deque(),
-  // The same for any other line: what `shown` was when the socket was last found to be empty.
-  shown_when_quiet: Int = 0,
-  has_stopped: Bool = false,  // Once a read has failed, the rest waits for the owner's return.
+  shown: Int,                         // The latest entry that this connection has been told of.
+  typed_ahead: Deque<Int> = Deque(),  // The latest entry that each line in the buffer can confirm.
+  shown_when_quiet: Int = 0,          // The same for any line that hasn't been counted there.
+  has_stopped: Bool = false,          // After a failed read, the rest waits for the owner's return.
 }
 
 // Sends the notice, if any entries are unconfirmed.
@@ -95,8 +109,12 @@ fn count_waiting_lines(edit connection: listener.Connection) -> Int {
   }
 
   input = connection.buffered()
+  whole_lines = input.count(byte => byte == '\n')
+
+  // A line arrives with its newline, unless it's already too long. That one will be refused and
+  // will confirm entries with no more input, so it has arrived too.
   unfinished = input.cut_last('\n').1 else input
-  input.count(byte => byte == '\n') + if unfinished.size > max_line_size { 1 } else { 0 }
+  if unfinished.size > max_line_size { whole_lines + 1 } else { whole_lines }
 }
 
 // Call this once for each line that's read, before replying to it.

@@ -140,7 +140,7 @@ fn attend(edit connection: listener.Connection, owner: Owner) fails listener.End
   loop {
     feed.show_news(edit connection)
 
-    // A line's confirmation is saved after its reply, so trouble with the disk can't change that.
+    // What a line confirms is saved afterward, whether it's answered or fails. feeds.stet says why.
     outcome = answer_next_line(edit connection, owner, edit feed) catch failure {
       bookmarks.save(owner.star)
       fail failure
