@@ -146,7 +146,7 @@ The telescope and the delivery of letters rely on light and letters being filed 
 - Both act through the owner's own `build` and `ship` commands, so a route's ship is the one that `ship` would have sent.
 - No letter frees a route to send again but its own ship's homecoming, and no command changes a route but by cancelling it.
 
-**The list of ships** (src/trips.stet, `Settlement.obey` and `Settlement.receive`)
+**The list of ships** (src/voyages.stet, `Settlement.obey` and `Settlement.receive`)
 - A ship that leaves goes at the end of its settlement's list, with its star, its terms and the years that it leaves and lands. No other command changes the list. That `ships` and `status` show the same ships as away is only tested.
 - No letter changes a ship's line but its own answer, which makes it homebound, and its own homecoming, which takes it off the list.
 - A homebound ship is listed with the load that it was sent home with and the year that it's due, which is later than its answer arrives.

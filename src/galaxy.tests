@@ -4,8 +4,9 @@ import ./goods { Good, Invention }
 import ./helpers {
   enter, enter_all, pass_years, pick, player_stars, reply_to, report, settle, settled,
 }
-import ./offers { Lot, Offer, Ship }
+import ./offers { Lot, Offer }
 import ./protocol
+import ./voyages { Ship }
 
 // These are 4 to 15 light-years apart. Sol is an old colony in a galaxy that has begun, and Izar is
 // left empty.

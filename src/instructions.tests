@@ -1,4 +1,4 @@
-import ./offers { Ship }
+import ./voyages { Ship }
 
 fn accepting(get: Term, pay: Term, keep: Size = 0) -> Instruction {
   Instruction { from: none, action: :accept(get, pay, keep) }

@@ -1,7 +1,8 @@
 // What travels between stars, and how long it takes.
 import ./goods { Good }
-import ./offers { Lot, Offer, Pace, Ship, Verdict }
+import ./offers { Lot, Offer, Verdict }
 import ./stars { Star, Year, distance }
+import ./voyages { Pace, Ship }
 import ./words { Name, Words }
 
 pub type Content =

@@ -1,6 +1,7 @@
 // The terms of a trade.
 import bytes { Bytes }
 import ./goods { Good, Invention }
+import ./voyages { Ship }
 
 pub const offer_years = 30  // How long an offer waits for its answer, once it has arrived.
 
@@ -8,21 +9,6 @@ pub const max_quantity = 1_000_000
 
 pub type Quantity = Int where 1 <= it <= max_quantity
 pub type Lot = invention(Invention) | goods(Quantity, Good)
-
-// How many half-years a ship takes over a light-year. Light takes 2.
-pub type Pace = Int where 3 <= it <= 6
-
-// Each settlement numbers all of its ships' voyages, to tell which one has come home. The number is
-// never shown.
-pub type Voyage = Size
-
-pub data Ship { pace: Pace, voyage: Voyage? = none }
-
-// A ship that left before voyages had numbers was saved as just its pace.
-pub Ship is Bytes {
-  version = 2
-  fn upgrade(take old: Pace) -> Ship { Ship { pace: old } }
-}
 
 pub Lot is Bytes
 

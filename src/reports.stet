@@ -9,7 +9,7 @@ import ./routes { Outlook, Terms }
 import ./settlement { Settlement }
 import ./sky { Sighting }
 import ./stars { Year }
-import ./trips { Trip }
+import ./voyages { Voyage }
 
 type Row = List<Text>
 
@@ -92,19 +92,19 @@ fn describe_term(term: Term) -> Text {
 
 pub fn ships(home: Settlement, now: Year) -> Text {
   if home.ships_away() == 0 { return "All your ships are at home.\n" }
-  var lines = home.trips.map(trip => describe_trip(trip, now))
+  var lines = home.voyages.map(voyage => describe_voyage(voyage, now))
   if home.unlisted_ships > 0 { lines.push("Not listed: {home.unlisted_ships}\n") }
   lines.join("")
 }
 
-fn describe_trip(trip: Trip, now: Year) -> Text {
-  stage: Text = match trip.homeward {
+fn describe_voyage(voyage: Voyage, now: Year) -> Text {
+  stage: Text = match voyage.homeward {
     some(back) => "homebound {describe_load(back.load)}, due {back.due}"
-    none if now < trip.lands => "outbound, due {trip.lands}"
+    none if now < voyage.lands => "outbound, due {voyage.lands}"
     none => "awaiting an answer"
   }
 
-  "{trip.to.title()} {trip.gives} for {trip.wants}, left {trip.left}: {stage}\n"
+  "{voyage.to.title()} {voyage.gives} for {voyage.wants}, left {voyage.left}: {stage}\n"
 }
 
 // ## Routes

@@ -2,10 +2,11 @@
 // nothing else.
 import ./goods { Good }
 import ./instructions
-import ./offers { Lot, Quantity, Voyage }
+import ./offers { Lot, Quantity }
 import ./settlement { Settlement }
 import ./sky { Sighting }
 import ./stars { Star, Year }
+import ./voyages { Departure, VoyageNumber }
 
 const years_shunned = 50  // How long a route avoids a star, once a ship is home unsold from it.
 
@@ -17,8 +18,6 @@ pub fn Goods.lot(self) -> Lot { :goods(@quantity, @good) }
 pub data Terms { to: Star?, gives: Goods, wants: Goods, keep: Quantity?, until: Quantity? }
   where gives.good != wants.good
 
-pub data Departure { to: Star, year: Year, voyage: Voyage }
-
 pub data Route {
   number: Int,
   terms: Terms,
@@ -27,7 +26,7 @@ pub data Route {
 }
 
 // Call this for each ship that comes home, whether or not it's this route's.
-pub fn Route.note_homecoming(edit self, voyage: Voyage?, load: Lot?, year: Year) {
+pub fn Route.note_homecoming(edit self, voyage: VoyageNumber?, load: Lot?, year: Year) {
   // Only its own ship frees a route, and only one that brings its cargo back counts as unsold.
   claim if old @away is some(left) and voyage == left.voyage {
     identical(self, Route { ..old self, away: none, unsold: @unsold }) and every star: Star {

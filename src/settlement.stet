@@ -5,12 +5,12 @@ import server/store
 import ./goods { Effect, Good, Invention, Stock }
 import ./instructions { Instruction, decide }
 import ./letters { Content, Dispatch, Letter, cargo_in }
-import ./offers { Lot, Offer, Pace, Ship, Verdict, Voyage, offer_years }
+import ./offers { Lot, Offer, Verdict, offer_years }
 import ./refusal { Refusal }
-import ./routes { Departure, Route, Terms }
+import ./routes { Route, Terms }
 import ./sky { Sighting }
 import ./stars { Star, Year }
-import ./trips { Trip }
+import ./voyages { Departure, Pace, Ship, Voyage, VoyageNumber }
 import ./words { Name, Words }
 
 const founding_stock = 30
@@ -27,18 +27,21 @@ pub type Settlement {
   pub readonly inventions: List<Invention> = [],
   pub readonly instructions: List<Instruction> = [],
   pub readonly pending: List<Pending> = [],
-  pub readonly trips: List<Trip> = [],    // In the order that they left.
-  pub readonly unlisted_ships: Size = 0,  // Those still away that left before trips were kept.
+  pub readonly voyages: List<Voyage> = [],  // In the order that they left.
+  pub readonly unlisted_ships: Size = 0,    // Those still away that left before voyages were kept.
   pub readonly autobuilds: Bool = false,
   pub readonly routes: List<Route> = [],
   routes_made: Size = 0,
-  last_voyage: Voyage = 0,
+  last_voyage: VoyageNumber = 0,
   transmissions: Size = 0,   // So far this year.
   broadcast_wait: Size = 0,  // In years.
 }
 
-// Earlier programs only counted the ships that were away.
-pub Settlement is store.Row { unlisted_ships as "ships_away" }
+// These are the fields' saved names. The earliest programs only counted the ships that were away.
+pub Settlement is store.Row {
+  unlisted_ships as "ships_away"
+  voyages as "trips"
+}
 
 pub fn Settlement.new(star: Star, name: Name) -> Settlement {
   var stock = Stock {}
@@ -209,12 +212,13 @@ spec fn Settlement.has_instructed(self, was: Settlement, command: Command) -> Bo
 spec fn Settlement.has_listed(self, was: Settlement, command: Command, year: Year) -> Bool {
   @unlisted_ships == was.unlisted_ships
     and if command is :ship(to, gives, wants) {
-      @trips.last() is some(trip)
-        and identical(@trips, was.trips + [trip])
-        and trip == Trip { to, gives, wants, left: year, lands: trip.lands, voyage: @last_voyage }
-        and trip.lands == year + (stars.distance(@star, to) * @pace() + 1) / 2
+      @voyages.last() is some(voyage)
+        and identical(@voyages, was.voyages + [voyage])
+        and voyage
+          == Voyage { to, gives, wants, left: year, lands: voyage.lands, number: @last_voyage }
+        and voyage.lands == year + (stars.distance(@star, to) * @pace() + 1) / 2
     } else {
-      identical(@trips, was.trips)
+      identical(@voyages, was.voyages)
     }
 }
 
@@ -247,7 +251,7 @@ pub fn Settlement.begin_year(edit self, year: Year) -> List<Dispatch> {
 
   // Each year brings a fresh transmitter, and the next broadcast a year nearer.
   claim @transmissions == 0 and @broadcast_wait == max(old @broadcast_wait - 1, 0)
-  claim identical(@trips, old @trips) and @unlisted_ships == old @unlisted_ships
+  claim identical(@voyages, old @voyages) and @unlisted_ships == old @unlisted_ships
   claim @cities == old @cities and @last_voyage == old @last_voyage
   claim identical(@routes, old @routes) and @autobuilds == old @autobuilds
 
@@ -287,7 +291,7 @@ pub fn Settlement.storage(self) -> Size { 200 * (@cities + @level(:storage)) }
 
 pub fn Settlement.fleet(self) -> Size { 3 + 2 * @level(:fleet) }
 
-pub fn Settlement.ships_away(self) -> Size { @trips.size + @unlisted_ships }
+pub fn Settlement.ships_away(self) -> Size { @voyages.size + @unlisted_ships }
 
 pub fn Settlement.pace(self) -> Pace {
   Pace.of(6 - @level(:drive)) else panic("there are three drives, and none is learned twice")

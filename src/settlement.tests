@@ -1,4 +1,4 @@
-import ./trips { Homeward }
+import ./voyages { ReturnLeg }
 
 // Sol harvests grain.
 fn at_sol(stock: Stock) -> Settlement { Settlement { star: :sol, name: "Home", stock } }
@@ -36,23 +36,23 @@ test "with every invention, ships are as fast as they get" {
   expect home.pace() == 3 and home.fleet() == 9
 }
 
-test "a trip is kept until its own ship is home, and learns only from its own answer" {
+test "a voyage is kept until its own ship is home, and learns only from its own answer" {
   var home = Settlement { ..at_sol(Stock { grain: 10 }), unlisted_ships: 1 }
   command = Command.ship(:bellatrix, :goods(5, :grain), :goods(9, :ore))
   _ = home.obey(command, 0)
   :offer(offer) = home.obey(command, 1)[0].content else panic("no ship left")
-  expect home.trips.map(trip => (trip.left, trip.lands)) == [(0, 12), (1, 13)]
+  expect home.voyages.map(voyage => (voyage.left, voyage.lands)) == [(0, 12), (1, 13)]
 
   replies = letters.replies(:sol, offer, :accepted).map(it => it.letter(:bellatrix, :sol, 15))
   home.receive(1, replies[0])
-  expect home.trips.map(trip => trip.homeward)
-    == [none, some(Homeward { load: :goods(9, :ore), due: 27 })]
+  expect home.voyages.map(voyage => voyage.homeward)
+    == [none, some(ReturnLeg { load: :goods(9, :ore), due: 27 })]
   home.receive(2, replies[1])
-  expect home.trips.map(trip => trip.left) == [0] and home.ships_away() == 2
+  expect home.voyages.map(voyage => voyage.left) == [0] and home.ships_away() == 2
 
   // A ship from an earlier program may have no number.
   home.receive(3, Letter { ..replies[1], content: :homecoming(Ship { pace: 6 }, none) })
-  expect home.trips.map(trip => trip.left) == [0] and home.ships_away() == 1
+  expect home.voyages.map(voyage => voyage.left) == [0] and home.ships_away() == 1
 }
 
 type Few = Int where 0 <= it <= 6

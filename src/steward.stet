@@ -70,7 +70,7 @@ spec fn Settlement.has_only_shipped(self, was: Settlement, outgoing: [Dispatch])
   identical(self, Settlement {
     ..was,
     stock: @stock,
-    trips: @trips,
+    voyages: @voyages,
     last_voyage: @last_voyage,
     routes: @routes,
   })

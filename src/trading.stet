@@ -73,7 +73,7 @@ fn Settlement.launch(edit self, to: Star, gives: Lot, wants: Lot, year: Year) ->
   ship = Ship { pace: @pace(), voyage: @last_voyage }
   dispatch = Dispatch { to, content: :offer(Offer { gives, wants, ship }) }
   lands = dispatch.letter(@star, to, year).arrives()
-  @trips.push(Trip { to, gives, wants, left: year, lands, voyage: @last_voyage })
+  @voyages.push(Voyage { to, gives, wants, left: year, lands, number: @last_voyage })
   dispatch
 }
 
@@ -91,11 +91,11 @@ pub fn Settlement.receive(edit self, number: Int, letter: Letter) {
 
   // Only an answer or a homecoming changes the list of ships, and only for its own ship.
   claim if letter.content is :homecoming(ship, _) {
-    @has_ended_trip(old self, ship.voyage)
+    @has_ended_voyage(old self, ship.voyage)
   } else {
     @unlisted_ships == old @unlisted_ships
-      and @trips.size == old @trips.size
-      and every at, trip in old @trips { @trips[at].has_noted(trip, letter) }
+      and @voyages.size == old @voyages.size
+      and every at, voyage in old @voyages { @voyages[at].has_noted(voyage, letter) }
   }
 
   // No letter but its own ship's homecoming changes a route.
@@ -133,31 +133,31 @@ pub fn Settlement.receive(edit self, number: Int, letter: Letter) {
     })
     :answer(offer, verdict) => {
       if verdict is :accepted and offer.wants is :invention(_) { @gain(offer.wants) }
-      for edit trip in @trips { trip.note_answer(letter) }
+      for edit voyage in @voyages { voyage.note_answer(letter) }
     }
     :homecoming(ship, load) => {
-      @end_trip(ship.voyage)
+      @end_voyage(ship.voyage)
       if load is some(lot) { @gain(lot) }
       for edit route in @routes { route.note_homecoming(ship.voyage, load, letter.arrives()) }
     }
   }
 }
 
-fn Settlement.end_trip(edit self, voyage: Voyage?) {
-  if @trips.find_where(trip => voyage == trip.voyage) is some(at) {
-    _ = @trips.remove(at)
+fn Settlement.end_voyage(edit self, number: VoyageNumber?) {
+  if @voyages.find_where(voyage => number == voyage.number) is some(at) {
+    _ = @voyages.remove(at)
   } else {
     @unlisted_ships -= 1
   }
 }
 
-// Just the trip with that number has gone. If there was none, the ship was an unlisted one.
-spec fn Settlement.has_ended_trip(self, was: Settlement, voyage: Voyage?) -> Bool {
-  if every trip in was.trips { voyage != trip.voyage } {
-    identical(@trips, was.trips) and @unlisted_ships == was.unlisted_ships - 1
+// Just the voyage with that number has gone. If there was none, the ship was an unlisted one.
+spec fn Settlement.has_ended_voyage(self, was: Settlement, number: VoyageNumber?) -> Bool {
+  if every voyage in was.voyages { number != voyage.number } {
+    identical(@voyages, was.voyages) and @unlisted_ships == was.unlisted_ships - 1
   } else {
-    @unlisted_ships == was.unlisted_ships and any at, trip in was.trips {
-      voyage == trip.voyage and identical(@trips, was.trips[..at] + was.trips[at + 1..])
+    @unlisted_ships == was.unlisted_ships and any at, voyage in was.voyages {
+      number == voyage.number and identical(@voyages, was.voyages[..at] + was.voyages[at + 1..])
     }
   }
 }
