@@ -1,5 +1,5 @@
 // One settlement. Nothing here can see the rest of the galaxy.
-part trading, steward
+part fleet, steward, trading
 
 import server/store
 import ./goods { Effect, Good, Invention, Stock }
@@ -208,20 +208,6 @@ spec fn Settlement.has_instructed(self, was: Settlement, command: Command) -> Bo
   }
 }
 
-// A ship that leaves goes at the end of the list, and no command changes the list otherwise.
-spec fn Settlement.has_listed(self, was: Settlement, command: Command, year: Year) -> Bool {
-  @unlisted_ships == was.unlisted_ships
-    and if command is :ship(to, gives, wants) {
-      @voyages.last() is some(voyage)
-        and identical(@voyages, was.voyages + [voyage])
-        and voyage
-          == Voyage { to, gives, wants, left: year, lands: voyage.lands, number: @last_voyage }
-        and voyage.lands == year + (stars.distance(@star, to) * @pace() + 1) / 2
-    } else {
-      identical(@voyages, was.voyages)
-    }
-}
-
 spec fn is_offer(outgoing: [Dispatch], to: Star, gives: Lot, wants: Lot, ship: Ship?) -> Bool {
   outgoing is [sent]
     and sent.to == to
@@ -229,6 +215,72 @@ spec fn is_offer(outgoing: [Dispatch], to: Star, gives: Lot, wants: Lot, ship: S
     and offer.gives == gives
     and offer.wants == wants
     and offer.ship == ship
+}
+
+// `number` is the letter's entry in the journal.
+pub fn Settlement.receive(edit self, number: Int, letter: Letter) {
+  // All that a ship brings is kept, and no other letter adds any goods.
+  claim every good: Good {
+    @holds(good) == (old self).holds(good) + letter.content.cargo(good)
+  }
+
+  // A ship that comes home frees its place in the fleet, and no letter counts toward a limit.
+  claim @ships_away()
+    == (old self).ships_away() - if letter.content is :homecoming(_, _) { 1 } else { 0 }
+  claim @transmissions == old @transmissions and @broadcast_wait == old @broadcast_wait
+
+  // Only an answer or a homecoming changes the list of ships, and only for its own ship.
+  claim if letter.content is :homecoming(ship, _) {
+    @has_ended_voyage(old self, ship.voyage)
+  } else {
+    @unlisted_ships == old @unlisted_ships
+      and @voyages.size == old @voyages.size
+      and every at, voyage in old @voyages { @voyages[at].has_noted(voyage, letter) }
+  }
+
+  // No letter but its own ship's homecoming changes a route.
+  claim @last_voyage == old @last_voyage and @routes.size == old @routes.size
+  claim every at, route in old @routes {
+    if letter.content is :homecoming(ship, _)
+        and route.away is some(left)
+        and ship.voyage == left.voyage {
+      identical(@routes[at], Route { ..route, away: none, unsold: @routes[at].unsold })
+    } else {
+      identical(@routes[at], route)
+    }
+  }
+
+  // An offer joins the end of the queue, under its sender's name and on its sender's terms.
+  claim identical(@instructions, old @instructions)
+  claim if letter.content is :offer(offer) {
+    @pending.last() is some(waiting)
+      and identical(@pending, old @pending + [waiting])
+      and waiting.number == number
+      and waiting.from == letter.from
+      and waiting.lapses == letter.due() + offer_years
+      and identical(waiting.offer, offer)
+  } else {
+    identical(@pending, old @pending)
+  }
+
+  match letter.content {
+    :greeting(_, _) => {}
+    :offer(offer) => @pending.push(Pending {
+      number,
+      from: letter.from,
+      lapses: letter.arrives() + offer_years,
+      offer,
+    })
+    :answer(offer, verdict) => {
+      if verdict is :accepted and offer.wants is :invention(_) { @gain(offer.wants) }
+      for edit voyage in @voyages { voyage.note_answer(letter) }
+    }
+    :homecoming(ship, load) => {
+      @end_voyage(ship.voyage)
+      if load is some(lot) { @gain(lot) }
+      for edit route in @routes { route.note_homecoming(ship.voyage, load, letter.arrives()) }
+    }
+  }
 }
 
 // Call this after the year's letters have been received. Returns what to send.
@@ -288,14 +340,6 @@ pub fn Settlement.yearly_harvest(self) -> Size { @cities * (2 + @level(:harvest)
 
 // The harvest stops at this much. Goods that come by ship are never turned away.
 pub fn Settlement.storage(self) -> Size { 200 * (@cities + @level(:storage)) }
-
-pub fn Settlement.fleet(self) -> Size { 3 + 2 * @level(:fleet) }
-
-pub fn Settlement.ships_away(self) -> Size { @voyages.size + @unlisted_ships }
-
-pub fn Settlement.pace(self) -> Pace {
-  Pace.of(6 - @level(:drive)) else panic("there are three drives, and none is learned twice")
-}
 
 // The next city takes this much of every good.
 pub fn Settlement.city_cost(self) -> Size { 10 * @cities }

@@ -51,117 +51,6 @@ fn Settlement.beam_offer(edit self, to: Star, gives: Invention, wants: Invention
   @transmit(to, :offer(Offer { gives: :invention(gives), wants: :invention(wants) }))
 }
 
-fn Settlement.launch(edit self, to: Star, gives: Lot, wants: Lot, year: Year) -> Dispatch {
-  // A ship leaves with just what's taken from the stores.
-  claim if succeeds {
-    every good: Good {
-      @holds(good) + result.content.cargo(good) == (old self).holds(good)
-    }
-  }
-
-  claim if succeeds {
-    is_offer([result], to, gives, wants, Ship { pace: @pace(), voyage: @last_voyage })
-  }
-
-  claim if fails { identical(self, old self) }
-
-  if to == @star { fail Refusal.own_star }
-  if not @can_pay(gives) { fail Refusal.cannot_pay(gives) }
-  if @ships_away() >= @fleet() { fail Refusal.no_ship }
-  @pay(gives)
-  @last_voyage += 1
-  ship = Ship { pace: @pace(), voyage: @last_voyage }
-  dispatch = Dispatch { to, content: :offer(Offer { gives, wants, ship }) }
-  lands = dispatch.letter(@star, to, year).arrives()
-  @voyages.push(Voyage { to, gives, wants, left: year, lands, number: @last_voyage })
-  dispatch
-}
-
-// `number` is the letter's entry in the journal.
-pub fn Settlement.receive(edit self, number: Int, letter: Letter) {
-  // All that a ship brings is kept, and no other letter adds any goods.
-  claim every good: Good {
-    @holds(good) == (old self).holds(good) + letter.content.cargo(good)
-  }
-
-  // A ship that comes home frees its place in the fleet, and no letter counts toward a limit.
-  claim @ships_away()
-    == (old self).ships_away() - if letter.content is :homecoming(_, _) { 1 } else { 0 }
-  claim @transmissions == old @transmissions and @broadcast_wait == old @broadcast_wait
-
-  // Only an answer or a homecoming changes the list of ships, and only for its own ship.
-  claim if letter.content is :homecoming(ship, _) {
-    @has_ended_voyage(old self, ship.voyage)
-  } else {
-    @unlisted_ships == old @unlisted_ships
-      and @voyages.size == old @voyages.size
-      and every at, voyage in old @voyages { @voyages[at].has_noted(voyage, letter) }
-  }
-
-  // No letter but its own ship's homecoming changes a route.
-  claim @last_voyage == old @last_voyage and @routes.size == old @routes.size
-  claim every at, route in old @routes {
-    if letter.content is :homecoming(ship, _)
-        and route.away is some(left)
-        and ship.voyage == left.voyage {
-      identical(@routes[at], Route { ..route, away: none, unsold: @routes[at].unsold })
-    } else {
-      identical(@routes[at], route)
-    }
-  }
-
-  // An offer joins the end of the queue, under its sender's name and on its sender's terms.
-  claim identical(@instructions, old @instructions)
-  claim if letter.content is :offer(offer) {
-    @pending.last() is some(waiting)
-      and identical(@pending, old @pending + [waiting])
-      and waiting.number == number
-      and waiting.from == letter.from
-      and waiting.lapses == letter.due() + offer_years
-      and identical(waiting.offer, offer)
-  } else {
-    identical(@pending, old @pending)
-  }
-
-  match letter.content {
-    :greeting(_, _) => {}
-    :offer(offer) => @pending.push(Pending {
-      number,
-      from: letter.from,
-      lapses: letter.arrives() + offer_years,
-      offer,
-    })
-    :answer(offer, verdict) => {
-      if verdict is :accepted and offer.wants is :invention(_) { @gain(offer.wants) }
-      for edit voyage in @voyages { voyage.note_answer(letter) }
-    }
-    :homecoming(ship, load) => {
-      @end_voyage(ship.voyage)
-      if load is some(lot) { @gain(lot) }
-      for edit route in @routes { route.note_homecoming(ship.voyage, load, letter.arrives()) }
-    }
-  }
-}
-
-fn Settlement.end_voyage(edit self, number: VoyageNumber?) {
-  if @voyages.find_where(voyage => number == voyage.number) is some(at) {
-    _ = @voyages.remove(at)
-  } else {
-    @unlisted_ships -= 1
-  }
-}
-
-// Just the voyage with that number has gone. If there was none, the ship was an unlisted one.
-spec fn Settlement.has_ended_voyage(self, was: Settlement, number: VoyageNumber?) -> Bool {
-  if every voyage in was.voyages { number != voyage.number } {
-    identical(@voyages, was.voyages) and @unlisted_ships == was.unlisted_ships - 1
-  } else {
-    @unlisted_ships == was.unlisted_ships and any at, voyage in was.voyages {
-      number == voyage.number and identical(@voyages, was.voyages[..at] + was.voyages[at + 1..])
-    }
-  }
-}
-
 fn Settlement.answer_by_hand(edit self, number: Int, verdict: Verdict) -> List<Dispatch> {
   at = @pending.find_where(waiting => waiting.number == number) else fail Refusal.no_such_offer
   price = @pending[at].offer.wants
