@@ -38,7 +38,7 @@ fn Settlement.launch(edit self, to: Star, gives: Lot, wants: Lot, year: Year) ->
 }
 
 // A ship that leaves goes at the end of the list, and no command changes the list otherwise.
-spec fn Settlement.has_listed(self, was: Settlement, command: Command, year: Year) -> Bool {
+spec fn Settlement.voyages_reflect(self, was: Settlement, command: Command, year: Year) -> Bool {
   @unlisted_ships == was.unlisted_ships
     and if command is :ship(to, gives, wants) {
       @voyages.last() is some(voyage)

@@ -1,5 +1,6 @@
-// One settlement. Nothing here can see the rest of the galaxy.
-part fleet, steward, trading
+// One settlement. Nothing here can see the rest of the galaxy. It obeys commands, receives letters
+// and begins each year, and its parts have the details of each subject.
+part fleet, standing, steward, trading
 
 import server/store
 import ./goods { Effect, Good, Invention, Stock }
@@ -84,12 +85,14 @@ pub type Command =
 pub fn Settlement.obey(edit self, command: Command, year: Year) -> List<Dispatch> {
   claim if fails { identical(self, old self) }
 
-  // It's refused only with cause, and only what NOTES.md counts is counted toward a limit.
+  // It's refused only with cause.
   claim if fails refusal { (old self).has_cause(command, refusal) }
-  claim if succeeds { @has_counted(old self, command) }
-  claim if succeeds { @has_instructed(old self, command) }
-  claim if succeeds { @has_arranged(old self, command) }
-  claim if succeeds { @has_listed(old self, command, year) }
+
+  // Each of these changes just as the command calls for, and is otherwise left alone.
+  claim if succeeds { @limit_counts_reflect(old self, command) }
+  claim if succeeds { @instructions_reflect(old self, command) }
+  claim if succeeds { @routes_and_autobuild_reflect(old self, command) }
+  claim if succeeds { @voyages_reflect(old self, command, year) }
 
   // Goods are spent only on inventions and cities, and no command makes any.
   claim if succeeds and command is not :invent(_) | :build { @balances(old self, result) }
@@ -135,14 +138,8 @@ pub fn Settlement.obey(edit self, command: Command, year: Year) -> List<Dispatch
     :ship(to, gives, wants) => return [@launch(to, gives, wants, year)]
     :accept(number) => return @answer_by_hand(number, :accepted)
     :decline(number) => return @answer_by_hand(number, :declined)
-    :instruct(instruction) => {
-      if @instructions.size >= max_instructions { fail Refusal.too_many_instructions }
-      @instructions.push(instruction)
-    }
-    :cancel_instruction(number) => {
-      if not (1 <= number <= @instructions.size) { fail Refusal.no_such_instruction }
-      _ = @instructions.remove(number - 1)
-    }
+    :instruct(instruction) => @add_instruction(instruction)
+    :cancel_instruction(number) => @cancel_instruction(number)
     :route(terms) => @add_route(terms)
     :cancel_route(number) => @cancel_route(number)
   }
@@ -188,24 +185,14 @@ spec fn Settlement.lacks(self, lot: Lot) -> Bool {
   }
 }
 
-spec fn Settlement.has_counted(self, was: Settlement, command: Command) -> Bool {
+// Only what NOTES.md counts is counted toward the limits on messages, broadcasts and ships.
+spec fn Settlement.limit_counts_reflect(self, was: Settlement, command: Command) -> Bool {
   transmitted = if command is :greet(_, _) | :offer(_, _, _) { 1 } else { 0 }
   launched = if command is :ship(_, _, _) { 1 } else { 0 }
   @transmissions == was.transmissions + transmitted
     and @ships_away() == was.ships_away() + launched
     and @last_voyage == was.last_voyage + launched
     and @broadcast_wait == if command is :greet(none, _) { 5 } else { was.broadcast_wait }
-}
-
-// A new instruction goes last, and a cancelled one is just the one with that number, counting from
-// 1. No other command changes them.
-spec fn Settlement.has_instructed(self, was: Settlement, command: Command) -> Bool {
-  match command {
-    :instruct(added) => identical(@instructions, was.instructions + [added])
-    :cancel_instruction(number) => 1 <= number <= was.instructions.size
-      and identical(@instructions, was.instructions[..number - 1] + was.instructions[number..])
-    else => identical(@instructions, was.instructions)
-  }
 }
 
 spec fn is_offer(outgoing: [Dispatch], to: Star, gives: Lot, wants: Lot, ship: Ship?) -> Bool {

@@ -35,7 +35,7 @@ fn Settlement.cancel_route(edit self, number: Int) {
 }
 
 // Only its own commands add or remove a route or switch autobuild, and no number is used again.
-spec fn Settlement.has_arranged(self, was: Settlement, command: Command) -> Bool {
+spec fn Settlement.routes_and_autobuild_reflect(self, was: Settlement, command: Command) -> Bool {
   @autobuilds == (if command is :autobuild(is_on) { is_on } else { was.autobuilds })
     and @routes_made == was.routes_made + (if command is :route(_) { 1 } else { 0 })
     and match command {

@@ -58,73 +58,6 @@ fn Settlement.answer_by_hand(edit self, number: Int, verdict: Verdict) -> List<D
   @answer(at, verdict)
 }
 
-// Goes through the offers, oldest first, so that each is judged by what the earlier ones have left.
-fn Settlement.answer_waiting_offers(edit self, year: Year) -> List<Dispatch> {
-  claim identical(@instructions, old @instructions)
-
-  // Each answer is the one that this settlement's instructions give, with its stock and inventions
-  // as they are at that moment.
-  claim before Settlement.answer(home, at, verdict) {
-    at < home.pending.size and home.is_standing_verdict(home.pending[at], year, verdict)
-  }
-
-  // Those answers are sent, and nothing else is.
-  claim identical(result, Settlement.answer.calls.flat_map(call => call.result else []))
-
-  // An offer goes on waiting only if the instructions were asked, and had no answer.
-  claim every waiting in @pending {
-    any Settlement.standing_verdict(_, asked, asked_in) returned none {
-      identical(asked, waiting) and asked_in == year
-    }
-  }
-
-  claim keeps_to(@instructions, result)
-  claim @balances(old self, result)
-
-  var outgoing = List<Dispatch>(), at = 0
-  while at < @pending.size {
-    // Each answer moves goods between the stores and a ship, and leaves the total as it was.
-    invariant @balances(old self, outgoing)
-
-    if @standing_verdict(@pending[at], year) is some(verdict) {
-      outgoing.append(@answer(at, verdict))
-    } else {
-      at += 1
-    }
-  }
-
-  outgoing
-}
-
-// No trade is accepted on worse terms than the owner set for that star.
-pub spec fn keeps_to(rules: [Instruction], outgoing: [Dispatch]) -> Bool {
-  every dispatch in outgoing {
-    if dispatch.content is :answer(offer, :accepted) {
-      dispatch.to is some(sender) and instructions.permit(rules, sender, offer)
-    }
-  }
-}
-
-spec fn Settlement.is_standing_verdict(
-  self,
-  waiting: Pending,
-  year: Year,
-  verdict: Verdict?,
-) -> Bool {
-  if year >= waiting.lapses {
-    verdict == :lapsed
-  } else {
-    verdict == decide(@instructions, waiting.from, waiting.offer, @stock, @inventions)
-  }
-}
-
-fn Settlement.standing_verdict(self, waiting: Pending, year: Year) -> Verdict? {
-  claim @is_standing_verdict(waiting, year, result)
-
-  if year >= waiting.lapses { return :lapsed }
-  decide(@instructions, waiting.from, waiting.offer, @stock, @inventions)
-}
-
 // Every answer goes through here, so each offer gets just one.
 fn Settlement.answer(edit self, at: Size, verdict: Verdict) -> List<Dispatch> {
   require at < @pending.size
