@@ -3,7 +3,7 @@
 import random
 import server/store
 import ./goods { Good, Invention }
-import ./instructions { Instruction, Term }
+import ./instructions { Instruction, LotPattern }
 import ./letters { Dispatch, Letter }
 import ./offers { Quantity }
 import ./settlement { Command, Settlement }
@@ -115,9 +115,9 @@ fn Government.develop(self, home: Settlement) -> List<Command> {
 
 fn imports(star: Star) -> List<Good> { Good.all.filter(good => good != star.good) }
 
-fn goods_term(quantity: Quantity, good: Good) -> Term { :lot(:goods(quantity, good)) }
+fn goods_pattern(quantity: Quantity, good: Good) -> LotPattern { :lot(:goods(quantity, good)) }
 
-fn accept(get: Term, pay: Term) -> Instruction {
+fn accept(get: LotPattern, pay: LotPattern) -> Instruction {
   Instruction { from: none, action: :accept(get, pay, 0) }
 }
 
@@ -126,23 +126,23 @@ fn Government.policy(self, star: Star) -> List<Instruction> {
   swap = accept(:any_invention, :any_invention)
   haggle = imports(star)
     .filter(good => good != craved)
-    .map(good => accept(goods_term(3, good), goods_term(2, own)))
+    .map(good => accept(goods_pattern(3, good), goods_pattern(2, own)))
   match @regime {
-    :republic => [accept(goods_term(1, craved), goods_term(1, own)), swap] + haggle
+    :republic => [accept(goods_pattern(1, craved), goods_pattern(1, own)), swap] + haggle
     :guild => [
-      accept(goods_term(4, craved), goods_term(5, own)),
-      accept(goods_term(60, craved), :any_invention),
+      accept(goods_pattern(4, craved), goods_pattern(5, own)),
+      accept(goods_pattern(60, craved), :any_invention),
     ] + haggle
     :academy => [
       swap,
-      accept(goods_term(25, craved), :any_invention),
-      accept(:any_invention, goods_term(40, own)),
+      accept(goods_pattern(25, craved), :any_invention),
+      accept(:any_invention, goods_pattern(40, own)),
     ]
-    :empire => [accept(goods_term(1, craved), goods_term(2, own))] + haggle
+    :empire => [accept(goods_pattern(1, craved), goods_pattern(2, own))] + haggle
     :hermitage => [Instruction { from: none, action: :decline }]
     :ruins => [
-      accept(goods_term(1, craved), goods_term(3, own)),
-      accept(:any_invention, goods_term(80, own)),
+      accept(goods_pattern(1, craved), goods_pattern(3, own)),
+      accept(:any_invention, goods_pattern(80, own)),
     ]
   }
 }

@@ -5,11 +5,12 @@ import ./goods { Invention, Stock }
 import ./offers { Lot, Offer, Verdict }
 import ./stars { Star }
 
-pub type Term = any_invention | lot(Lot)
+// One side of an instruction, which the lot on that side of an offer has to match.
+pub type LotPattern = any_invention | lot(Lot)
 
 // `keep` is how much of the good that's paid has to be left afterward, with any that the ship
 // brings.
-pub type Action = accept(get: Term, pay: Term, keep: Size) | decline
+pub type Action = accept(get: LotPattern, pay: LotPattern, keep: Size) | decline
 
 // With no star, it applies to offers from anywhere.
 pub data Instruction { from: Star?, action: Action }
@@ -26,7 +27,9 @@ pub fn decide(
 ) -> Verdict? {
   // An offer is accepted only on terms that the owner set for its sender.
   claim if result == :accepted {
-    any rule in instructions { covers(rule, sender) and allows(rule, offer, stock) }
+    any rule in instructions {
+      covers_sender(rule, sender) and allows_terms_and_payment(rule, offer, stock)
+    }
   }
 
   // Whatever the instructions, it never promises what it lacks, or pays for what it knows already.
@@ -42,7 +45,7 @@ pub fn decide(
   // An offer is declined only if the owner said so, and there's no other answer.
   claim if result is some(verdict) and verdict is not :accepted {
     verdict is :declined
-      and any rule in instructions { covers(rule, sender) and rule.action is :decline }
+      and any rule in instructions { covers_sender(rule, sender) and rule.action is :decline }
   }
 
   // A trade that an instruction allows, and that can be made, is never left waiting.
@@ -50,14 +53,17 @@ pub fn decide(
     and (if offer.gives is :invention(offered) { not known.has(offered) })
 
   claim if result is none and is_possible {
-    every rule in instructions { not (covers(rule, sender) and allows(rule, offer, stock)) }
+    every rule in instructions {
+      not (covers_sender(rule, sender) and allows_terms_and_payment(rule, offer, stock))
+    }
   }
 
   // The first that applies decides.
   claim every at, rule in instructions {
-    if applies(rule, sender, offer, stock, is_possible) and every earlier in instructions[..at] {
-      not applies(earlier, sender, offer, stock, is_possible)
-    } {
+    if would_decide(rule, sender, offer, stock, is_possible)
+        and every earlier in instructions[..at] {
+          not would_decide(earlier, sender, offer, stock, is_possible)
+        } {
       result == if rule.action is :decline { Verdict.declined } else { Verdict.accepted }
     }
   }
@@ -78,7 +84,7 @@ pub fn decide(
 
 // Whether a settlement would accept goods for goods, supposing that it could spare the price.
 pub fn would_buy(instructions: [Instruction], sender: Star, gives: Lot, wants: Lot) -> Bool {
-  claim result == welcome(instructions, sender, gives, wants)
+  claim result == would_buy_spec(instructions, sender, gives, wants)
 
   for rule in instructions {
     if rule.from is some(star) and star != sender { continue }
@@ -90,16 +96,16 @@ pub fn would_buy(instructions: [Instruction], sender: Star, gives: Lot, wants: L
 }
 
 // Goods for goods is a rate, for any amount. Against an invention, an amount is a limit.
-fn meets_terms(gives: Lot, wants: Lot, get: Term, pay: Term) -> Bool {
+fn meets_terms(gives: Lot, wants: Lot, get: LotPattern, pay: LotPattern) -> Bool {
   (got, get_at_least) = amounts(gives, get) else return false
   (paid, pay_at_most) = amounts(wants, pay) else return false
   got * pay_at_most >= get_at_least * paid
 }
 
-// Returns the amounts in a lot and in a term, if they're of the same thing. An invention counts
+// Returns the amounts in a lot and in a pattern, if they're of the same thing. An invention counts
 // as 1.
-fn amounts(lot: Lot, term: Term) -> (Int, Int)? {
-  match (lot, term) {
+fn amounts(lot: Lot, pattern: LotPattern) -> (Int, Int)? {
+  match (lot, pattern) {
     (:invention(_), :any_invention) => (1, 1)
     (:invention(offered), :lot(:invention(named))) if offered == named => (1, 1)
     (:goods(offered, good), :lot(:goods(named, kind))) if good == kind => (Int(offered), Int(named))
@@ -120,44 +126,11 @@ fn can_spare(offer: Offer, keep: Size, stock: Stock, known: [Invention]) -> Bool
 
 // ## What an instruction means, for the claims
 
-// Whether one of the instructions allows these terms, given stores as large as any `keep` needs.
-pub spec fn permit(instructions: [Instruction], sender: Star, offer: Offer) -> Bool {
-  any rule in instructions {
-    covers(rule, sender) and allows_terms(rule, offer.gives, offer.wants)
-  }
+spec fn covers_sender(rule: Instruction, sender: Star) -> Bool {
+  rule.from is none or rule.from == sender
 }
 
-// Whether one of the instructions allows these terms, and no earlier one turns the sender away.
-pub spec fn welcome(instructions: [Instruction], sender: Star, gives: Lot, wants: Lot) -> Bool {
-  any at, rule in instructions {
-    covers(rule, sender)
-      and allows_terms(rule, gives, wants)
-      and every earlier in instructions[..at] {
-        not (covers(earlier, sender) and earlier.action is :decline)
-      }
-  }
-}
-
-spec fn applies(
-  rule: Instruction,
-  sender: Star,
-  offer: Offer,
-  stock: Stock,
-  is_possible: Bool,
-) -> Bool {
-  covers(rule, sender) and (rule.action is :decline or (is_possible and allows(rule, offer, stock)))
-}
-
-spec fn covers(rule: Instruction, sender: Star) -> Bool { rule.from is none or rule.from == sender }
-
-spec fn allows(rule: Instruction, offer: Offer, stock: Stock) -> Bool {
-  :accept(_, _, keep) = rule.action else return false
-  allows_terms(rule, offer.gives, offer.wants)
-    and if offer.wants is :goods(paid, good) {
-      stock.amount(good) >= paid and stock.amount(good) + offer.gain(good) >= keep
-    }
-}
-
+// Whether the instruction accepts this exchange, whoever offers it and whatever is in store.
 spec fn allows_terms(rule: Instruction, gives: Lot, wants: Lot) -> Bool {
   :accept(get, pay, _) = rule.action else return false
   match (gives, wants) {
@@ -174,6 +147,54 @@ spec fn allows_terms(rule: Instruction, gives: Lot, wants: Lot) -> Bool {
   }
 }
 
-spec fn names(term: Term, invention: Invention) -> Bool {
-  term is :any_invention or (term is :lot(:invention(named)) and named == invention)
+spec fn names(pattern: LotPattern, invention: Invention) -> Bool {
+  pattern is :any_invention or (pattern is :lot(:invention(named)) and named == invention)
+}
+
+// The same, and any goods that it pays are in store, and the trade leaves its `keep`.
+spec fn allows_terms_and_payment(rule: Instruction, offer: Offer, stock: Stock) -> Bool {
+  :accept(_, _, keep) = rule.action else return false
+  allows_terms(rule, offer.gives, offer.wants)
+    and if offer.wants is :goods(paid, good) {
+      stock.amount(good) >= paid and stock.amount(good) + offer.gain(good) >= keep
+    }
+}
+
+// Whether the instruction applies, and so gives the verdict if no earlier one does. `is_possible`
+// is whether any invention that's paid is known, and any that's offered is new.
+spec fn would_decide(
+  rule: Instruction,
+  sender: Star,
+  offer: Offer,
+  stock: Stock,
+  is_possible: Bool,
+) -> Bool {
+  covers_sender(rule, sender)
+    and (rule.action is :decline or (is_possible and allows_terms_and_payment(rule, offer, stock)))
+}
+
+// ## What a whole list means
+
+// Whether one of the instructions allows these terms, given stores as large as any `keep` needs.
+pub spec fn any_allows_terms(instructions: [Instruction], sender: Star, offer: Offer) -> Bool {
+  any rule in instructions {
+    covers_sender(rule, sender) and allows_terms(rule, offer.gives, offer.wants)
+  }
+}
+
+// What `would_buy` has to return: whether one of the instructions allows these terms, and no
+// earlier one turns the sender away.
+pub spec fn would_buy_spec(
+  instructions: [Instruction],
+  sender: Star,
+  gives: Lot,
+  wants: Lot,
+) -> Bool {
+  any at, rule in instructions {
+    covers_sender(rule, sender)
+      and allows_terms(rule, gives, wants)
+      and every earlier in instructions[..at] {
+        not (covers_sender(earlier, sender) and earlier.action is :decline)
+      }
+  }
 }

@@ -1,6 +1,6 @@
 import ./voyages { Ship }
 
-fn accepting(get: Term, pay: Term, keep: Size = 0) -> Instruction {
+fn accepting(get: LotPattern, pay: LotPattern, keep: Size = 0) -> Instruction {
   Instruction { from: none, action: :accept(get, pay, keep) }
 }
 

@@ -1,9 +1,9 @@
 // Turns a line into a request. A line is judged by its text alone, so a mistake's message can't
 // reveal anything about the galaxy.
 import ./goods { Good, Invention }
-import ./instructions { Instruction, Term }
+import ./instructions { Instruction, LotPattern }
 import ./offers { Lot, Quantity, max_quantity }
-import ./routes { Goods, Terms }
+import ./routes { Goods, RouteTerms }
 import ./settlement { Command }
 import ./stars { Star, Year }
 import ./words { Name, Words, max_name_size, max_words_size }
@@ -156,21 +156,21 @@ fn instruction(parts: [Str]) -> Instruction {
   (opening, closing) = split_at_word(terms, "for")
   (["accept", ..], some(price)) =
     (opening, closing) else fail mistake("try `standing accept 2 ice for 3 ore`, or `help`")
-  pay = term(price)
+  pay = lot_pattern(price)
   keep: Size = match reserve {
     none => 0
     some([word]) if pay is :lot(:goods(_, _)) => quantity(word)
     else => fail mistake("`keep` takes an amount, and follows the goods that you pay")
   }
 
-  Instruction { from, action: :accept(term(opening[1..]), pay, keep) }
+  Instruction { from, action: :accept(lot_pattern(opening[1..]), pay, keep) }
 }
 
-fn term(parts: [Str]) -> Term {
+fn lot_pattern(parts: [Str]) -> LotPattern {
   if parts is ["any"] { :any_invention } else { :lot(lot(parts)) }
 }
 
-fn route_terms(parts: [Str]) -> Terms {
+fn route_terms(parts: [Str]) -> RouteTerms {
   (rest, until) = split_at_word(parts, "until")
   (trade, keep) = split_at_word(rest, "keep")
   (opening, closing) = split_at_word(trade, "for")
@@ -180,7 +180,7 @@ fn route_terms(parts: [Str]) -> Terms {
   (:goods(given, sold), :goods(wanted, bought)) =
     (lot(opening[1..]), lot(price)) else fail mistake("a route can't trade an invention")
   if sold == bought { fail mistake("a route trades one good for another") }
-  Terms {
+  RouteTerms {
     to,
     gives: Goods { quantity: given, good: sold },
     wants: Goods { quantity: wanted, good: bought },

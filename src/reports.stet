@@ -1,11 +1,11 @@
 // The text that a player reads. Each report is made only from what's passed to it.
 import unicode
 import ./goods { Effect, Good, Invention }
-import ./instructions { Instruction, Term }
+import ./instructions { Instruction, LotPattern }
 import ./journal { Numbered, Bookmark }
 import ./letters { Content }
 import ./offers { Lot, Offer, Verdict }
-import ./routes { Outlook, Terms }
+import ./routes { Outlook, RouteTerms }
 import ./settlement { Settlement }
 import ./sky { Sighting }
 import ./stars { Year }
@@ -81,11 +81,11 @@ fn describe_instruction(rule: Instruction) -> Text {
   origin = if rule.from is some(star) { " from {star.title()}" } else { "" }
   :accept(get, pay, keep) = rule.action else return "decline{origin}"
   reserve = if keep > 0 { " keep {keep}" } else { "" }
-  "accept {describe_term(get)} for {describe_term(pay)}{reserve}{origin}"
+  "accept {describe_pattern(get)} for {describe_pattern(pay)}{reserve}{origin}"
 }
 
-fn describe_term(term: Term) -> Text {
-  if term is :lot(lot) { "{lot}" } else { "any" }
+fn describe_pattern(pattern: LotPattern) -> Text {
+  if pattern is :lot(lot) { "{lot}" } else { "any" }
 }
 
 // ## Ships
@@ -121,7 +121,7 @@ pub fn routes(home: Settlement, now: Year, sightings: [Sighting]) -> Text {
 }
 
 // This is how it would be typed.
-fn describe_route(route: Terms) -> Text {
+fn describe_route(route: RouteTerms) -> Text {
   var text = "{route.to?.title() else "any"} {route.gives.lot()} for {route.wants.lot()}"
   if route.keep is some(amount) { text.add(" keep {amount}") }
   if route.until is some(amount) { text.add(" until {amount}") }
@@ -222,9 +222,9 @@ fn describe_entry(numbered: Numbered) -> Text {
 fn describe_sent(content: Content) -> Text {
   match content {
     :greeting(_, words) => "\"{words}\""
-    :offer(offer) if offer.ship is none => "you offer {terms(offer)}"
-    :offer(offer) => "your ship will offer {terms(offer)}"
-    :answer(offer, verdict) => "their offer of {terms(offer)} {outcome(verdict)}"
+    :offer(offer) if offer.ship is none => "you offer {describe_offer(offer)}"
+    :offer(offer) => "your ship will offer {describe_offer(offer)}"
+    :answer(offer, verdict) => "their offer of {describe_offer(offer)} {outcome(verdict)}"
     :homecoming(_, load) => "their ship leaves {describe_load(load)}"
   }
 }
@@ -232,9 +232,9 @@ fn describe_sent(content: Content) -> Text {
 fn describe_received(content: Content, number: Int) -> Text {
   match content {
     :greeting(signed, words) => "{signed} says \"{words}\""
-    :offer(offer) if offer.ship is none => "they offer {terms(offer)} (`accept {number}`)"
-    :offer(offer) => "their ship offers {terms(offer)} (`accept {number}`)"
-    :answer(offer, verdict) => "your offer of {terms(offer)} {outcome(verdict)}"
+    :offer(offer) if offer.ship is none => "they offer {describe_offer(offer)} (`accept {number}`)"
+    :offer(offer) => "their ship offers {describe_offer(offer)} (`accept {number}`)"
+    :answer(offer, verdict) => "your offer of {describe_offer(offer)} {outcome(verdict)}"
     :homecoming(_, load) => "your ship is home {describe_load(load)}"
   }
 }
@@ -243,7 +243,7 @@ fn describe_load(load: Lot?) -> Text {
   if load is some(lot) { "with {lot}" } else { "with an empty hold" }
 }
 
-fn terms(offer: Offer) -> Text { "{offer.gives} for {offer.wants}" }
+fn describe_offer(offer: Offer) -> Text { "{offer.gives} for {offer.wants}" }
 
 table outcome(verdict: Verdict) -> Str {
   :accepted     => "is accepted"

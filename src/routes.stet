@@ -15,12 +15,12 @@ pub data Goods { quantity: Quantity, good: Good }
 pub fn Goods.lot(self) -> Lot { :goods(@quantity, @good) }
 
 // What the owner typed. With no star, it's an `any` route.
-pub data Terms { to: Star?, gives: Goods, wants: Goods, keep: Quantity?, until: Quantity? }
+pub data RouteTerms { to: Star?, gives: Goods, wants: Goods, keep: Quantity?, until: Quantity? }
   where gives.good != wants.good
 
 pub data Route {
   number: Int,
-  terms: Terms,
+  terms: RouteTerms,
   away: Departure? = none,
   unsold: Map<Star, Year> = Map(),  // When its ship last came home unsold from each star.
 }
@@ -51,7 +51,7 @@ pub fn Route.outlook(self, home: Settlement, year: Year, sightings: [Sighting]) 
   claim if result is :ready(to) { @is_nearest_buyer(home.star, year, sightings, to) }
 
   if @away is some(departure) { return :away(departure) }
-  Terms { gives, wants, keep, until, .. } = @terms
+  RouteTerms { gives, wants, keep, until, .. } = @terms
   if until is some(enough) and home.stock.amount(wants.good) >= enough { return :has_enough }
   buyer = @nearest_buyer(home.star, year, sightings) else return :no_buyer
   if home.stock.amount(gives.good) - gives.quantity < (keep else 0) { return :no_cargo }
@@ -111,5 +111,10 @@ spec fn Route.could_sell_to(self, from: Star, year: Year, seen: Sighting) -> Boo
     and (@terms.to is none or @terms.to == seen.star)
     and (if @unsold.get(seen.star) is some(then) { year >= then + 50 })
     and seen.portrait is some(portrait)
-    and instructions.welcome(portrait.instructions, from, @terms.gives.lot(), @terms.wants.lot())
+    and instructions.would_buy_spec(
+      portrait.instructions,
+      from,
+      @terms.gives.lot(),
+      @terms.wants.lot(),
+    )
 }

@@ -8,7 +8,7 @@ import ./instructions { Instruction, decide }
 import ./letters { Content, Dispatch, Letter, cargo_in }
 import ./offers { Lot, Offer, Verdict, offer_years }
 import ./refusal { Refusal }
-import ./routes { Route, Terms }
+import ./routes { Route, RouteTerms }
 import ./sky { Sighting }
 import ./stars { Star, Year }
 import ./voyages { Departure, Pace, Ship, Voyage, VoyageNumber }
@@ -78,7 +78,7 @@ pub type Command =
   | decline(number: Int)
   | instruct(Instruction)
   | cancel_instruction(number: Int)
-  | route(Terms)
+  | route(RouteTerms)
   | cancel_route(number: Int)
 
 // Returns what to send.

@@ -66,7 +66,7 @@ fn Settlement.answer_waiting_offers(edit self, year: Year) -> List<Dispatch> {
 pub spec fn keeps_to(rules: [Instruction], outgoing: [Dispatch]) -> Bool {
   every dispatch in outgoing {
     if dispatch.content is :answer(offer, :accepted) {
-      dispatch.to is some(sender) and instructions.permit(rules, sender, offer)
+      dispatch.to is some(sender) and instructions.any_allows_terms(rules, sender, offer)
     }
   }
 }

@@ -22,7 +22,7 @@ pub fn Settlement.autobuild(edit self, year: Year) {
 
 // ## Routes
 
-fn Settlement.add_route(edit self, terms: Terms) {
+fn Settlement.add_route(edit self, terms: RouteTerms) {
   if terms.to == @star { fail Refusal.own_star }
   if @routes.size >= max_routes { fail Refusal.too_many_routes }
   @routes_made += 1
