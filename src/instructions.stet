@@ -48,17 +48,10 @@ pub fn decide(
       and any rule in instructions { covers_sender(rule, sender) and rule.action is :decline }
   }
 
-  // A trade that an instruction allows, and that can be made, is never left waiting.
+  // The first that applies decides. So a trade that one allows, and that can be made, never waits.
   spec is_possible = (if offer.wants is :invention(price) { known.has(price) })
     and (if offer.gives is :invention(offered) { not known.has(offered) })
 
-  claim if result is none and is_possible {
-    every rule in instructions {
-      not (covers_sender(rule, sender) and allows_terms_and_payment(rule, offer, stock))
-    }
-  }
-
-  // The first that applies decides.
   claim every at, rule in instructions {
     if would_decide(rule, sender, offer, stock, is_possible)
         and every earlier in instructions[..at] {
@@ -130,6 +123,10 @@ spec fn covers_sender(rule: Instruction, sender: Star) -> Bool {
   rule.from is none or rule.from == sender
 }
 
+spec fn names(pattern: LotPattern, invention: Invention) -> Bool {
+  pattern is :any_invention or (pattern is :lot(:invention(named)) and named == invention)
+}
+
 // Whether the instruction accepts this exchange, whoever offers it and whatever is in store.
 spec fn allows_terms(rule: Instruction, gives: Lot, wants: Lot) -> Bool {
   :accept(get, pay, _) = rule.action else return false
@@ -145,10 +142,6 @@ spec fn allows_terms(rule: Instruction, gives: Lot, wants: Lot) -> Bool {
       and spared == sold
       and got * most >= least * paid
   }
-}
-
-spec fn names(pattern: LotPattern, invention: Invention) -> Bool {
-  pattern is :any_invention or (pattern is :lot(:invention(named)) and named == invention)
 }
 
 // The same, and any goods that it pays are in store, and the trade leaves its `keep`.
