@@ -186,7 +186,7 @@ fn Galaxy.send_all(edit self, from: Star, outgoing: [Dispatch]) {
     invariant @journals.only_grew_at(old @journals, from)
     invariant @journals.has_sent(from, (old @journals).size(from), @year, outgoing[..at])
 
-    _ = @journals.record(from, :sent(from, @year, dispatch))
+    @journals.record(from, :sent(from, @year, dispatch))
   }
 
   @post_all(from, outgoing)

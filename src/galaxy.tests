@@ -391,8 +391,8 @@ test "a change that tampers with a letter or the year isn't saved" {
     :backdate => after.space.post(letter)
     :deliver_early => _ = after.space.take_arrivals(4, :bellatrix)
     :skip_a_delivery => after.year += 1
-    :record_early => _ = after.journals.record(:bellatrix, :received(letter))
-    :record_elsewhere => _ = after.journals.record(:sol, :received(Letter { ..letter, left: -1 }))
+    :record_early => after.journals.record(:bellatrix, :received(letter))
+    :record_elsewhere => after.journals.record(:sol, :received(Letter { ..letter, left: -1 }))
     :rewind => after.year -= 1
   }
 

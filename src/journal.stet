@@ -83,11 +83,10 @@ pub spec fn Journals.only_grew_at(self, was: Journals, star: Star) -> Bool {
     }
 }
 
-// Returns the entry's number.
-pub fn Journals.record(edit self, star: Star, entry: Entry) -> Int {
+pub fn Journals.record(edit self, star: Star, entry: Entry) {
   claim @only_grew_at(old self, star)
-  claim result == (old self).size(star) + 1 and @size(star) == result
-  claim identical(@entry(star, result), some(entry))
+  claim @size(star) == (old self).size(star) + 1
+  claim identical(@entry(star, @size(star)), some(entry))
   claim every letter: Letter {
     @receipts(letter)
       == (old self).receipts(letter) + if identical(entry, :received(letter)) { 1 } else { 0 }
@@ -96,7 +95,6 @@ pub fn Journals.record(edit self, star: Star, entry: Entry) -> Int {
   number = @size(star) + 1
   @entries.insert((star.name, number), entry)
   @sizes.put(star.name, number)
-  number
 }
 
 // The entries that `star` has gained are `arrivals`, and then only what it has sent.
@@ -132,7 +130,7 @@ pub fn Journals.record_arrivals(edit self, star: Star, arrivals: [Letter]) {
   for at, letter in arrivals {
     invariant @size(star) == (old self).size(star) + at
 
-    _ = @record(star, :received(letter))
+    @record(star, :received(letter))
   }
 }
 
