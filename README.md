@@ -1,41 +1,71 @@
 # Greetings at Light Speed
-A trading galaxy where news travels no faster than light. It's a TCP server, and players need only a line-by-line client such as `nc`.
+This is a trading game for up to 48 players, in a galaxy where news travels no faster than light. Each player has a settlement at a star, and grows it by greeting the neighbors, swapping inventions and sending slow ships. You see every other star as it was when its light left, so a colony may have changed its mind by the time your ship gets there.
+
+The game is a TCP server, and a player needs only a line-by-line client such as `nc`.
+
+## A first trade
+Build the server and start it. A year usually takes five seconds, but this makes it one, so that you won't wait long.
 
     stet build
-    tmp/main --listen 127.0.0.1:7000
-    nc 127.0.0.1 7000      # in another terminal
+    tmp/main --listen 127.0.0.1:7000 --year 1s
 
-The galaxy is saved in `--data DIR` (data by default). `--year 5s` sets how long a year takes, and `--joins-per-day 8` how many settlements one address may found in any 24 hours. Connections aren't encrypted, so use a tunnel on a network that you don't trust.
+Open two more terminals, one for Ann and one for Bo, and run `nc 127.0.0.1 7000` in each. Below, `>` marks a line that you type, without the `>`.
 
-Before you run a server for others, know that:
-- **Stars are never freed.** A settlement lasts for good, even if its key is never used. A client that sends `join` and hangs up takes one of the 48 stars.
-- **The limit on joins is easy to get round, or to hit.** A restart forgets the counts, and everyone who comes through one tunnel shares one address's limit.
-- **Journals can fill the disk.** They're kept for good, and time stops while the disk is full. One player who sends the longest messages as often as allowed, in a full galaxy, writes about half a gigabyte of text a day.
-- **Damaged journals may stop time for everyone.** Players still get `ok`, but the year stands still, and the log says `"new year" is stuck`. A restart doesn't mend that, so keep copies of the data folder, made while the server is stopped. To recover:
-  1. Stop the server, and find the `.table` file that the log says is damaged.
-  2. Put a good copy of that file in the data folder's store/, and start the server. Nothing is lost.
-  3. If no copy has a file of that name, replace the whole data folder with your latest good copy, which loses all that has happened since. With no copy at all, begin a new galaxy in an empty folder.
-- **An upgrade is one-way.** This build opens an older build's galaxy, but not the other way round, so back it up first.
+**Your stars, goods, keys and years will differ,** since each player gets a random star and time keeps passing. Where Ann's `ice` and Bo's `ore` and `hamal` appear, type the goods and the star that your own players were given.
+
+Ann founds a settlement, and is shown its status. Her star yields ice.
+
+    GREETINGS AT LIGHT SPEED
+    A trading galaxy where all news is old news.
+      join NAME     found a settlement
+      resume KEY    return to yours
+    > join Ann
+    You have founded Ann at Achernar.
+    Keep this line, which is your only way back: resume 3f9c0a7be1d24c58a6e07b91c4d8f265
+    Type `help` to see what you can do.
+    settlement   Ann at Achernar
+    cities       1, and the next takes 10 of every good
+    harvest      2 ice a year, up to 200
+    stock        0 ore, 30 ice, 0 grain, 0 spice
+    inventions   none
+    ships        3 of 3 at home
+    ships' pace  3 years a light-year
+    offers       0 waiting
+    ok, year 400
+
+In the other terminal, type `join Bo`. He gets Hamal, which yields ore. He leaves a standing instruction to buy ice with it, one for one:
+
+    > standing accept 1 ice for 1 ore
+    ok, year 400
+
+Ann sends him a ship, and checks where it is:
+
+    > ship hamal 10 ice for 10 ore
+    #1 year 400, to Hamal (due 412): your ship will offer 10 ice for 10 ore
+    ok, year 400
+    > ships
+    Hamal 10 ice for 10 ore, left 400: outbound, due 412
+    ok, year 400
+
+Now wait. Hamal is only 4 light-years from Achernar, but between the farthest stars the round trip takes four minutes. When the ship lands, Bo sees his instruction answer it:
+
+    #1 year 412, from Achernar (sent 400): their ship offers 10 ice for 10 ore (`accept 1`)
+    #2 year 412, to Achernar (due 416): their offer of 10 ice for 10 ore is accepted
+    #3 year 412, to Achernar (due 424): their ship leaves with 10 ore
+
+The answer travels by light, so Ann hears of the sale before her ship is home:
+
+    #2 year 416, from Hamal (sent 412): your offer of 10 ice for 10 ore is accepted
+    #3 year 424, from Hamal (sent 412): your ship is home with 10 ore
+
+Her `status` now has the 10 ore. She can leave with `quit`, and come back with the `resume` line that she was given.
 
 ## Playing
-`join NAME` founds a settlement at a random free star, and gives you a key. `resume KEY` brings you back. `help` lists the commands.
+`help` lists the commands. Your star yields one of four goods, and you can invent only that good's three inventions. A city takes all four goods, so growing means trading.
 
-Your star yields one of four goods, and you can invent only that good's three inventions. A city takes all four goods, so growing means trading. Twelve of the sixty stars hold old colonies, which answer greetings and trade, until a revolution changes their minds. The other stars are for players.
+You can also play alone. Twelve of the sixty stars hold old colonies, which answer greetings and trade, until a revolution changes their minds. `telescope` lists the stars with the nearest first, and `telescope sol` shows the terms that Sol would accept. Those are its standing instructions, which may be gone by the time your ship gets there.
 
-    join New Hope
-    broadcast Is anyone out there?
-    telescope
-    telescope Sol
-    standing accept any for any
-    chart Sol
-
-At a grain star, you might go on:
-
-    invent genetics
-    offer Atria genetics for robotics
-    ship Atria 10 grain for 10 ore
-
-Greetings, offers of inventions and all answers go by light. Goods go by ship, at a third of that speed until you learn better drives. An offer waits 30 years for `accept`, `decline` or a standing instruction. The telescope shows each settlement's instructions too, but they may be gone by the time your ship gets there. The chart shows which letters passed each other:
+Greetings, offers of inventions and all answers go by light. Goods go by ship, at a third of that speed until you learn better drives. An offer waits 30 years for `accept`, `decline` or a standing instruction. `chart STAR` shows which of your letters with that star passed each other:
 
     entry  left  due  time runs this way
         1     0    4  >>>>....            greeting  crossed #3
@@ -59,7 +89,7 @@ A reply's last line begins with `ok` or `no:`. Journal entries begin with `#`, a
 The answer comes by light, so a ship that's `awaiting an answer` may already have turned. It keeps the pace that it left with, and is off the list from the year that it comes home. Ships that left before the server had this command are counted in a last line, such as `Not listed: 2`.
 
 ### While you're away
-A route sends ships for you, one at a time, to a star that your telescope shows buying. As with `ship`, what you give comes first.
+A route sends ships for you, one at a time, to a star that your telescope shows buying. As with `ship`, what you give comes first. At a grain star, you might type these:
 
     route Atria 10 grain for 10 ore
     route any 30 grain for 20 ice keep 50 until 100
@@ -101,6 +131,19 @@ If the server can't read the entries that it has to push, you stay connected and
     Entries from 1 on can't be sent now, because the server can't read your journal.
 
 Nothing more is pushed on that connection. Those entries stay unconfirmed, and are pushed in order when you return once they can be read.
+
+## Running a server
+The galaxy is saved in the folder that `--data DIR` names, which is data by default. `--year 5s` sets how long a year takes, and `--joins-per-day 8` sets how many settlements one address may found in any 24 hours. Connections aren't encrypted, so use a tunnel on a network that you don't trust.
+
+Before you run a server for others, know that:
+- **Stars are never freed.** A settlement lasts for good, even if its key is lost or never used. A client that sends `join` and hangs up takes one of the 48 stars.
+- **The limit on joins is easy to get round, or to hit.** A restart forgets the counts, and everyone who comes through one tunnel shares one address's limit.
+- **Journals can fill the disk.** They're kept for good, and time stops while the disk is full. One player who sends the longest messages as often as allowed, in a full galaxy, writes about half a gigabyte of text a day.
+- **Damaged journals may stop time for everyone.** Players still get `ok`, but the year stands still, and the log says `"new year" is stuck`. A restart doesn't mend that, so keep copies of the data folder, made while the server is stopped. To recover:
+  1. Stop the server, and find the `.table` file that the log says is damaged.
+  2. Put a good copy of that file in the data folder's store/, and start the server. Nothing is lost.
+  3. If no copy has a file of that name, replace the whole data folder with your latest good copy, which loses all that has happened since. With no copy at all, begin a new galaxy in an empty folder.
+- **An upgrade is one-way.** This build opens an older build's galaxy, but not the other way round, so back it up first.
 
 ## What's proved
 The proofs take the store's word for how its tables behave, and are about calls that don't panic. Each covers one step, such as a command, a letter or a star's yearly turn. Throughout, these are only tested:
