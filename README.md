@@ -11,7 +11,7 @@ Build the server and start it. A year usually takes five seconds, but this makes
 
 Open two more terminals, one for Ann and one for Bo, and run `nc 127.0.0.1 7000` in each. Below, `>` marks a line that you type, without the `>`.
 
-**Your stars, goods, keys and years will differ,** since each player gets a random star and time keeps passing. Where Ann's `ice` and Bo's `ore` and `hamal` appear, type the goods and the star that your own players were given.
+**Your stars, goods, keys and years will differ,** since each player gets a random star and time keeps passing. Where Ann's `ice` and Bo's `ore` and `hamal` appear, type the goods and the star that your own players were given. The trade works even if both have the same good.
 
 Ann founds a settlement, and is shown its status. Her star yields ice.
 
@@ -145,82 +145,23 @@ Before you run a server for others, know that:
   3. If no copy has a file of that name, replace the whole data folder with your latest good copy, which loses all that has happened since. With no copy at all, begin a new galaxy in an empty folder.
 - **An upgrade is one-way.** This build opens an older build's galaxy, but not the other way round, so back it up first.
 
-## What's proved
-The proofs take the store's word for how its tables behave, and are about calls that don't panic. Each covers one step, such as a command, a letter or a star's yearly turn. Throughout, these are only tested:
-- That the steps add up over a whole game: no news comes early, no goods go missing, a route never has two ships away, and `ships` comes true.
-- That your line is read as you meant it, and that a reply's words and numbers are right.
-- That your settlement acts on every letter that reaches it. It's proved to keep any goods that they bring.
-- That an old colony or an empty star answers your ship and sends it home. An empty star is proved to send back any goods.
+## What's proved, and what's only tested
+Each proof covers one step, such as a command, a letter or a star's yearly turn. That the steps add up over a whole game is only tested. The proofs are about calls that don't panic, and they trust the store's tables, and that a loaded galaxy's letters and light are filed under the right years.
 
-**No early news** (src/locality.stet, `talk.attend`, and the limits in package.stet)
-- What a command does, sends and replies depends only on the year and on your own settlement and journal. A star's yearly turn also depends on the letters that arrive and, if it has routes, on the light that's reaching it.
-- A report depends only on the year, your own settlement and journal, and the light that's reaching you. For `journal` and `chart`, only the next rule is proved.
-- Once you've signed in, your connection reads only your star's settlement, journal and telescope, and acts only there. Before then, it can only `join` or `resume`.
-- Nothing is added to a reply. Apart from replies, you're sent only journal entries, the notice, and words about a typo, an outage or leaving.
-- Those last two rules wouldn't stop a programmer from making a field of the galaxy public, such as its count of letters, and leaking it outside a reply. Only tests look for that.
-- A command changes no settlement but its own, adds only to its own journal, and sends only letters from its own star. If it's refused, it changes nothing. A new year does nothing to a settlement or its journal but that star's own turn.
+| Subject | Proved | Only tested |
+|-|-|-|
+| No early news | Commands, yearly turns and all reports but `journal` and `chart` depend only on the year, your own settlement and journal, and the letters and light that are reaching you. Once you've signed in, your connection looks and acts only from your star, and adds nothing to a reply. | `journal`, `chart`, `join`, `resume` and pushed lines give nothing away, and nothing leaks outside a reply. No detour beats the straight line. |
+| Letters | A letter is posted once to each star that it's for. By light, it's due after its distance in years, rounded up, and goods are later. In that year it's entered once in the journal of whoever lives there. | It survives crashes, reaches a connection and is acted on. |
+| The telescope | Another star is shown as it was when the light left. | No star is left out. |
+| Standing instructions | They accept only terms that you set and can pay, within their `keep`. The first that applies decides. Each year, every waiting offer lapses or is put to them. | The oldest offer goes first. |
+| Goods | A player's goods change only by ships, the harvest, inventing and building. A ship turns for home with the goods that it asked for if it's sold, and otherwise with its cargo. | An old colony or an empty star answers a ship and sends it home. An accepted offer teaches its invention. |
+| Routes and autobuild | A route sends one ship on its terms to a nearest buyer, exactly if nothing holds it back. Only that ship's return frees it. Autobuild adds one city exactly if it's on and affordable. Both use your own commands. | Ties are alphabetical, and `routes` gives the right reason. Nobody can tell either from play by hand. |
+| The list of ships | A ship is listed as it leaves, and only its own answer or return changes that. A homebound one has the load and year that it was sent home with. | `ships` agrees with `status`, and comes true. |
+| The chart | Two letters count as crossed exactly if they were in flight together, in opposite directions. | The right letters are found and drawn. |
+| Keys | `resume` opens only the star that's saved for its key. No key is moved, dropped or given to a settled star. | An address can found only its share. |
+| Replies | A line that's read as a command gets its reply unless the connection fails. A settlement refuses only for a true reason in NOTES.md, and then changes nothing. | Lines are read as you meant them, and replies are worded correctly. A command over a limit is refused. |
+| The rest | | The notice, cut scripts, damaged journals, restarts, older galaxies, the economy and the old colonies work as described. |
 
-**Letters**
-- A distance is the straight line, rounded up to whole light-years. A letter by light is due exactly that many years after it leaves, and goods are always later.
-- A greeting, an offer or a ship leaves for the star that its command names, with that command's words or terms.
-- Whatever a settlement sends goes in its journal once, and is posted once to each star that it's for.
-- A new year takes out of space just the letters that are due in it, and enters each one once in its recipient's journal, if anyone lives there. Surviving a crash and reaching a connection are only tested.
+Some rules are checked on every call as the server runs. Nothing is saved if time goes back, if a letter is backdated, altered or delivered in the wrong year or not at all, or if a journal loses an entry or gains one from another star or year. A chart also checks that its entries are from your own journal.
 
-**The telescope**
-- Each year's light shows each star's name, cities, inventions and instructions as that year ended, or that nobody lived there. Later years leave it unchanged until it has passed every star.
-- The telescope looks up another star's light from exactly as many years ago as it's distant. That no star is left out of what you and your routes see is only tested.
-
-The telescope and the delivery of letters rely on light and letters being filed under the right years. That's proved of a new galaxy and of every change to one, and isn't checked when saved data is loaded.
-
-**Standing instructions**
-- They accept only terms that one of them allows for that sender, only if the settlement has the whole price and the trade leaves it what it was to keep, counting what the ship brings, and never to get an invention that it already knows. They decline only if one of them says to, and the first that applies decides.
-- Each year, every waiting offer lapses or is put to the settlement's own instructions, with its stock and inventions as they are at that moment. The verdict is what's carried out and sent. That the oldest offer goes first is only tested.
-- So a player's yearly turn never accepts worse terms than they set, and never changes their instructions.
-- A new instruction goes at the end of the list. `standing cancel N` removes just the Nth and keeps the rest in order, and no other command changes them.
-
-**Goods**
-- No command makes goods, and only inventing and building use them up. In a yearly turn, a player's goods change only by what ships bring and take, by a harvest of their own star's good, and by the cost of a city that's built.
-- A ship turns for home with the goods that it asked for if its offer was accepted, and otherwise with its cargo.
-
-**Routes and autobuild** (src/steward.stet and src/routes.stet)
-- A player's turn does standing instructions, then autobuild, and then tries each route once, in the order that they were made. Routes are given just their own settlement and what its telescope shows that year.
-- Autobuild adds one city exactly if it's on and the city can be afforded, at the usual cost, and changes nothing else.
-- A route sends one ship exactly if its last is home, its stock is under `until`, it can load without going under `keep`, the fleet has room and it sees a buyer. The ship has the route's terms, and no buyer is nearer. That ties are alphabetical, and which reason `routes` gives, are only tested.
-- Both act through the owner's own `build` and `ship` commands, so a route's ship is the one that `ship` would have sent.
-- No letter frees a route to send again but its own ship's homecoming, and no command changes a route but by cancelling it.
-
-**The list of ships** (src/voyages.stet, `Settlement.obey` and `Settlement.receive`)
-- A ship that leaves goes at the end of its settlement's list, with its star, its terms and the years that it leaves and lands. No other command changes the list. That `ships` and `status` show the same ships as away is only tested.
-- No letter changes a ship's line but its own answer, which makes it homebound, and its own homecoming, which takes it off the list.
-- A homebound ship is listed with the load that it was sent home with and the year that it's due, which is later than its answer arrives.
-
-**Keys**
-- `join` saves the hash of the key that it hands out, and `resume` opens only the star that's saved under a key's hash. No change gives a key to a star that's already settled, or moves or drops one.
-
-**Replies**
-- Once a command has been carried out or refused, its reply is sent unless the connection fails, even if the journal then can't be read.
-- Once a line has been read as a command, it gets `ok`, its settlement's refusal or word that the server couldn't save. A settlement refuses only for a true reason that NOTES.md gives for that command.
-- Only greetings, offers and broadcasts count toward the year's five messages, and that count starts again each year. A broadcast puts off the next for five years, and a place in the fleet is taken only by a ship, until it comes home. That a command over one of those limits is refused is only tested.
-
-**The chart**
-- Two letters in opposite directions count as crossed exactly if they were in flight together. Finding and drawing them is only tested.
-
-## What's checked as it runs
-- Nothing is saved if time goes back, if a letter is backdated, altered, overdue or taken out of space in the wrong year, or if a journal loses an entry or gains one from another star or year.
-- Each chart checks that the entries it found are from its own star's journal.
-
-## What's only tested
-- That no early news builds up over the years, as it might through the order of letters that arrive together. Pairs of random games have to give the same reports and refusals until the light of their differences arrives, at distances of up to 39 light-years. They try every kind of request.
-- That the real server's replies give nothing away. A player types every kind of request, and meets every refusal but that of an unreadable journal, in a game with distant strangers and in one without. She has to be sent the same bytes in both.
-- That what `join` and `resume` say gives nothing away, apart from the two refusals that NOTES.md allows a newcomer. The real server is run with and without distant strangers, and has to send a player the same bytes on joining, on returning and in pushed lines.
-- That no detour is quicker than the straight line, for every three stars.
-- That each letter arrives exactly once through simulated crashes and disk faults, and on the built server with every star settled.
-- That the notice has just the unconfirmed entries. The real server is checked against a model over random comings and goings and scripts of any shape, and through simulated crashes and disk faults.
-- That a script which is cut at any byte has just its whole lines run, and gets word of the rest.
-- That the built server's replies say what was done when its journals are damaged, and that a player whose entries can't be read is told once, can play, and is pushed them after a repair.
-- That nobody can tell routes or autobuild from play by hand. In long random games, a model types `ship` and `build` in a second galaxy, and every player has to get the same journal, offers, telescope and charts in both.
-- That routes and autobuild outlast restarts, simulated crashes and disk faults, and that a galaxy from before routes opens with its ships under way.
-- That `ships` has each ship that's away once, and comes true. In long random games, each year's list is checked against `status`, and against the journal once every ship is home. It also has to outlast restarts, simulated crashes and failed writes, and count the ships in galaxies that two earlier builds saved.
-- That the chart has the right letters and crossings, against a plain model.
-- That a line which `help` allows is read as a command, and that the store turns none away while its disk works. In long random games, the real server has to refuse just what a model of NOTES.md does.
-- The limits on joins, the economy, learning an invention from an accepted offer, the old colonies and the wording of reports.
+`stet prove --list-claims` lists all that's proved, and AGENTS.md says where the tests are.
