@@ -152,7 +152,7 @@ Each proof covers one step, such as a command, a letter or a star's yearly turn.
 |-|-|-|
 | No early news | Commands, yearly turns and all reports but `journal` and `chart` depend only on the year, your own settlement and journal, and the letters and light that are reaching you. Once you've signed in, your connection looks and acts only from your star, and adds nothing to a reply. | `journal`, `chart`, `join`, `resume` and pushed lines give nothing away, and nothing leaks outside a reply. No detour beats the straight line. |
 | Letters | A letter is posted once to each star that it's for. By light, it's due after its distance in years, rounded up, and goods are later. In that year it's entered once in the journal of whoever lives there. | It survives crashes, reaches a connection and is acted on. |
-| The telescope | Another star is shown as it was when the light left. | No star is left out. |
+| The telescope | Another star is shown as it was when the light left. | No star is left out of what you and your routes see. |
 | Standing instructions | They accept only terms that you set and can pay, within their `keep`. The first that applies decides. Each year, every waiting offer lapses or is put to them. | The oldest offer goes first. |
 | Goods | A player's goods change only by ships, the harvest, inventing and building. A ship turns for home with the goods that it asked for if it's sold, and otherwise with its cargo. | An old colony or an empty star answers a ship and sends it home. An accepted offer teaches its invention. |
 | Routes and autobuild | A route sends one ship on its terms to a nearest buyer, exactly if nothing holds it back. Only that ship's return frees it. Autobuild adds one city exactly if it's on and affordable. Both use your own commands. | Ties are alphabetical, and `routes` gives the right reason. Nobody can tell either from play by hand. |
